@@ -1,0 +1,19 @@
+expect split("") == []
+expect split("吾輩は\n猫\r\n") == ["吾", "輩", "は", "\n", "猫", "\r\n"]
+
+test "a variation selector or a voicing mark shares its letter's cell" {
+  expect split("葛\u{e0100}か\u{3099}ｶﾞ𠮷") == ["葛\u{e0100}", "か\u{3099}", "ｶﾞ", "𠮷"]
+}
+
+test "a control character is refused" {
+  expect split(each("あ\tい", "あ\rい", "\u{0}", "\u{85}")) fails Unprintable.control_character
+}
+
+test "a mark with no letter before it is refused" {
+  expect split(each("\u{3099}あ", "あ\n\u{e0100}", "ﾞ")) fails Unprintable.stray_mark
+}
+
+test "splitting loses nothing" (text: Text) {
+  characters = split(text) catch _ { return }
+  expect characters.join("") == text
+}

@@ -1,0 +1,74 @@
+fn format_of(rows: Extent, columns: Extent) -> Format {
+  Format { rows, columns, may_not_begin: Set.of(['。', '」']), may_not_end: Set.of(['「']) }
+}
+
+// The pages, with a | between columns.
+fn set(text: Str, rows: Extent = 4, columns: Extent = 9) -> List<Text> {
+  pages = format_of(rows, columns).lay_out(characters.split(text))
+  pages.map(page => page.map(column => column.join("")).join("|"))
+}
+
+test "columns fill from the top, and pages from the right" {
+  expect set("あいうえおかき", rows: 2, columns: 3) == ["あい|うえ|おか", "き"]
+  expect set("あい", rows: 1, columns: 1) == ["あ", "い"]
+  expect set("") == []
+}
+
+test "a line break ends a column, and takes no cell" {
+  expect set("あ\nい") == ["あ\n|い"]
+  expect set("あいうえ\r\nお\n") == ["あいうえ\r\n|お\n"]
+  expect set("あ\n\nい") == ["あ\n|\n|い"]
+}
+
+test "a character that may not begin a column takes the one before it along" {
+  expect set("あいうえ。お") == ["あいう|え。お"]
+  expect set("あいうえ。」") == ["あいう|え。」"]
+  expect set("あいうえ。\u{fe00}") == ["あいう|え。\u{fe00}"]
+  expect set("あいうえ。", columns: 1) == ["あいう", "え。"]
+}
+
+test "a character that may not end a column moves to the next" {
+  expect set("あいう「え」") == ["あいう|「え」"]
+  expect set("あい「う」") == ["あい|「う」"]
+}
+
+test "a column with nowhere to break is filled" {
+  expect set("あ」」」」」い") == ["あ」」」|」」い"]
+  expect set("「「「「「あ") == ["「「「「|「あ"]
+}
+
+test "a column that begins or ends with a forbidden character is known" {
+  format = format_of(4, 1)
+  expect format.is_broken_by(characters.split(each("」あ", "あ「", "あ「\n")))
+  expect not format.is_broken_by(characters.split(each("「あ」", "\n")))
+}
+
+table Piece  | text: Str {
+  letter     | "あ"
+  opening    | "「"
+  closing    | "」"
+  line_break | "\n"
+}
+
+type Small = Int where 1 <= it <= 5
+
+// This looks for the harm, and not at how breaks are chosen. A paragraph can be set cleanly if it
+// has a good break in every stretch of `rows` characters.
+test "a text that can be set cleanly is" (pieces: List<Piece>, rows: Small, columns: Small) {
+  text = pieces.map(piece => piece.text).join("")
+  for line in text.lines() {
+    if line.starts_with("」") or line.ends_with("「") { return }
+    var bound_together = 0, previous = 'あ'
+    for character in line.chars {
+      bound_together = if previous == '「' or character == '」' { bound_together + 1 } else { 1 }
+      if bound_together > rows { return }
+      previous = character
+    }
+  }
+
+  for page in set(text, rows, columns) {
+    for column in page.split('|') {
+      expect not column.starts_with("」") and not column.trim().ends_with("「")
+    }
+  }
+}
