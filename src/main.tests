@@ -2,29 +2,20 @@
 import server/access_test { Customer }
 import server/request_search
 import server/scenarios { TestClient, anonymous, as_user }
+import ./scenes { book_json, sign_up }
 
 fn with_server(scenario: fn()) { scenarios.run(main, scenario) }
-
-fn sign_up(name: Str) -> TestClient {
-  as_user(name).with_login(anonymous().post("/join", "name={name}&password={name}+password", :form))
-}
 
 fn log_in(name: Str) -> TestClient {
   as_user(name)
     .with_login(anonymous().post("/login", "name={name}&password={name}+password", :form))
 }
 
-test "a member supplies a book" with scenarios {
-  with_server(() => {
-    expect sign_up("ann").post("/books", `{"title":"猫"}`).text_at("title") == "猫"
-    expect anonymous().post("/books", `{"title":"猫"}`).status() == 401
-  })
-}
-
 // The next two tests find each route by themselves. If they can't make one work, send it a request
 // here.
 fn set_up_customer(name: Str) -> Customer {
   (editor, spare) = (sign_up(name), log_in(name))
+  _ = editor.post("/books", book_json("{name} wrote this", title: name))
   Customer { people: [editor], leavers: [(spare, spare.new_request("POST", "/logout", ""))] }
 }
 

@@ -1,12 +1,43 @@
-// The stored data, and the rules that every change to it has to follow.
+// The stored data, and the rules that every change to it has to follow. The tables are private, so
+// routes reach them only through the methods in this module's parts.
+part access, books, pages
+
+import error
+import server/http
 import server/saved_state { Tx }
 import server/store
+import ./characters { Character }
+import ./layout { Format, Page }
 
 pub type Title = Text where not it.is_blank() and it.char_count() <= 200
 
-pub data Book { title: Title }
+// `revision` goes up each time that the text changes.
+pub data Book { title: Title, format: Format, revision: Int = 1 }
 
-pub type State { books: store.Table<Text, Book> = store.Table() }
+pub type Role = editor | proofreader
+
+pub data Teammate { name: Text, role: Role }
+
+pub data TeamIndexes { member: store.Index<Text>, editor: store.Index<Text> }
+
+pub TeamIndexes is store.Indexes<(Text, Text), Teammate> {
+  fn add_keys(edit self, key: (Text, Text), teammate: Teammate) {
+    @member.add(key.1)
+    if teammate.role == :editor { @editor.add(key.1) }
+  }
+}
+
+// `version` is the book's revision when these columns were set.
+pub data PageRow { columns: Page, version: Int }
+
+// A book's text is kept only in its pages, so the two can't disagree.
+pub type State {
+  books: store.Table<Text, Book> = store.Table(),
+  // by book and member
+  team: store.Table<(Text, Text), Teammate, store.InMemory, TeamIndexes> = store.Table(),
+  pages: store.Table<(Text, Int), PageRow> = store.Table(),  // by book and number, from 1
+}
+
 pub State is store.Tables
 
 pub const database = saved_state.Database<State>.new()
@@ -15,13 +46,7 @@ pub State is saved_state.Stored {
   keeps_members = true
 
   fn rules(_before: State, after: State, edit _tx: Tx) {
-    State { books: _ } = after  // A new table won't compile until it's listed here.
+    // A new table won't compile until it's listed here.
+    State { books: _, team: _, pages: _ } = after
   }
-}
-
-// Returns the new book's id.
-pub fn State.add_book(edit self, edit tx: Tx, title: Title) -> Text {
-  id = tx.new_id()
-  @books.insert(id, Book { title })
-  id
 }

@@ -1,17 +1,97 @@
-// Supplying books.
+// Supplying books, and reading them whole.
 import json { Json }
+import unicode
 import server/http { Created, Reply, Request, Response, SignedIn }
 import server/verbs { Verbs }
-import ../state { database, Title }
+import ../layout { Extent, Format }
+import ../state as stored { database, Book, Role, State, Title, Viewer }
+import ./inputs { Limit }
 
-pub fn add_routes(edit router: http.Router<Text>) { router.write("POST /books", create) }
+// There's room for the longest text, even if JSON escapes all of it.
+const whole_book = http.Options { max_body: 16_000_000, cpu: 5s }
 
-data NewBook is Json { title: Title }
-data BookView is Json { id: Text, title: Text }
+pub fn add_routes(edit router: http.Router<Text>) {
+  router.with(whole_book, group => group.write("POST /books", create))
+  router.read("GET /books", list)
+  router.read("GET /books/:book", show)
+  router.read("GET /books/:book/text", show_text)
+}
+
+type CharacterList = Text where it.char_count() <= 1_000
+
+data NewBook is Json {
+  title: Title,
+  text: Text,
+  rows: Extent,
+  columns: Extent,
+  may_not_begin: CharacterList = "",
+  may_not_end: CharacterList = "",
+}
+
+data BookView is Json {
+  id: Text,
+  title: Text,
+  rows: Int,
+  columns: Int,
+  may_not_begin: Text,
+  may_not_end: Text,
+  revision: Int,
+  pages: Int,
+}
+
+fn view_of(state: State, viewer: Viewer) -> BookView {
+  Book { title, format, revision } = state.book(viewer)
+  BookView {
+    id: viewer.book,
+    title,
+    rows: format.rows,
+    columns: format.columns,
+    may_not_begin: as_text(format.may_not_begin),
+    may_not_end: as_text(format.may_not_end),
+    revision,
+    pages: state.page_count(viewer),
+  }
+}
+
+fn as_text(list: Set<Char>) -> Text { list.map(character => "{character}").join("") }
 
 fn create(caller: SignedIn<Text>, request: Request, new: NewBook) -> Response {
-  database.write(request, caller, (state, tx) => {
-    id = state.add_book(edit tx, new.title)
-    Created(BookView { id, title: new.title }).respond()
+  format = Format {
+    rows: new.rows,
+    columns: new.columns,
+    may_not_begin: Set.of(new.may_not_begin.char_list()),
+    may_not_end: Set.of(new.may_not_end.char_list()),
+  }
+
+  // Other writers wait for a change, so the layout is done first.
+  pages = request.compute(() => {
+    // Splitting a text that's far too long would use up the request's memory.
+    if unicode.grapheme_count(new.text) > stored.max_characters { fail stored.too_large() }
+    stored.typeset(format, inputs.characters_in("text", new.text))
   })
+
+  database.write(request, caller, (state, tx) => {
+    id = state.add_book(edit tx, Book { title: new.title, format }, pages)
+    Created(view_of(state, state.viewer(caller, id))).respond()
+  })
+}
+
+data Wanted is http.Query { from: Text = "", limit: Limit = 50 }
+data ListedBook { id: Text, title: Text, role: Role }
+data BooksView is Json { books: List<ListedBook>, next: Text? }
+
+fn list(caller: SignedIn<Text>, request: Request, wanted: Wanted) -> BooksView {
+  found = database.read(request, state => state.books_of(caller, wanted.from, wanted.limit))
+  BooksView {
+    books: found.items.map(book => ListedBook { id: book.id, title: book.title, role: book.role }),
+    next: found.next,
+  }
+}
+
+fn show(caller: SignedIn<Text>, request: Request, book: Str) -> BookView {
+  database.read(request, state => view_of(state, state.viewer(caller, book)))
+}
+
+fn show_text(caller: SignedIn<Text>, request: Request, book: Str) -> Response {
+  http.text(200, database.read(request, state => state.text(state.viewer(caller, book))))
 }

@@ -1,0 +1,67 @@
+// Adding and finding books.
+part of state
+
+const max_books_per_editor = 100
+pub const max_characters = 1_000_000
+pub const max_text_bytes = 4_000_000
+const max_pages = 5_000
+
+pub fn too_large() -> error.Error {
+  error.new(
+    422,
+    "A book may have 1,000,000 characters, 4,000,000 bytes and 5,000 pages.",
+    code: "book_too_large",
+  )
+}
+
+// Lays out a book's whole text, or fails if the book would be empty or too large.
+pub fn typeset(format: Format, text: [Character]) -> List<Page> {
+  claim if succeeds { layout.reading_of(result) == text }
+
+  if text.is_empty() {
+    fail error.new(422, "A book can't be empty.", code: "book_empty")
+  }
+
+  if text.size > max_characters or text.sum(character => character.size) > max_text_bytes {
+    fail too_large()
+  }
+
+  pages = format.lay_out(text)
+  if pages.size > max_pages { fail too_large() }
+  pages
+}
+
+// Returns the new book's id. Whoever adds it is its editor.
+pub fn State.add_book(edit self, edit tx: Tx, book: Book, pages: [Page]) -> Text {
+  if @team.count_by(it => it.editor, tx.user_id) >= max_books_per_editor {
+    fail error.conflict("An editor may have 100 books.", code: "too_many_books")
+  }
+
+  id = tx.new_id()
+  name = error.found(tx.members.get(tx.user_id)).name
+  @books.insert(id, book)
+  @team.insert((id, tx.user_id), Teammate { name, role: :editor })
+  for index, columns in pages {
+    @pages.insert((id, index + 1), PageRow { columns, version: book.revision })
+  }
+
+  id
+}
+
+pub fn State.book(self, viewer: Viewer) -> Book {
+  @books.get(viewer.book) else panic("a team's book exists")
+}
+
+pub data BookListing { id: Text, title: Text, role: Role }
+
+// The books whose teams the caller is in.
+pub fn State.books_of(
+  self,
+  caller: http.SignedIn<Text>,
+  cursor: Str,
+  limit: Int,
+) -> store.Page<BookListing> {
+  @team.all_with_key(it => it.member, caller.id).page(cursor, limit, ((id, _), teammate) => {
+    BookListing { id, title: @book(@viewer(caller, id)).title, role: teammate.role }
+  })
+}

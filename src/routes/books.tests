@@ -1,0 +1,55 @@
+import server/scenarios { anonymous, kill, start }
+import ../main
+import ../scenes { add_book, book_json, refusal, sign_up }
+
+with scenarios
+
+test "a book is laid out in pages, which outlast a crash" {
+  scenarios.run(main.main, () => {
+    ed = sign_up("ed")
+    book = add_book(ed, "猫である。\n」葛\u{e0100}")
+    kill()
+    start([])
+    expect ed.get(book).int_at("pages") == 2 and ed.get(book).text_at("may_not_begin") == "。」"
+    expect ed.get("{book}/pages/1").json_at("columns")
+      == `[{"cells":["猫","で","あ"],"breaks_rule":false},`
+        + `{"cells":["る","。"],"line_break":"\n","breaks_rule":false}]`
+    expect ed.get("{book}/pages/2").json_at("columns")
+      == "[\{\"cells\":[\"」\",\"葛\u{e0100}\"],\"breaks_rule\":true}]"
+    expect ed.get("{book}/text").body == "猫である。\n」葛\u{e0100}"
+    for number in [0, 3] { expect ed.get("{book}/pages/{number}").status() == 404 }
+  })
+}
+
+test "a book that can't be set is refused" {
+  scenarios.run(main.main, () => {
+    ed = sign_up("ed")
+    expect refusal(ed.post("/books", book_json(""))) == "422 book_empty"
+    expect refusal(ed.post("/books", book_json("あ\tい"))) == "400 unprintable"
+    expect refusal(ed.post("/books", book_json("\n".repeat(10_001)))) == "422 book_too_large"
+    expect ed.post("/books", book_json("あ", rows: 0)).status() == 400
+    expect ed.post("/books", book_json("あ", columns: 101)).status() == 400
+    expect ed.get("/books").int_at("books.size") == 0
+  })
+}
+
+test "a stranger can't find a book" {
+  scenarios.run(main.main, () => {
+    (book, stranger) = (add_book(sign_up("ed"), "あ"), sign_up("sam"))
+    expect stranger.get("/books").int_at("books.size") == 0
+    for path in [book, "{book}/text", "{book}/pages/1"] {
+      expect stranger.get(path).status() == 404 and anonymous().get(path).status() == 401
+    }
+  })
+}
+
+test "an editor has at most 100 books, which are listed a part at a time" {
+  scenarios.run(main.main, () => {
+    ed = sign_up("ed")
+    for _ in 0..100 { _ = add_book(ed, "あ") }
+    expect refusal(ed.post("/books", book_json("あ"))) == "409 too_many_books"
+    first = ed.get("/books?limit=70")
+    expect first.int_at("books.size") == 70 and first.text_at("books.0.role") == "editor"
+    expect ed.get("/books?from={first.text_at("next")}").int_at("books.size") == 30
+  })
+}

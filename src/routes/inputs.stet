@@ -1,0 +1,21 @@
+// Inputs that several routes read.
+import error
+import ../characters { Character, Unprintable }
+
+pub type Limit = Int where 1 <= it <= 200
+
+// Splits the text that was sent in `field`, or fails with 400.
+pub fn characters_in(field: Str, text: Str) -> List<Character> {
+  characters.split(text) catch e {
+    refusal = match e {
+      :control_character => error.bad_request(
+        "Line breaks are the only control characters allowed.",
+        code: "unprintable",
+      )
+      :stray_mark =>
+        error.bad_request("A combining mark has to follow its letter.", code: "unprintable")
+    }
+
+    fail error.with_field(refusal, field)
+  }
+}
