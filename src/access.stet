@@ -15,3 +15,13 @@ fn State.admit(self, member: Str, book: Str) -> Viewer {
 
   Viewer { book, member, role: error.found(@team.get((book, member))).role }
 }
+
+// Whoever the change is made for, if they're this book's editor.
+fn State.editor(self, tx: Tx, book: Str) -> Viewer {
+  viewer = @admit(tx.user_id, book)
+  if viewer.role != :editor {
+    fail error.forbidden("Only the book's editor can do that.", code: "not_editor")
+  }
+
+  viewer
+}

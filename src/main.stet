@@ -13,11 +13,13 @@ import server/saved_state
 import ./routes/accounts
 import ./routes/books
 import ./routes/pages
+import ./routes/team
 import ./state { database }
 
 fn add_routes(edit router: http.Router<Text>) {
   accounts.add_routes(edit router)
   books.add_routes(edit router)
+  team.add_routes(edit router)
   pages.add_routes(edit router)
   router.health("/healthz", () => true)
 }
@@ -30,7 +32,7 @@ fn main() {
   system.private_file_modes()  // so that this machine's other users can't read what it saves
   host = settings.host("HOST") else "127.0.0.1"
   port = settings.port("PORT") else 8080
-  http_config = http.Config { max_body: 65_536, logged_params: ["book", "page"] }
+  http_config = http.Config { max_body: 65_536, logged_params: ["book", "member", "page"] }
 
   // Check the settings first, since opening the data may upgrade it, and that can't be undone.
   http_config.validate(host)

@@ -1,27 +1,30 @@
 // These tests run the real server on a simulated network, disk and clock.
 import server/access_test { Customer }
 import server/request_search
-import server/scenarios { TestClient, anonymous, as_user }
-import ./scenes { book_json, sign_up }
+import server/scenarios
+import ./scenes { book_json, hire, sign_up }
 
 fn with_server(scenario: fn()) { scenarios.run(main, scenario) }
-
-fn log_in(name: Str) -> TestClient {
-  as_user(name)
-    .with_login(anonymous().post("/login", "name={name}&password={name}+password", :form))
-}
 
 // The next two tests find each route by themselves. If they can't make one work, send it a request
 // here.
 fn set_up_customer(name: Str) -> Customer {
-  (editor, spare) = (sign_up(name), log_in(name))
-  _ = editor.post("/books", book_json("{name} wrote this", title: name))
-  Customer { people: [editor], leavers: [(spare, spare.new_request("POST", "/logout", ""))] }
+  (editor, proofreader, spare) = (sign_up(name), sign_up("{name}-reader"), sign_up("{name}-spare"))
+  book = "/books/{editor.post("/books", book_json("{name} wrote this", title: name)).text_at("id")}"
+  _ = hire(editor, book, "{name}-reader")
+  spare_id = hire(editor, book, "{name}-spare")
+  Customer {
+    people: [editor, proofreader],
+    refused: [(proofreader, "POST DELETE /books/:book/team/*")],
+    leavers: [(spare, editor.new_request("DELETE", "{book}/team/{spare_id}", ""))],
+  }
 }
 
 test "no route shows or changes another team's book" with scenarios {
   set_time_limit(5m)
-  access_test.run(with_server, set_up_customer)
+
+  // A proofreader may work for several editors, so any editor may name any member.
+  access_test.run(with_server, set_up_customer, [:shared_input("POST /books/:book/team", "name")])
 }
 
 test "no sequence of requests breaks a rule" (seed: request_search.Seed) with scenarios {

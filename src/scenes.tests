@@ -25,3 +25,8 @@ pub fn add_book(editor: TestClient, text: Str) -> Text {
 
 // Such as "409 page_changed".
 pub fn refusal(reply: Reply) -> Text { "{reply.status()} {reply.text_at("error")}" }
+
+// Adds a proofreader to a book, and returns their id.
+pub fn hire(editor: TestClient, book: Str, name: Str) -> Text {
+  editor.post("{book}/team", json.object().put("name", name).finish()).text_at("id")
+}

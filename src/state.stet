@@ -1,6 +1,6 @@
 // The stored data, and the rules that every change to it has to follow. The tables are private, so
 // routes reach them only through the methods in this module's parts.
-part access, books, pages
+part access, books, team, pages
 
 import error
 import server/http
@@ -45,8 +45,24 @@ pub const database = saved_state.Database<State>.new()
 pub State is saved_state.Stored {
   keeps_members = true
 
-  fn rules(_before: State, after: State, edit _tx: Tx) {
-    // A new table won't compile until it's listed here.
-    State { books: _, team: _, pages: _ } = after
+  // These run after every change, and are proved for every route.
+  fn rules(before: State, after: State, edit tx: Tx) {
+    State { books, team, pages } = after  // A new table won't compile until it's listed here.
+    user = tx.user_id
+
+    only_editor = books.all_changes(before.books, (book, _, _) => before.lets_edit(user, book))
+      and team.all_changes(before.team, ((book, _), _, _) => before.lets_edit(user, book))
+      and pages.all_changes(before.pages, ((book, _), was, now) => {
+        was?.columns == now?.columns or before.lets_edit(user, book)
+      })
+
+    kept_only_editor =
+      tx.keeps_rule("only a book's editor changes its text, its settings or its team", only_editor)
+    proved require kept_only_editor
   }
+}
+
+// Anyone may begin a new book.
+fn State.lets_edit(self, member: Str, book: Str) -> Bool {
+  not @books.has(book) or @team.get((book, member))?.role == :editor
 }
