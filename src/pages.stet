@@ -18,3 +18,34 @@ pub fn State.text(self, viewer: Viewer) -> Text {
 
   text
 }
+
+pub type PageStatus = queued | claimed | approved
+
+pub data PageSummary {
+  number: Int,
+  version: Int,
+  status: PageStatus,
+  reader: Text? = none,  // who holds it, or who approved it
+  claimed_until: Moment? = none,
+}
+
+// Where each of a book's pages stands, in order.
+pub fn State.overview(self, viewer: Viewer, now: Moment) -> List<PageSummary> {
+  var summaries = List<PageSummary>()
+  for row in @pages.all().under(viewer.book) {
+    page = row.value()
+    queued = PageSummary { number: row.key().1, version: page.version, status: :queued }
+    summaries.push(match page.review {
+      :approved(reader) => PageSummary { ..queued, status: :approved, reader }
+      :claimed(held) if held.is_live(now) => PageSummary {
+        ..queued,
+        status: :claimed,
+        reader: held.holder,
+        claimed_until: held.until,
+      }
+      :claimed(_) | :unread => queued
+    })
+  }
+
+  summaries
+}

@@ -30,3 +30,27 @@ pub fn refusal(reply: Reply) -> Text { "{reply.status()} {reply.text_at("error")
 pub fn hire(editor: TestClient, book: Str, name: Str) -> Text {
   editor.post("{book}/team", json.object().put("name", name).finish()).text_at("id")
 }
+
+// A book, with its editor and its two proofreaders.
+pub data Office { book: Text, ed: TestClient, ann: TestClient, bo: TestClient, ann_id: Text }
+
+pub fn open_office(text: Str) -> Office {
+  (ed, ann, bo) = (sign_up("ed"), sign_up("ann"), sign_up("bo"))
+  book = add_book(ed, text)
+  _ = hire(ed, book, "bo")
+  Office { book, ed, ann, bo, ann_id: hire(ed, book, "ann") }
+}
+
+pub fn Office.claim_page(self, reader: TestClient, page: Int) -> Reply {
+  reader.post("{@book}/pages/{page}/claim", "")
+}
+
+pub fn Office.approve(self, reader: TestClient, page: Int, version: Int = 1) -> Reply {
+  reader.post("{@book}/pages/{page}/approval", json.object().put("version", version).finish())
+}
+
+// Each page's status, in order.
+pub fn Office.statuses(self) -> List<Text> {
+  listed = @ed.get("{@book}/pages")
+  List.filled_by(listed.int_at("pages.size"), index => listed.text_at("pages.{index}.status"))
+}

@@ -1,6 +1,6 @@
 // The stored data, and the rules that every change to it has to follow. The tables are private, so
 // routes reach them only through the methods in this module's parts.
-part access, books, team, pages
+part access, books, team, pages, claims
 
 import error
 import server/http
@@ -27,8 +27,20 @@ pub TeamIndexes is store.Indexes<(Text, Text), Teammate> {
   }
 }
 
+// Once a claim has lapsed, anyone may take the page. Until someone does, its holder may still
+// return it.
+pub data Claim { holder: Text, until: Moment }
+
+fn Claim.is_live(self, now: Moment) -> Bool { now < @until }
+
+pub type Review = unread | claimed(Claim) | approved(Text)
+
 // `version` is the book's revision when these columns were set.
-pub data PageRow { columns: Page, version: Int }
+pub data PageRow { columns: Page, version: Int, review: Review = :unread }
+
+fn PageRow.holder(self) -> Str? {
+  if @review is :claimed(held) { held.holder } else { none }
+}
 
 // A book's text is kept only in its pages, so the two can't disagree.
 pub type State {
@@ -59,6 +71,35 @@ pub State is saved_state.Stored {
     kept_only_editor =
       tx.keeps_rule("only a book's editor changes its text, its settings or its team", only_editor)
     proved require kept_only_editor
+
+    approvals_earned = pages.all_changes(before.pages, (_, was, now) => {
+      if now is some(page) and page.review is :approved(reader) {
+        was is some(earlier)
+          and earlier.columns == page.columns
+          and (earlier.review == page.review or (earlier.holder() == reader and reader == user))
+      } else {
+        true
+      }
+    })
+
+    kept_approvals_earned =
+      tx.keeps_rule("an approval is its holder's, and is of these very cells", approvals_earned)
+    proved require kept_approvals_earned
+
+    claims_respected = pages.all_changes(before.pages, ((book, _), was, now) => {
+      if was?.review is some(:claimed(held)) and tx.now < held.until and now is some(page) {
+        match page.review {
+          :claimed(next) => next.holder == held.holder
+          :unread | :approved(_) => user == held.holder or before.lets_edit(user, book)
+        }
+      } else {
+        true
+      }
+    })
+
+    kept_claims_respected =
+      tx.keeps_rule("only its holder or the editor ends a live claim", claims_respected)
+    proved require kept_claims_respected
   }
 }
 

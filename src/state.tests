@@ -3,7 +3,7 @@
 
 const format = Format { rows: 1, columns: 1, may_not_begin: Set(), may_not_end: Set() }
 
-// Ed's book "b", which Ann and Bo proofread.
+// Ed's book "b", which Ann and Bo proofread. Page 1 is unread, Ann holds 2, and Bo approved 3.
 fn sample() -> State {
   var state = State {}
   state.books.put("b", Book { title: "猫", format })
@@ -12,8 +12,17 @@ fn sample() -> State {
     state.team.put(("b", name), Teammate { name, role: :proofreader })
   }
 
-  state.pages.put(("b", 1), PageRow { columns: [["あ"]], version: 1 })
+  for index, review in [Review.unread, claimed_by("ann"), :approved("bo")] {
+    state.pages.put(("b", index + 1), PageRow { columns: [["あ"]], version: 1, review })
+  }
+
   state
+}
+
+fn claimed_by(holder: Str) -> Review { :claimed(Claim { holder, until: Moment.epoch() + 1h }) }
+
+fn State.mark(edit self, number: Int, review: Review) {
+  _ = @pages.update(("b", number), page => { page.review = review })
 }
 
 fn is_allowed(user_id: Str, make_edit: fn(edit State)) -> Bool {
@@ -38,4 +47,17 @@ test "only a book's editor changes its text, its settings or its team" {
   expect is_allowed(user, state => state.books.put("b", Book { title: "犬", format }))
     == (user == "ed")
   expect is_allowed(user, state => state.team.remove(("b", "bo"))) == (user == "ed")
+}
+
+test "an approval is its holder's, and is of these very cells" {
+  expect is_allowed("ann", state => state.mark(2, :approved("ann")))
+  expect not is_allowed("ann", state => state.mark(1, :approved("ann")))
+  expect not is_allowed("ed", state => state.mark(2, :approved("ann")))
+  expect not is_allowed("ed", state => state.rewrite(3))
+}
+
+test "only its holder or the editor ends a live claim" {
+  user = each("ed", "ann", "bo")
+  expect is_allowed(user, state => state.mark(2, :unread)) == (user != "bo")
+  expect not is_allowed(user, state => state.mark(2, claimed_by("bo")))
 }

@@ -33,6 +33,7 @@ pub fn State.remove_proofreader(edit self, edit tx: Tx, book: Str, member: Str) 
   }
 
   @team.remove((book, member))
+  @release_all(book, member)
 
   // Otherwise they could still read a page, by repeating a request that had returned it.
   tx.withhold_stored_responses(member)

@@ -1,33 +1,85 @@
-// Reading pages.
+// Reading, claiming and approving pages.
+import format { Flat }
 import json { Json }
-import server/http { Request, SignedIn }
+import server/http { Request, Response, SignedIn }
 import server/verbs { Verbs }
 import ../layout
-import ../state { database, State, Viewer }
+import ../state { database, PageStatus, PageSummary, State, Viewer }
 
 pub fn add_routes(edit router: http.Router<Text>) {
+  router.read("GET /books/:book/pages", list)
   router.read("GET /books/:book/pages/:page", show)
+  router.write("POST /books/:book/claims", claim_next)
+  router.write("POST /books/:book/pages/:page/claim", claim_page)
+  router.write("DELETE /books/:book/pages/:page/claim", release)
+  router.write("POST /books/:book/pages/:page/approval", approve)
 }
 
 // `line_break` is the one that follows the cells, if the column ends a paragraph.
 data ColumnView { cells: List<Text>, line_break: Text?, breaks_rule: Bool }
 
-data PageView is Json { number: Int, version: Int, columns: List<ColumnView> }
+data PageView is Json { summary: Flat<PageSummary>, columns: List<ColumnView> }
 
-fn view_of(state: State, viewer: Viewer, number: Int) -> PageView {
-  (format, page) = (state.book(viewer).format, state.page(viewer, number))
+fn view_of(state: State, viewer: Viewer, number: Int, now: Moment) -> PageView {
+  (book, page) = (state.book(viewer), state.page(viewer, number))
   columns = page.columns.map(column => {
     cells = layout.cells_of(column)
     ColumnView {
       cells,
       line_break: column.get(cells.size),
-      breaks_rule: format.is_broken_by(column),
+      breaks_rule: book.format.is_broken_by(column),
     }
   })
 
-  PageView { number, version: page.version, columns }
+  PageView { summary: Flat(state.overview(viewer, now)[number - 1]), columns }
+}
+
+data Wanted is http.Query { status: PageStatus? }
+data PagesView is Json { pages: List<PageSummary> }
+
+fn list(caller: SignedIn<Text>, request: Request, book: Str, wanted: Wanted) -> PagesView {
+  now = Clock.now()
+  pages = database.read(request, state => state.overview(state.viewer(caller, book), now))
+  PagesView { pages: pages.filter(page => wanted.status is none or wanted.status == page.status) }
 }
 
 fn show(caller: SignedIn<Text>, request: Request, book: Str, page: Int) -> PageView {
-  database.read(request, state => view_of(state, state.viewer(caller, book), page))
+  now = Clock.now()
+  database.read(request, state => view_of(state, state.viewer(caller, book), page, now))
+}
+
+fn claim_next(caller: SignedIn<Text>, request: Request, book: Str) -> Response {
+  database.write(request, caller, (state, tx) => {
+    page = state.claim_next(tx, book)
+    http.json_of(200, view_of(state, state.viewer(caller, book), page, tx.now))
+  })
+}
+
+fn claim_page(caller: SignedIn<Text>, request: Request, book: Str, page: Int) -> Response {
+  database.write(request, caller, (state, tx) => {
+    state.claim_page(tx, book, page)
+    http.json_of(200, view_of(state, state.viewer(caller, book), page, tx.now))
+  })
+}
+
+fn release(caller: SignedIn<Text>, request: Request, book: Str, page: Int) -> Response {
+  database.write(request, caller, (state, tx) => {
+    state.release(tx, book, page)
+    http.empty(204)
+  })
+}
+
+data Approval is Json { version: Int }
+
+fn approve(
+  caller: SignedIn<Text>,
+  request: Request,
+  book: Str,
+  page: Int,
+  approval: Approval,
+) -> Response {
+  database.write(request, caller, (state, tx) => {
+    state.approve(tx, book, page, approval.version)
+    http.empty(204)
+  })
 }
