@@ -12,6 +12,7 @@ import server/members
 import server/saved_state
 import ./routes/accounts
 import ./routes/books
+import ./routes/corrections
 import ./routes/pages
 import ./routes/team
 import ./state { database }
@@ -21,6 +22,7 @@ fn add_routes(edit router: http.Router<Text>) {
   books.add_routes(edit router)
   team.add_routes(edit router)
   pages.add_routes(edit router)
+  corrections.add_routes(edit router)
   router.health("/healthz", () => true)
 }
 
@@ -32,7 +34,10 @@ fn main() {
   system.private_file_modes()  // so that this machine's other users can't read what it saves
   host = settings.host("HOST") else "127.0.0.1"
   port = settings.port("PORT") else 8080
-  http_config = http.Config { max_body: 65_536, logged_params: ["book", "member", "page"] }
+  http_config = http.Config {
+    max_body: 65_536,
+    logged_params: ["book", "member", "page", "correction"],
+  }
 
   // Check the settings first, since opening the data may upgrade it, and that can't be undone.
   http_config.validate(host)

@@ -10,11 +10,16 @@ fn with_server(scenario: fn()) { scenarios.run(main, scenario) }
 // here.
 fn set_up_customer(name: Str) -> Customer {
   (editor, proofreader, spare) = (sign_up(name), sign_up("{name}-reader"), sign_up("{name}-spare"))
-  book = "/books/{editor.post("/books", book_json("{name} wrote this, and a few more pages", title: name)).text_at("id")}"
+  book = "/books/{editor.post("/books", book_json("あいうえおかきくけこさし{name}", title: name)).text_at("id")}"
   _ = hire(editor, book, "{name}-reader")
   spare_id = hire(editor, book, "{name}-spare")
   _ = proofreader.post("{book}/claims", "")
   _ = proofreader.post("{book}/pages/1/approval", `{"version":1}`)
+  _ = proofreader.post("{book}/claims", "")
+  _ = proofreader.post(
+    "{book}/pages/2/corrections",
+    `{"version":1,"corrections":[{"column":1,"row":1,"original":"き","replacement":"木"}]}`,
+  )
   _ = proofreader.post("{book}/claims", "")
   Customer {
     people: [editor, proofreader],

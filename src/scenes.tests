@@ -1,5 +1,5 @@
 // Helpers for the tests that run the real server on a simulated network, disk and clock.
-import json
+import json { Json }
 import server/scenarios { Reply, TestClient, anonymous, as_user }
 
 pub fn sign_up(name: Str) -> TestClient {
@@ -53,4 +53,27 @@ pub fn Office.approve(self, reader: TestClient, page: Int, version: Int = 1) -> 
 pub fn Office.statuses(self) -> List<Text> {
   listed = @ed.get("{@book}/pages")
   List.filled_by(listed.int_at("pages.size"), index => listed.text_at("pages.{index}.status"))
+}
+
+pub data Fix is Json { column: Int, row: Int, original: Text, replacement: Text }
+
+pub fn fix(column: Int, row: Int, original: Str, replacement: Str) -> Fix {
+  Fix { column, row, original, replacement }
+}
+
+pub fn Office.send(
+  self,
+  reader: TestClient,
+  page: Int,
+  fixes: List<Fix>,
+  version: Int = 1,
+) -> Reply {
+  body = json.object().put("version", version).put("corrections", fixes).finish()
+  reader.post("{@book}/pages/{page}/corrections", body)
+}
+
+// Ann claims a page and returns it with one correction, whose path is the result.
+pub fn Office.correct(self, page: Int, wanted: Fix) -> Text {
+  version = @claim_page(@ann, page).int_at("version")
+  "{@book}/corrections/{@send(@ann, page, [wanted], version).text_at("ids.0")}"
 }

@@ -1,13 +1,15 @@
 // The stored data, and the rules that every change to it has to follow. The tables are private, so
 // routes reach them only through the methods in this module's parts.
-part access, books, team, pages, claims
+part access, books, team, pages, claims, corrections
 
 import error
 import server/http
 import server/saved_state { Tx }
 import server/store
 import ./characters { Character }
+import ./edits { Span }
 import ./layout { Format, Page }
+import ./places { Place }
 
 pub type Title = Text where not it.is_blank() and it.char_count() <= 200
 
@@ -42,12 +44,27 @@ fn PageRow.holder(self) -> Str? {
   if @review is :claimed(held) { held.holder } else { none }
 }
 
+pub type CorrectionStatus = pending | accepted | rejected | conflict
+
+pub data Correction {
+  author: Text,
+  written_at: Place,
+  original: Text,
+  replacement: Text,
+  note: Text,
+  status: CorrectionStatus = :pending,
+}
+
 // A book's text is kept only in its pages, so the two can't disagree.
 pub type State {
   books: store.Table<Text, Book> = store.Table(),
   // by book and member
   team: store.Table<(Text, Text), Teammate, store.InMemory, TeamIndexes> = store.Table(),
-  pages: store.Table<(Text, Int), PageRow> = store.Table(),  // by book and number, from 1
+  pages: store.Table<(Text, Int), PageRow> = store.Table(),            // by book and number, from 1
+  corrections: store.Table<(Text, Text), Correction> = store.Table(),  // by book and id
+
+  // What each pending correction is about. It's apart from the wording, since it often moves.
+  pending: store.Table<(Text, Text), Span> = store.Table(),
 }
 
 pub State is store.Tables
@@ -59,7 +76,8 @@ pub State is saved_state.Stored {
 
   // These run after every change, and are proved for every route.
   fn rules(before: State, after: State, edit tx: Tx) {
-    State { books, team, pages } = after  // A new table won't compile until it's listed here.
+    // A new table won't compile until it's listed here.
+    State { books, team, pages, corrections, pending } = after
     user = tx.user_id
 
     only_editor = books.all_changes(before.books, (book, _, _) => before.lets_edit(user, book))
@@ -100,10 +118,22 @@ pub State is saved_state.Stored {
     kept_claims_respected =
       tx.keeps_rule("only its holder or the editor ends a live claim", claims_respected)
     proved require kept_claims_respected
+
+    all_anchored = corrections.all_changes(
+      before.corrections,
+      (key, _, _) => after.is_anchored(key),
+    ) and pending.all_changes(before.pending, (key, _, _) => after.is_anchored(key))
+    kept_all_anchored =
+      tx.keeps_rule("a correction has a place in the text exactly while it's pending", all_anchored)
+    proved require kept_all_anchored
   }
 }
 
 // Anyone may begin a new book.
 fn State.lets_edit(self, member: Str, book: Str) -> Bool {
   not @books.has(book) or @team.get((book, member))?.role == :editor
+}
+
+fn State.is_anchored(self, key: (Text, Text)) -> Bool {
+  @pending.has(key) == (@corrections.get(key)?.status == :pending)
 }

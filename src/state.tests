@@ -4,6 +4,7 @@
 const format = Format { rows: 1, columns: 1, may_not_begin: Set(), may_not_end: Set() }
 
 // Ed's book "b", which Ann and Bo proofread. Page 1 is unread, Ann holds 2, and Bo approved 3.
+// Correction "c" is pending.
 fn sample() -> State {
   var state = State {}
   state.books.put("b", Book { title: "猫", format })
@@ -16,6 +17,10 @@ fn sample() -> State {
     state.pages.put(("b", index + 1), PageRow { columns: [["あ"]], version: 1, review })
   }
 
+  written_at = Place { page: 1, column: 1, row: 1 }
+  correction = Correction { author: "ann", written_at, original: "あ", replacement: "い", note: "" }
+  state.corrections.put(("b", "c"), correction)
+  state.pending.put(("b", "c"), Span { start: 0, end: 1 })
   state
 }
 
@@ -60,4 +65,12 @@ test "only its holder or the editor ends a live claim" {
   user = each("ed", "ann", "bo")
   expect is_allowed(user, state => state.mark(2, :unread)) == (user != "bo")
   expect not is_allowed(user, state => state.mark(2, claimed_by("bo")))
+}
+
+test "a correction has a place in the text exactly while it's pending" {
+  expect not is_allowed("ed", state => state.pending.remove(("b", "c")))
+  expect not is_allowed("ed", state => state.pending.put(("b", "d"), Span { start: 0, end: 1 }))
+  expect not is_allowed("ed", state => {
+    _ = state.corrections.update(("b", "c"), correction => { correction.status = :rejected })
+  })
 }

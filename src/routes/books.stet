@@ -37,6 +37,7 @@ data BookView is Json {
   may_not_end: Text,
   revision: Int,
   pages: Int,
+  pending_corrections: Int,
 }
 
 fn view_of(state: State, viewer: Viewer) -> BookView {
@@ -50,6 +51,7 @@ fn view_of(state: State, viewer: Viewer) -> BookView {
     may_not_end: as_text(format.may_not_end),
     revision,
     pages: state.page_count(viewer),
+    pending_corrections: state.pending_count(viewer),
   }
 }
 

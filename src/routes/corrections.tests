@@ -1,0 +1,87 @@
+import server/scenarios
+import ../main
+import ../scenes { Office, fix, open_office, refusal }
+
+with scenarios
+
+// あいう|え\n, then かきく|けこさ, then しす.
+fn with_three_pages(scene: fn(Office)) {
+  scenarios.run(main.main, () => scene(open_office("あいうえ\nかきくけこさしす")))
+}
+
+test "a page that's returned with corrections waits for the editor" {
+  with_three_pages(office => {
+    Office { book, ed, bo, .. } = office
+    path = office.correct(2, fix(2, 1, "けこ", "毛"))
+    expect office.statuses() == ["queued", "corrected", "queued"]
+    for page in [1, 3] { expect bo.post("{book}/claims", "").int_at("number") == page }
+    expect ed.get("{book}/text").body == "あいうえ\nかきくけこさしす"
+
+    shown = ed.get(path)
+    expect shown.text_at("status") == "pending" and shown.text_at("author") == office.ann_id
+    expect shown.text_at("original") == "けこ" and shown.text_at("replacement") == "毛"
+    expect shown.json_at("at") == `{"page":2,"column":2,"row":1}`
+  })
+}
+
+test "a quote may take in a line break, and run over several pages" {
+  with_three_pages(office => {
+    path = office.correct(1, fix(2, 2, "\nかきくけこさし", ""))
+    expect office.ed.get(path).json_at("at") == `{"page":1,"column":2,"row":2}`
+  })
+}
+
+test "one bad correction refuses them all, and the claim is kept" {
+  with_three_pages(office => {
+    _ = office.claim_page(office.ann, 3)
+    bad = [
+      (fix(1, 2, "し", "x"), "422 misquoted"),
+      (fix(1, 2, "すせ", "x"), "422 misquoted"),
+      (fix(2, 1, "し", "x"), "422 misquoted"),
+      (fix(1, 1, "し", "し"), "400 no_change"),
+      (fix(1, 1, "し", "\u{3099}"), "400 unprintable"),
+    ]
+
+    for (wrong, expected) in bad {
+      reply = office.send(office.ann, 3, [fix(1, 1, "し", "死"), wrong])
+      expect refusal(reply) == expected and reply.text_at("field").starts_with("corrections[1]")
+    }
+
+    expect office.send(office.ann, 3, [fix(1, 1, "", "x")]).status() == 400
+    expect office.send(office.ann, 3, []).status() == 400
+    expect office.statuses()[2] == "claimed"
+    expect office.ed.get(office.book).int_at("pending_corrections") == 0
+  })
+}
+
+test "only a page's holder or the editor corrects it" {
+  with_three_pages(office => {
+    fixes = [fix(1, 1, "あ", "亜")]
+    _ = office.claim_page(office.ann, 1)
+    expect refusal(office.send(office.bo, 1, fixes)) == "409 not_held"
+    expect refusal(office.send(office.ann, 1, fixes, version: 2)) == "409 page_changed"
+    expect office.send(office.ed, 1, fixes).status() == 201
+    expect office.statuses()[0] == "claimed"
+  })
+}
+
+test "corrections are listed by status, author and page" {
+  with_three_pages(office => {
+    _ = office.correct(1, fix(1, 1, "あ", "亜"))
+    _ = office.send(office.ed, 2, [fix(1, 1, "か", "蚊"), fix(1, 2, "き", "木")])
+    queries = [
+      ("", 3),
+      ("status=pending", 3),
+      ("status=conflict", 0),
+      ("page=2", 2),
+      ("author={office.ann_id}", 1),
+    ]
+    for (query, count) in queries {
+      expect office.bo.get("{office.book}/corrections?{query}").int_at("corrections.size") == count
+    }
+
+    next = office.bo.get("{office.book}/corrections?limit=2").text_at("next")
+    expect office.bo.get("{office.book}/corrections?from={next}").text_at("corrections.0.original")
+      == "き"
+  })
+}
