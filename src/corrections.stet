@@ -47,14 +47,15 @@ pub fn State.propose(
     id = tx.new_id()
     start = page_start + offset
     @pending.insert((book, id), Span { start, end: start + original.size })
-    @corrections.insert((book, id), Correction {
+    wording = Wording {
       author: tx.user_id,
       written_at: Place { page: number, column, row },
       original: original.join(""),
       replacement: replacement.join(""),
       note,
-    })
+    }
 
+    @corrections.insert((book, id), Correction { wording })
     ids.push(id)
   }
 

@@ -13,6 +13,7 @@ import server/saved_state
 import ./routes/accounts
 import ./routes/books
 import ./routes/corrections
+import ./routes/decisions
 import ./routes/pages
 import ./routes/team
 import ./state { database }
@@ -23,6 +24,7 @@ fn add_routes(edit router: http.Router<Text>) {
   team.add_routes(edit router)
   pages.add_routes(edit router)
   corrections.add_routes(edit router)
+  decisions.add_routes(edit router)
   router.health("/healthz", () => true)
 }
 

@@ -23,7 +23,10 @@ fn set_up_customer(name: Str) -> Customer {
   _ = proofreader.post("{book}/claims", "")
   Customer {
     people: [editor, proofreader],
-    refused: [(proofreader, "POST DELETE /books/:book/team/*")],
+    refused: [
+      (proofreader, "POST DELETE /books/:book/team/*"),
+      (proofreader, "POST /books/:book/corrections/*"),
+    ],
     leavers: [(spare, editor.new_request("DELETE", "{book}/team/{spare_id}", ""))],
   }
 }

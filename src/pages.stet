@@ -3,6 +3,13 @@ part of state
 
 pub fn State.page_count(self, viewer: Viewer) -> Int { @pages.count_under(viewer.book) }
 
+pub fn State.approved_count(self, viewer: Viewer) -> Int {
+  @pages.all()
+    .under(viewer.book)
+    .map(row => row.value().review)
+    .count(review => review is :approved(_))
+}
+
 pub fn State.page(self, viewer: Viewer, number: Int) -> PageRow {
   error.found(@pages.get((viewer.book, number)))
 }

@@ -77,3 +77,7 @@ pub fn Office.correct(self, page: Int, wanted: Fix) -> Text {
   version = @claim_page(@ann, page).int_at("version")
   "{@book}/corrections/{@send(@ann, page, [wanted], version).text_at("ids.0")}"
 }
+
+pub fn Office.accept(self, correction: Str) -> Reply { @ed.post("{correction}/accept", "") }
+
+pub fn Office.text(self) -> Text { @ed.get("{@book}/text").body }

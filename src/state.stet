@@ -1,13 +1,14 @@
 // The stored data, and the rules that every change to it has to follow. The tables are private, so
 // routes reach them only through the methods in this module's parts.
-part access, books, team, pages, claims, corrections
+part access, books, team, pages, claims, corrections, decisions
 
 import error
+import json { Json }
 import server/http
 import server/saved_state { Tx }
 import server/store
 import ./characters { Character }
-import ./edits { Span }
+import ./edits { Edit, Span }
 import ./layout { Format, Page }
 import ./places { Place }
 
@@ -46,14 +47,9 @@ fn PageRow.holder(self) -> Str? {
 
 pub type CorrectionStatus = pending | accepted | rejected | conflict
 
-pub data Correction {
-  author: Text,
-  written_at: Place,
-  original: Text,
-  replacement: Text,
-  note: Text,
-  status: CorrectionStatus = :pending,
-}
+pub data Wording { author: Text, written_at: Place, original: Text, replacement: Text, note: Text }
+
+pub data Correction { wording: Wording, status: CorrectionStatus = :pending }
 
 // A book's text is kept only in its pages, so the two can't disagree.
 pub type State {
@@ -104,6 +100,32 @@ pub State is saved_state.Stored {
       tx.keeps_rule("an approval is its holder's, and is of these very cells", approvals_earned)
     proved require kept_approvals_earned
 
+    undisturbed_kept = pages.all_changes(before.pages, (_, was, now) => {
+      if was is some(earlier) and now is some(page) and earlier.columns == page.columns {
+        earlier.version == page.version
+          and (earlier.review is not :approved(_) or earlier.review == page.review)
+      } else {
+        true
+      }
+    })
+
+    kept_undisturbed =
+      tx.keeps_rule("an unchanged page keeps its version and its approval", undisturbed_kept)
+    proved require kept_undisturbed
+
+    versions_fresh = pages.all_changes(before.pages, ((book, _), was, now) => {
+      if now is some(page)
+          and was?.columns != page.columns
+          and before.books.get(book) is some(earlier) {
+        page.version > earlier.revision and page.version == books.get(book)?.revision
+      } else {
+        true
+      }
+    })
+
+    kept_versions_fresh = tx.keeps_rule("a page that changes gets a new version", versions_fresh)
+    proved require kept_versions_fresh
+
     claims_respected = pages.all_changes(before.pages, ((book, _), was, now) => {
       if was?.review is some(:claimed(held)) and tx.now < held.until and now is some(page) {
         match page.review {
@@ -122,10 +144,29 @@ pub State is saved_state.Stored {
     all_anchored = corrections.all_changes(
       before.corrections,
       (key, _, _) => after.is_anchored(key),
-    ) and pending.all_changes(before.pending, (key, _, _) => after.is_anchored(key))
+    )
+      and pending.all_changes(before.pending, (key, was, now) => {
+        (was is not none and now is not none) or after.is_anchored(key)
+      })
+
     kept_all_anchored =
       tx.keeps_rule("a correction has a place in the text exactly while it's pending", all_anchored)
     proved require kept_all_anchored
+
+    is_kept = corrections.all_changes(before.corrections, ((book, _), was, now) => {
+      was is none or (was?.wording == now?.wording and before.lets_edit(user, book))
+    })
+
+    is_never_revived = pending.all_changes(before.pending, (key, was, _) => {
+      was is not none or not before.corrections.has(key)
+    })
+
+    decided_once = is_kept and is_never_revived
+    kept_decided_once = tx.keeps_rule(
+      "a correction is kept as it was written, and is pending only once",
+      decided_once,
+    )
+    proved require kept_decided_once
   }
 }
 

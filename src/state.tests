@@ -4,7 +4,7 @@
 const format = Format { rows: 1, columns: 1, may_not_begin: Set(), may_not_end: Set() }
 
 // Ed's book "b", which Ann and Bo proofread. Page 1 is unread, Ann holds 2, and Bo approved 3.
-// Correction "c" is pending.
+// Correction "c" is pending, and "d" was accepted.
 fn sample() -> State {
   var state = State {}
   state.books.put("b", Book { title: "猫", format })
@@ -18,8 +18,9 @@ fn sample() -> State {
   }
 
   written_at = Place { page: 1, column: 1, row: 1 }
-  correction = Correction { author: "ann", written_at, original: "あ", replacement: "い", note: "" }
-  state.corrections.put(("b", "c"), correction)
+  wording = Wording { author: "ann", written_at, original: "あ", replacement: "い", note: "" }
+  state.corrections.put(("b", "c"), Correction { wording })
+  state.corrections.put(("b", "d"), Correction { wording, status: :accepted })
   state.pending.put(("b", "c"), Span { start: 0, end: 1 })
   state
 }
@@ -41,8 +42,10 @@ fn is_allowed(user_id: Str, make_edit: fn(edit State)) -> Bool {
 fn State.rewrite(edit self, number: Int) {
   _ = @pages.update(("b", number), page => {
     page.columns = [["ん"]]
-    page.version += 1
+    page.version = 2
   })
+
+  _ = @books.update("b", book => { book.revision = 2 })
 }
 
 test "only a book's editor changes its text, its settings or its team" {
@@ -72,5 +75,38 @@ test "a correction has a place in the text exactly while it's pending" {
   expect not is_allowed("ed", state => state.pending.put(("b", "d"), Span { start: 0, end: 1 }))
   expect not is_allowed("ed", state => {
     _ = state.corrections.update(("b", "c"), correction => { correction.status = :rejected })
+  })
+}
+
+test "an unchanged page keeps its version and its approval" {
+  expect not is_allowed("ed", state => state.mark(3, :unread))
+  expect not is_allowed("ed", state => {
+    _ = state.pages.update(("b", 1), page => { page.version = 2 })
+  })
+}
+
+test "a page that changes gets a new version" {
+  expect not is_allowed("ed", state => {
+    _ = state.pages.update(("b", 1), page => { page.columns = [["ん"]] })
+  })
+
+  expect not is_allowed("ed", state => state.pages.put(("b", 4), PageRow {
+    columns: [["ん"]],
+    version: 1,
+  }))
+}
+
+fn State.reword(edit self, id: Str) {
+  _ = @corrections.update(("b", id), correction => { correction.wording.replacement = "う" })
+}
+
+test "a correction is kept as it was written, and is pending only once" {
+  user = each("ed", "ann")
+  expect is_allowed(user, state => state.settle("b", "c", :rejected)) == (user == "ed")
+  expect not is_allowed(user, state => state.reword("c"))
+  expect not is_allowed(user, state => state.corrections.remove(("b", "d")))
+  expect not is_allowed(user, state => {
+    _ = state.corrections.update(("b", "d"), correction => { correction.status = :pending })
+    state.pending.put(("b", "d"), Span { start: 0, end: 1 })
   })
 }

@@ -37,11 +37,15 @@ data BookView is Json {
   may_not_end: Text,
   revision: Int,
   pages: Int,
+  approved_pages: Int,
   pending_corrections: Int,
+  finished: Bool,
 }
 
 fn view_of(state: State, viewer: Viewer) -> BookView {
   Book { title, format, revision } = state.book(viewer)
+  (pages, approved_pages) = (state.page_count(viewer), state.approved_count(viewer))
+  pending_corrections = state.pending_count(viewer)
   BookView {
     id: viewer.book,
     title,
@@ -50,8 +54,10 @@ fn view_of(state: State, viewer: Viewer) -> BookView {
     may_not_begin: as_text(format.may_not_begin),
     may_not_end: as_text(format.may_not_end),
     revision,
-    pages: state.page_count(viewer),
-    pending_corrections: state.pending_count(viewer),
+    pages,
+    approved_pages,
+    pending_corrections,
+    finished: approved_pages == pages and pending_corrections == 0,
   }
 }
 

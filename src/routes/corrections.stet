@@ -4,7 +4,7 @@ import json { Json }
 import server/http { Request, Response, SignedIn }
 import server/verbs { Verbs }
 import ../places { Place }
-import ../state { database, Correction, CorrectionStatus, Located, Proposal }
+import ../state { database, CorrectionStatus, Located, Proposal, Wording }
 import ./inputs { Limit }
 
 pub fn add_routes(edit router: http.Router<Text>) {
@@ -28,10 +28,10 @@ data CorrectionView is Json {
 }
 
 fn view_of(located: Located) -> CorrectionView {
-  Correction { author, written_at, original, replacement, note, status } = located.correction
+  Wording { author, written_at, original, replacement, note } = located.correction.wording
   CorrectionView {
     id: located.id,
-    status,
+    status: located.correction.status,
     author,
     original,
     replacement,
@@ -97,7 +97,7 @@ data Wanted is http.Query {
 
 fn Wanted.includes(self, located: Located) -> Bool {
   (@status is none or @status == located.correction.status)
-    and (@author is none or @author == located.correction.author)
+    and (@author is none or @author == located.correction.wording.author)
     and (@page is none or @page == located.at?.page)
 }
 

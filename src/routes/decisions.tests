@@ -1,0 +1,135 @@
+import json
+import tasks
+import server/scenarios
+import ../main
+import ../scenes { Office, fix, open_office, refusal }
+
+with scenarios
+
+// あいう|えおか, then きくけ|こ\n, then さしす|せそ.
+const text = "あいうえおかきくけこ\nさしすせそ"
+
+fn with_three_pages(scene: fn(Office)) { scenarios.run(main.main, () => scene(open_office(text))) }
+
+fn approve_all(office: Office) {
+  while office.statuses().has("queued") {
+    page = office.bo.post("{office.book}/claims", "")
+    expect office.approve(office.bo, page.int_at("number"), page.int_at("version")).status() == 204
+  }
+}
+
+// The editor corrects a page that's in its first version, and accepts that.
+fn mend(office: Office, page: Int, wanted: scenes.Fix) -> scenarios.Reply {
+  office.accept(
+    "{office.book}/corrections/{office.send(office.ed, page, [wanted]).text_at("ids.0")}"
+  )
+}
+
+// A page, a correction to it, and the pages that change.
+fn disturbances() -> List<(Int, scenes.Fix, List<Int>)> {
+  [
+    (1, fix(1, 1, "あ", "亜"), [1]),
+    (1, fix(1, 1, "あ", "ああ"), [1, 2]),  // The paragraph's last column takes up the slack.
+    (2, fix(1, 1, "き", "。"), [1, 2]),    // The 。 pulls か off the page before.
+    (2, fix(2, 1, "こ", "こここ"), [2]),
+    (2, fix(2, 1, "こ", "ここここ"), [2, 3, 4]),
+    (3, fix(2, 2, "そ", "そ\n"), [3]),
+  ]
+}
+
+test "only the pages that a correction disturbs are reopened" {
+  with_three_pages(office => {
+    approve_all(office)
+    (page, wanted, changed) = disturbances()[each(0..disturbances().size)]
+    expect mend(office, page, wanted).json_at("changed_pages") == json.encode(copy changed)
+    for index, status in office.statuses() {
+      expect status == if changed.has(index + 1) { "queued" } else { "approved" }
+    }
+  })
+}
+
+test "a book is finished once every page is approved and no correction is pending" {
+  with_three_pages(office => {
+    path = office.correct(2, fix(1, 1, "き", "木"))
+    approve_all(office)
+    _ = office.claim_page(office.bo, 2)
+    _ = office.approve(office.bo, 2)
+    expect office.ed.get(office.book).json_at("finished") == "false"
+    _ = office.accept(path)
+    expect office.ed.get(office.book).int_at("approved_pages") == 2
+    expect office.ed.get(office.book).json_at("finished") == "false"
+    approve_all(office)
+    expect office.ed.get(office.book).json_at("finished") == "true"
+  })
+}
+
+test "a pending correction moves with its characters, or is returned as a conflict" {
+  with_three_pages(office => {
+    later = office.correct(3, fix(1, 1, "さ", "差"))
+    clashing = office.correct(2, fix(1, 1, "きく", "菊"))
+    reflow = mend(office, 1, fix(2, 1, "えおかき", ""))
+    expect clashing.ends_with(reflow.text_at("conflicts.0"))
+      and reflow.int_at("conflicts.size") == 1
+    expect office.ann.get(clashing).text_at("status") == "conflict"
+    expect refusal(office.accept(clashing)) == "409 not_pending"
+    expect office.ann.get(later).json_at("at") == `{"page":2,"column":1,"row":1}`
+    expect office.statuses() == ["queued", "corrected"]
+    expect office.accept(later).status() == 200 and office.text() == "あいうくけこ\n差しすせそ"
+  })
+}
+
+test "a page that changes while it's held has to be read again" {
+  with_three_pages(office => {
+    for page in 2..=3 { _ = office.claim_page(office.bo, page) }
+    _ = mend(office, 1, fix(1, 1, "あ", "ああ"))
+    expect refusal(office.approve(office.bo, 2)) == "409 page_changed"
+    expect office.approve(office.bo, 2, version: 2).status() == 204
+
+    // Page 3 looks as it did, though it's now further into the text.
+    id = office.send(office.bo, 3, [fix(1, 2, "し", "死")]).text_at("ids.0")
+    _ = office.accept("{office.book}/corrections/{id}")
+    expect office.text() == "ああいうえおかきくけこ\nさ死すせそ"
+  })
+}
+
+test "a page that goes and comes back is a new one" {
+  with_three_pages(office => {
+    _ = office.claim_page(office.bo, 3)
+    expect mend(office, 3, fix(1, 1, "さしすせそ", "")).int_at("pages") == 2
+    _ = mend(office, 2, fix(2, 2, "\n", "\nさしすせそ"))
+    expect refusal(office.approve(office.bo, 3)) == "409 not_held"
+    _ = office.claim_page(office.bo, 3)
+    expect refusal(office.approve(office.bo, 3)) == "409 page_changed"
+  })
+}
+
+test "a rejected correction changes nothing, and its page is queued again" {
+  with_three_pages(office => {
+    path = office.correct(1, fix(1, 1, text, ""))
+    for verb in ["accept", "reject"] {
+      expect refusal(office.ann.post("{path}/{verb}", "")) == "403 not_editor"
+    }
+
+    expect refusal(office.accept(path)) == "422 book_empty"
+    expect office.ed.post("{path}/reject", "").status() == 204
+    expect refusal(office.accept(path)) == "409 not_pending"
+    expect office.ed.get(path).text_at("status") == "rejected"
+    expect office.text() == text and office.statuses()[0] == "queued"
+  })
+}
+
+test "an approval that races with a correction never covers the new page" {
+  with_three_pages(office => {
+    path = office.correct(1, fix(1, 1, "あ", "ああ"))
+    _ = office.claim_page(office.bo, 2)
+    _ = simulate(only: [], () => {
+      tasks.map_index(3, i => if i == 0 {
+        office.approve(office.bo, 2)
+      } else {
+        office.accept(path)
+      })
+    })
+
+    expect office.statuses()[1] != "approved" and office.text() == "あ{text}"
+  })
+}
