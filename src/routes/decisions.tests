@@ -133,3 +133,29 @@ test "an approval that races with a correction never covers the new page" {
     expect office.statuses()[1] != "approved" and office.text() == "あ{text}"
   })
 }
+
+// This runs many times, with a crash, a power loss, a full disk or a failed sync at each write.
+test "whatever fails, a correction is made wholly and once, or not at all" {
+  with_three_pages(office => {
+    paths = [office.correct(1, fix(1, 1, "あ", "ああ")), office.correct(3, fix(1, 1, "さ", "差"))]
+    _ = office.claim_page(office.bo, 2)
+    _ = office.approve(office.bo, 2)
+    replies = simulate(() => tasks.map_index(2, index => office.accept(paths[index])))
+
+    is_made = paths.map(path => office.ed.get(path).text_at("status") == "accepted")
+    for index, reply in replies {
+      if reply.end is :status(200) { expect is_made[index] }
+    }
+
+    expect office.text().starts_with("ああ") == is_made[0]
+      and office.text().contains("差") == is_made[1]
+    expect (office.statuses()[1] == "approved") == not is_made[0]
+
+    // An editor who got no reply tries again.
+    for index, path in paths {
+      expect office.accept(path).status() == if is_made[index] { 409 } else { 200 }
+    }
+
+    expect office.text() == "ああいうえおかきくけこ\n差しすせそ"
+  })
+}
