@@ -1,4 +1,4 @@
-// Adding and finding books.
+// Adding, finding and deleting books.
 part of state
 
 const max_books_per_editor = 100
@@ -46,6 +46,16 @@ pub fn State.add_book(edit self, edit tx: Tx, book: Book, pages: [Page]) -> Text
   }
 
   id
+}
+
+pub fn State.delete_book(edit self, tx: Tx, book: Str) {
+  _ = @editor(tx, book)
+  State { books: _, team: _, pages: _, corrections: _, pending: _ } = self  // Each is listed below.
+  @books.remove(book)
+  _ = @team.remove_range(:under(book))
+  _ = @pages.remove_range(:under(book))
+  _ = @corrections.remove_range(:under(book))
+  _ = @pending.remove_range(:under(book))
 }
 
 pub fn State.book(self, viewer: Viewer) -> Book {

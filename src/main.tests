@@ -26,6 +26,7 @@ fn set_up_customer(name: Str) -> Customer {
     refused: [
       (proofreader, "POST DELETE /books/:book/team/*"),
       (proofreader, "POST /books/:book/corrections/*"),
+      (proofreader, "DELETE /books/:book"),
     ],
     leavers: [(spare, editor.new_request("DELETE", "{book}/team/{spare_id}", ""))],
   }

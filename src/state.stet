@@ -154,7 +154,8 @@ pub State is saved_state.Stored {
     proved require kept_all_anchored
 
     is_kept = corrections.all_changes(before.corrections, ((book, _), was, now) => {
-      was is none or (was?.wording == now?.wording and before.lets_edit(user, book))
+      was is none
+        or ((was?.wording == now?.wording or not books.has(book)) and before.lets_edit(user, book))
     })
 
     is_never_revived = pending.all_changes(before.pending, (key, was, _) => {

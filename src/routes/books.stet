@@ -1,4 +1,4 @@
-// Supplying books, and reading them whole.
+// Supplying books, reading them whole and deleting them.
 import json { Json }
 import unicode
 import server/http { Created, Reply, Request, Response, SignedIn }
@@ -12,6 +12,7 @@ const whole_book = http.Options { max_body: 16_000_000, cpu: 5s }
 
 pub fn add_routes(edit router: http.Router<Text>) {
   router.with(whole_book, group => group.write("POST /books", create))
+  router.with(http.Options { cpu: 5s }, group => group.write("DELETE /books/:book", delete))
   router.read("GET /books", list)
   router.read("GET /books/:book", show)
   router.read("GET /books/:book/text", show_text)
@@ -81,6 +82,13 @@ fn create(caller: SignedIn<Text>, request: Request, new: NewBook) -> Response {
   database.write(request, caller, (state, tx) => {
     id = state.add_book(edit tx, Book { title: new.title, format }, pages)
     Created(view_of(state, state.viewer(caller, id))).respond()
+  })
+}
+
+fn delete(caller: SignedIn<Text>, request: Request, book: Str) -> Response {
+  database.write(request, caller, (state, tx) => {
+    state.delete_book(tx, book)
+    http.empty(204)
   })
 }
 

@@ -1,6 +1,6 @@
 import server/scenarios { anonymous, kill, start }
 import ../main
-import ../scenes { add_book, book_json, refusal, sign_up }
+import ../scenes { add_book, book_json, fix, open_office, refusal, sign_up }
 
 with scenarios
 
@@ -51,5 +51,17 @@ test "an editor has at most 100 books, which are listed a part at a time" {
     first = ed.get("/books?limit=70")
     expect first.int_at("books.size") == 70 and first.text_at("books.0.role") == "editor"
     expect ed.get("/books?from={first.text_at("next")}").int_at("books.size") == 30
+  })
+}
+
+test "only its editor deletes a book, and their other books stay" {
+  scenarios.run(main.main, () => {
+    office = open_office("あい")
+    (other, path) = (add_book(office.ed, "う"), office.correct(1, fix(1, 1, "あ", "亜")))
+    expect refusal(office.ann.delete(office.book)) == "403 not_editor"
+    expect office.ed.delete(office.book).status() == 204
+    expect office.ed.get(office.book).status() == 404 and office.ed.get(path).status() == 404
+    expect office.ann.get("/books").int_at("books.size") == 0
+    expect office.ed.get("{other}/text").body == "う"
   })
 }
