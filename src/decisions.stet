@@ -57,8 +57,15 @@ fn State.settle(edit self, book: Str, id: Str, status: CorrectionStatus) {
 
 // Saves the pages that differ from the book's old ones, and returns their numbers.
 fn State.replace_pages(edit self, book: Str, pages: [Page], version: Int) -> List<Int> {
+  claim every index in 0..pages.size { @pages.row((book, index + 1))?.columns == pages[index] }
+  claim every number: Int {
+    if number > pages.size { @pages.row((book, number)) is none }
+  }
+
   var changed = List<Int>()
   for index, columns in pages {
+    invariant every done in 0..index { @pages.row((book, done + 1))?.columns == pages[done] }
+
     key = (book, index + 1)
     if @pages.read(key, page => page.columns == columns) == true { continue }
 
@@ -82,8 +89,14 @@ fn State.replace_pages(edit self, book: Str, pages: [Page], version: Int) -> Lis
 
 // Returns the ids of the corrections that conflict with `accepted`.
 fn State.move_pending(edit self, book: Str, accepted: Edit) -> List<Text> {
+  claim every id: Text { has_followed(old self, self, (book, id), accepted) }
+
   var conflicts = List<Text>()
-  for key in @pending.keys_in(:under(book)) {
+  keys = @pending.keys_in(:under(book))
+  for done, key in keys {
+    invariant every i in 0..done { has_followed(old self, self, keys[i], accepted) }
+    invariant every i in done..keys.size { @pending.row(keys[i]) == old @pending.row(keys[i]) }
+
     span = @pending.get(key) else panic("no key comes twice")
     if span.after(accepted) is some(moved) {
       if moved != span { @pending.put(key, moved) }
@@ -94,4 +107,12 @@ fn State.move_pending(edit self, book: Str, accepted: Edit) -> List<Text> {
   }
 
   conflicts
+}
+
+// If this correction was pending, it has moved with its characters, or else is now a conflict.
+spec fn has_followed(before: State, after: State, key: (Text, Text), accepted: Edit) -> Bool {
+  span = before.pending.row(key) else return true
+  moved = span.after(accepted)
+  after.pending.row(key) == moved
+    and (moved is not none or after.corrections.row(key)?.status == :conflict)
 }
