@@ -2,14 +2,17 @@
 part of state
 
 const max_books_per_editor = 100
-pub const max_characters = 1_000_000
-pub const max_text_bytes = 4_000_000
+
+// Accepting a correction lays the whole book out in one change, which the store stops after about
+// a second. These keep the slowest book to under half of that.
+pub const max_characters = 500_000
+const max_text_bytes = 2_000_000
 const max_pages = 5_000
 
 pub fn too_large() -> error.Error {
   error.new(
     422,
-    "A book may have 1,000,000 characters, 4,000,000 bytes and 5,000 pages.",
+    "A book may have 500,000 characters, 2,000,000 bytes and 5,000 pages.",
     code: "book_too_large",
   )
 }

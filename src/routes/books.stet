@@ -8,7 +8,7 @@ import ../state as stored { database, Book, Role, State, Title, Viewer }
 import ./inputs { Limit }
 
 // There's room for the longest text, even if JSON escapes all of it.
-const whole_book = http.Options { max_body: 16_000_000, cpu: 5s }
+const whole_book = http.Options { max_body: 8_000_000, cpu: 5s }
 
 pub fn add_routes(edit router: http.Router<Text>) {
   router.with(whole_book, group => group.write("POST /books", create))

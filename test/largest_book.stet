@@ -1,0 +1,77 @@
+// Takes the largest book through the built server: real sockets, real files and real time limits.
+import exec
+import json { Json }
+import settings
+import web
+
+data Login is Json { name: Text, password: Text }
+data Joined is Json { token: Text }
+data NewBook is Json { title: Text, text: Text, rows: Int, columns: Int, may_not_begin: Text }
+data Book is Json { id: Text, pages: Int, pending_corrections: Int }
+data Page is Json { number: Int }
+data Fix is Json { column: Int = 1, row: Int = 1, original: Text, replacement: Text }
+data Fixes is Json { version: Int = 1, corrections: List<Fix> }
+data Receipt is Json { ids: List<Text> }
+data Reflow is Json { changed_pages: List<Int>, conflicts: List<Text> }
+
+const sentence = "吾輩は猫である。名前"  // ten characters
+
+// Starts the server, and waits until it says that it's ready.
+fn start() -> exec.Child {
+  program = settings.program("PROGRAM") else panic("PROGRAM isn't set")
+  options = exec.Start { output: :pipe, error: :inherit, overrides: exec.any_environment() }
+  :started(server) = exec.start(program, options) else panic("the server didn't start")
+  if Exec.stream(server, :output)?.next() is none { panic("the server didn't start") }
+  server
+}
+
+fn book_json(text: Str) -> Text {
+  json.encode(NewBook { title: "猫", text, rows: 20, columns: 5, may_not_begin: "。" })
+}
+
+// Returns the first one's id.
+fn correct(api: web.Client, book: Str, page: Int, corrections: List<Fix>) -> Text {
+  body = json.encode(Fixes { corrections })
+  api.post_json<Receipt>("/books/{book}/pages/{page}/corrections", body).ids[0]
+}
+
+fn check_refused(api: web.Client, path: Url, body: Text, status: u16) {
+  result = api.send(path, web.Request { method: "POST", body: :json(body) })
+  if result.status() != status { panic("{path} wasn't refused with {status}") }
+}
+
+fn main() {
+  url = settings.url("URL") else panic("URL isn't set")
+  var api = web.Client { site: web.site(url) }, server = start()
+  login = json.encode(Login { name: "ed", password: "a long password" })
+  api.auth = web.bearer_from_secret(api.post_json<Joined>("/join", login).token, url)
+
+  text = sentence.repeat(50_000)
+  check_refused(api, "/books", book_json("{text}あ"), 422)
+  Book { id: book, pages, .. } = api.post_json<Book>("/books", book_json(text))
+  if pages != 5_000 { panic("it has {pages} pages") }
+  if api.post_json<Page>("/books/{book}/claims", "\{}").number != 1 { panic("page 1 isn't first") }
+
+  // As many pending corrections as are allowed. All but the first are about one character.
+  first = correct(api, book, 1, [Fix { original: "吾", replacement: "" }])
+  late = Fix { original: "吾", replacement: "我" }
+  last = correct(api, book, 5_000, List.filled(199, late))
+  for _ in 0..9 { _ = correct(api, book, 5_000, List.filled(200, late)) }
+  one_more = json.encode(Fixes { corrections: [late] })
+  check_refused(api, "/books/{book}/pages/1/corrections", one_more, 409)
+
+  // This moves every character and every correction.
+  reflow = api.post_json<Reflow>("/books/{book}/corrections/{first}/accept", "\{}")
+  if reflow.changed_pages.size != 5_000 { panic("some pages didn't change") }
+
+  _ = exec.stop(server, :kill, 0s)
+  server = start()
+  conflicts = api.post_json<Reflow>("/books/{book}/corrections/{last}/accept", "\{}").conflicts
+  if conflicts.size != 1_998 { panic("{conflicts.size} corrections conflicted") }
+  expected =
+    sentence.repeat(49_990).trim_prefix("吾") + "我" + sentence.repeat(10).trim_prefix("吾")
+  if api.get("/books/{book}/text").body != expected.bytes { panic("the text is wrong") }
+
+  _ = api.request("/books/{book}", web.Request { method: "DELETE" })
+  if exec.stop(server, :term, 10s) is not :exited(0) { panic("the server didn't stop cleanly") }
+}
