@@ -17,3 +17,22 @@ SPEC.md leaves these open. Each has the answer that the program gives today.
 5. No column overflows, and none is broken at a forbidden character if there's another place to break it.
 6. Two proofreaders never hold the same page.
 7. Only a book's team can see it, and only its editor can change its text.
+
+## Other rules
+- A cell holds one character as a reader sees it, with any variation selector or combining mark. Latin letters and digits take a cell each. There's no ruby, and no digits set across a column.
+- The two lists match a character by its first code point.
+- Text is never normalized. LF and CR LF are line breaks. Any other control character is refused, and so is a combining mark that begins a text, a line or a replacement.
+- A replacement never merges with its neighbors, so two halves of a flag emoji that a correction brings together stay in two cells.
+- A book can't be empty, so a correction that would delete all of it can't be accepted. Nor can one that would make it too large. Either stays pending.
+- A book's page size and lists can't be changed, and it keeps the editor who supplied it. The editor may proofread too.
+- A claim lasts 24 hours, and then the page is queued again. Its holder may still return it until someone else claims it. One person may hold several pages.
+- If a page changes while it's held, its holder keeps it, but has to read the new version before returning it. If the book shrinks past a page, its claim is gone.
+- A page on which a pending correction begins is `corrected`, unless it's held or approved. The queue passes over it until those corrections are decided or move away, but it can be claimed by number.
+- An approved page can't be claimed. The editor can send a correction for any page without a claim, and an approval stands until a correction that changes its page is accepted.
+- A page's corrections are taken all together or not at all. One that changes nothing is refused.
+- A correction names the version of the page that it begins on. Any part of it on later pages is checked only by its quote.
+- A conflict is final. Its author finds it by listing their corrections, and may send it again against the new text.
+- A book is finished when every page is approved and no correction is pending.
+- Any editor may add any member to a team, without asking them. A proofreader who is removed loses their claims, and their approvals and corrections stand.
+- A book has at most 500,000 characters, 2,000,000 bytes and 5,000 pages, of up to 100 columns of up to 100 cells. It has at most 200 people and 50,000 corrections, of which 2,000 may be pending. An editor has at most 100 books.
+- A page is returned with at most 200 corrections, in at most 1 MB. A quote, a replacement, a note and each list have at most 1,000 code points, and a title 200.

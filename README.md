@@ -1,3 +1,83 @@
 # Proofreading vertical pages
 
 An HTTP service that lays out vertical Japanese text for proofreaders to claim by page, and reopens only the pages that a correction disturbs.
+
+    stet build
+    tmp/main
+
+It listens on http://127.0.0.1:8080, and keeps its data in data/. `HOST`, `PORT` and `DATA` change those.
+
+## A first book
+An editor signs up, supplies a book and adds a proofreader:
+
+```sh
+api=http://127.0.0.1:8080
+field() { python3 -c "import json, sys; print(json.load(sys.stdin)$1)"; }
+join() { curl -s $api/join --json '{"name":"'$1'","password":"a long password"}' | field "['token']"; }
+editor="Authorization: Bearer $(join soseki)"
+reader="Authorization: Bearer $(join kiyo)"
+
+book=$api/books/$(curl -s -H "$editor" $api/books --json '{
+  "title": "猫", "text": "吾輩は犬である。\n名前はまだ無い。", "rows": 7, "columns": 2,
+  "may_not_begin": "、。」", "may_not_end": "「"}' | field "['id']")
+curl -s -H "$editor" $book/team --json '{"name":"kiyo"}'
+```
+
+The proofreader claims both pages, corrects the first and approves the second. When the editor accepts the correction, page 1 is queued again, and page 2 keeps its approval:
+
+```sh
+curl -s -H "$reader" -X POST $book/claims
+fix=$(curl -s -H "$reader" $book/pages/1/corrections --json '{"version": 1, "corrections": [
+  {"column": 1, "row": 4, "original": "犬", "replacement": "猫"}]}' | field "['ids'][0]")
+curl -s -H "$reader" -X POST $book/claims
+curl -s -H "$reader" $book/pages/2/approval --json '{"version": 1}'
+
+curl -s -H "$editor" -X POST $book/corrections/$fix/accept
+curl -s -H "$editor" $book/pages
+curl -s -H "$editor" $book/text
+```
+
+## Routes
+`POST /join` and `POST /login` take a `name` and a `password`, and return a bearer `token`, which `POST /logout` ends. `GET /healthz` needs none. Below, … stands for `/books/:book`.
+
+| Route | Who | What it does |
+|-|-|-|
+| `POST /books` | Any member | Lays out `text` with a `title`, `rows` cells to a column and `columns` to a page. `may_not_begin` and `may_not_end` are strings of characters |
+| `GET /books` | Any member | Lists their books |
+| `GET …` | Team | Shows its settings, its progress and whether it's `finished` |
+| `GET …/text` | Team | Returns the current text |
+| `DELETE …` | Editor | Deletes the book |
+| `GET …/team` | Team | Lists the team's ids, names and roles |
+| `POST …/team` | Editor | Adds the member with this `name` as a proofreader |
+| `DELETE …/team/:member` | Editor | Removes a proofreader |
+| `GET …/pages?status=` | Team | Lists the pages, each of which is `queued`, `claimed`, `corrected` or `approved` |
+| `GET …/pages/:page` | Team | Shows a page's `version` and its `columns`, from right to left, each with its `cells` from top to bottom |
+| `POST …/claims` | Team | Claims the first queued page, and shows it |
+| `POST …/pages/:page/claim` | Team | Claims this page, or renews the claim |
+| `DELETE …/pages/:page/claim` | Holder or editor | Gives it back |
+| `POST …/pages/:page/approval` | Holder | Approves the `version` that they read |
+| `POST …/pages/:page/corrections` | Holder or editor | Returns that `version` with `corrections` |
+| `GET …/corrections?status=&author=&page=` | Team | Lists corrections, each of which is `pending`, `accepted`, `rejected` or `conflict` |
+| `GET …/corrections/:id` | Team | Shows one. While it's pending, `at` is where its characters are now |
+| `POST …/corrections/:id/accept` | Editor | Makes it, and returns the `changed_pages` and the ids of any `conflicts` |
+| `POST …/corrections/:id/reject` | Editor | Rejects it |
+
+- Pages, columns and rows count from 1. A column that ends a paragraph has a `line_break`, which is in the row after its last cell.
+- A correction gives a `column` and a `row`, quotes the `original` that begins there, and has a `replacement` and an optional `note`. The quote may run on to later pages. To insert, quote a character beside the gap and repeat it in the replacement.
+- The lists of books and corrections take a `limit`. If there's more, pass their `next` as `from`.
+- A refusal has a code, as in `{"error":"page_changed","message":"…"}`. A write that's repeated with the same `Idempotency-Key` header is done once.
+
+## What's proved, and what's only tested
+The proofs take the store library's word for what its tables do.
+
+| Rule | Proved | Only tested |
+|-|-|-|
+| The pages read as the text | Layout loses, adds and reorders no character. An edit replaces just its own characters. A reflow saves each new page, and leaves none past the end | Cutting text into characters, saving a new book's pages, passing one step's result to the next, and the replies |
+| An approval is of these very cells | For every route: a page is approved only by its holder, and doesn't stay approved if it changes. A changed page gets a new version, and an approval is taken exactly when its holder names the current one | |
+| Only disturbed pages are reopened | For every route: a page whose cells and line breaks are unchanged keeps its approval | Which pages the queue offers |
+| A pending correction stays attached, or conflicts | Moving corrections past an edit leaves each on the same characters, or makes it a conflict exactly if the edit replaces one of them. Two that don't conflict give the same text in either order. For every route: a correction keeps its wording, goes only with its book, and is pending only once | Converting between a cell and an offset, and that accepting moves the others by the edit that it made. Each acceptance also checks its quote against the text at run time |
+| Columns fit, and break well | No column or page overflows. The function that ends a column picks the last allowed break, and a forbidden one only if it has no other | Recognizing line breaks, which breaks the two lists allow, and that a whole book is broken that way |
+| A page has one holder | For every route: a live claim never passes to someone else, and only its holder or the editor ends it | How long a claim lasts |
+| A book is its team's | For every route: only the editor changes the text or the team, or decides a correction | That outsiders can't read or proofread it |
+
+The tests also compare the server with a plain model, race its callers, crash it and fail its disk, and take the largest book through the built program.
