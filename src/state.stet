@@ -113,16 +113,28 @@ pub State is saved_state.Stored {
       tx.keeps_rule("an unchanged page keeps its version and its approval", undisturbed_kept)
     proved require kept_undisturbed
 
-    versions_fresh = pages.all_changes(before.pages, ((book, _), was, now) => {
-      if now is some(page)
-          and was?.columns != page.columns
-          and before.books.get(book) is some(earlier) {
-        page.version > earlier.revision and page.version == books.get(book)?.revision
+    takes_new_revision = pages.all_changes(before.pages, ((book, _), was, now) => {
+      if now is some(page) and was?.columns != page.columns {
+        page.version == books.get(book)?.revision
+          and if before.books.get(book) is some(earlier) {
+            page.version > earlier.revision
+          } else {
+            true
+          }
       } else {
         true
       }
     })
 
+    revisions_rise = books.all_changes(before.books, (_, was, now) => {
+      if was is some(earlier) and now is some(book) {
+        earlier.revision <= book.revision
+      } else {
+        true
+      }
+    })
+
+    versions_fresh = takes_new_revision and revisions_rise
     kept_versions_fresh = tx.keeps_rule("a page that changes gets a new version", versions_fresh)
     proved require kept_versions_fresh
 

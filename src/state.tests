@@ -86,6 +86,12 @@ test "an unchanged page keeps its version and its approval" {
 }
 
 test "a page that changes gets a new version" {
+  expect not is_allowed("ed", state => state.books.put("b", Book {
+    title: "猫",
+    format,
+    revision: 0,
+  }))
+
   expect not is_allowed("ed", state => {
     _ = state.pages.update(("b", 1), page => { page.columns = [["ん"]] })
   })
