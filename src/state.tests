@@ -116,3 +116,9 @@ test "a correction is kept as it was written, and is pending only once" {
     state.pending.put(("b", "d"), Span { start: 0, end: 1 })
   })
 }
+
+test "a book's bytes are limited, however few characters it has" {
+  half = "a".repeat(1_000_000)
+  expect typeset(format, [half, half]).size == 2
+  expect typeset(format, [half, half, "a"]) fails error.Error { status: 422, .. }
+}

@@ -31,3 +31,14 @@ test "only the editor chooses the team, and they stay in it" {
     expect refusal(ed.delete("{book}/team/{editor}")) == "409 is_editor"
   })
 }
+
+test "a team has at most 200 people" {
+  set_time_limit(120s)
+  scenarios.run(main.main, () => {
+    ed = sign_up("ed")
+    book = add_book(ed, "あ")
+    for number in 1..=200 { _ = sign_up("reader{number}") }
+    for number in 1..200 { _ = hire(ed, book, "reader{number}") }
+    expect refusal(ed.post("{book}/team", `{"name":"reader200"}`)) == "409 team_full"
+  })
+}
