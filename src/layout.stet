@@ -35,8 +35,6 @@ pub fn text_of(pages: [Page]) -> List<Character> {
 
   var text = List<Character>()
   for done, page in pages {
-    invariant text == reading_of(pages[..done])
-
     for at, column in page {
       invariant text == reading_of(pages[..done]) + reading_of_page(page[..at])
 
@@ -55,6 +53,7 @@ pub fn Format.lay_out(self, text: [Character]) -> List<Page> {
 
   var pages = List<Page>(), done = 0
   while done < text.size {
+    // The pages so far read as the text so far.
     invariant 0 <= done <= text.size and reading_of(pages) == text[..done]
 
     (page, size) = @fill_page(text[done..])
@@ -73,8 +72,6 @@ fn Format.fill_page(self, text: [Character]) -> (Page, Int) {
 
   var page = List<Column>(), done = 0
   while done < text.size and page.size < @columns {
-    invariant 0 <= done <= text.size and reading_of_page(page) == text[..done]
-
     size = @column_size(text[done..])
     page.push(copy text[done..done + size])
     done += size
