@@ -141,7 +141,7 @@ pub State is saved_state.Stored {
     claims_respected = pages.all_changes(before.pages, ((book, _), was, now) => {
       if was?.review is some(:claimed(held)) and tx.now < held.until and now is some(page) {
         match page.review {
-          :claimed(next) => next.holder == held.holder
+          :claimed(next) => next == held or (next.holder == held.holder and user == held.holder)
           :unread | :approved(_) => user == held.holder or before.lets_edit(user, book)
         }
       } else {
@@ -152,6 +152,18 @@ pub State is saved_state.Stored {
     kept_claims_respected =
       tx.keeps_rule("only its holder or the editor ends a live claim", claims_respected)
     proved require kept_claims_respected
+
+    claims_fair = pages.all_changes(before.pages, ((book, _), was, now) => {
+      if now?.review is some(:claimed(held)) and was?.review != now?.review {
+        held.holder == user and before.team.has((book, user)) and held.until == tx.now + 24h
+      } else {
+        true
+      }
+    })
+
+    kept_claims_fair =
+      tx.keeps_rule("a teammate claims a page for themselves, and for a day", claims_fair)
+    proved require kept_claims_fair
 
     all_anchored = corrections.all_changes(
       before.corrections,

@@ -25,7 +25,9 @@ fn sample() -> State {
   state
 }
 
-fn claimed_by(holder: Str) -> Review { :claimed(Claim { holder, until: Moment.epoch() + 1h }) }
+fn claimed_by(holder: Str, left: Duration = 1h) -> Review {
+  :claimed(Claim { holder, until: Moment.epoch() + left })
+}
 
 fn State.mark(edit self, number: Int, review: Review) {
   _ = @pages.update(("b", number), page => { page.review = review })
@@ -67,7 +69,16 @@ test "an approval is its holder's, and is of these very cells" {
 test "only its holder or the editor ends a live claim" {
   user = each("ed", "ann", "bo")
   expect is_allowed(user, state => state.mark(2, :unread)) == (user != "bo")
-  expect not is_allowed(user, state => state.mark(2, claimed_by("bo")))
+  expect not is_allowed(user, state => state.mark(2, claimed_by("bo", each(1h, 24h))))
+  expect not is_allowed(user, state => state.mark(2, claimed_by("ann", 0s)))
+  expect is_allowed(user, state => state.mark(2, claimed_by("ann", 24h))) == (user == "ann")
+}
+
+test "a teammate claims a page for themselves, and for a day" {
+  expect is_allowed("bo", state => state.mark(1, claimed_by("bo", 24h)))
+  expect not is_allowed("bo", state => state.mark(1, claimed_by("bo", each(23h, 25h))))
+  expect not is_allowed("ed", state => state.mark(1, claimed_by("bo", 24h)))
+  expect not is_allowed("sam", state => state.mark(1, claimed_by("sam", 24h)))
 }
 
 test "a correction has a place in the text exactly while it's pending" {
