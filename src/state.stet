@@ -177,9 +177,38 @@ pub State is saved_state.Stored {
       tx.keeps_rule("a correction has a place in the text exactly while it's pending", all_anchored)
     proved require kept_all_anchored
 
-    is_kept = corrections.all_changes(before.corrections, ((book, _), was, now) => {
-      was is none
-        or ((was?.wording == now?.wording or not books.has(book)) and before.lets_edit(user, book))
+    moves_with_text = pending.all_changes(before.pending, ((book, _), was, now) => {
+      if was is some(earlier) and now is some(span) {
+        span.end - span.start == earlier.end - earlier.start
+          and books.get(book)?.revision != before.books.get(book)?.revision
+      } else {
+        true
+      }
+    })
+
+    kept_moves_with_text = tx.keeps_rule(
+      "a pending correction moves only when the text is revised, and keeps its length",
+      moves_with_text,
+    )
+    proved require kept_moves_with_text
+
+    sent_by_author = corrections.all_changes(before.corrections, ((book, _), was, now) => {
+      if was is none and now is some(correction) {
+        correction.status == :pending
+          and correction.wording.author == user
+          and before.team.has((book, user))
+      } else {
+        true
+      }
+    })
+
+    kept_sent_by_author =
+      tx.keeps_rule("a correction begins as pending, and its author is a teammate", sent_by_author)
+    proved require kept_sent_by_author
+
+    is_kept = corrections.all_changes(before.corrections, (key, was, now) => {
+      is_decision = before.pending.has(key) and was?.wording == now?.wording
+      was is none or ((is_decision or not books.has(key.0)) and before.lets_edit(user, key.0))
     })
 
     is_never_revived = pending.all_changes(before.pending, (key, was, _) => {
@@ -188,7 +217,7 @@ pub State is saved_state.Stored {
 
     decided_once = is_kept and is_never_revived
     kept_decided_once = tx.keeps_rule(
-      "a correction is kept as it was written, and is pending only once",
+      "a correction is kept as it was written, and is decided only once",
       decided_once,
     )
     proved require kept_decided_once

@@ -117,15 +117,37 @@ fn State.reword(edit self, id: Str) {
   _ = @corrections.update(("b", id), correction => { correction.wording.replacement = "う" })
 }
 
-test "a correction is kept as it was written, and is pending only once" {
+test "a correction is kept as it was written, and is decided only once" {
   user = each("ed", "ann")
   expect is_allowed(user, state => state.settle("b", "c", :rejected)) == (user == "ed")
   expect not is_allowed(user, state => state.reword("c"))
   expect not is_allowed(user, state => state.corrections.remove(("b", "d")))
+  expect not is_allowed(user, state => state.settle("b", "d", :rejected))
   expect not is_allowed(user, state => {
     _ = state.corrections.update(("b", "d"), correction => { correction.status = :pending })
     state.pending.put(("b", "d"), Span { start: 0, end: 1 })
   })
+}
+
+test "a pending correction moves only when the text is revised, and keeps its length" {
+  (is_revised, end) = (each(true, false), each(2, 3))
+  expect is_allowed("ed", state => {
+    if is_revised { state.rewrite(1) }
+    state.pending.put(("b", "c"), Span { start: 1, end })
+  }) == (is_revised and end == 2)
+}
+
+fn State.add_correction(edit self, author: Str, status: CorrectionStatus) {
+  wording = @corrections.get(("b", "c"))?.wording else panic("it's in the sample")
+  @corrections.put(("b", "e"), Correction { wording: Wording { ..wording, author }, status })
+  if status == :pending { @pending.put(("b", "e"), Span { start: 0, end: 1 }) }
+}
+
+test "a correction begins as pending, and its author is a teammate" {
+  expect is_allowed("ann", state => state.add_correction("ann", :pending))
+  expect not is_allowed("ann", state => state.add_correction("ann", :accepted))
+  expect not is_allowed("ann", state => state.add_correction("bo", :pending))
+  expect not is_allowed("sam", state => state.add_correction("sam", :pending))
 }
 
 test "a book's bytes are limited, however few characters it has" {
