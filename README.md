@@ -78,6 +78,6 @@ The proofs take the store library's word for what its tables do.
 | A pending correction stays attached, or conflicts | Moving corrections past an edit leaves each on the same characters, or makes it a conflict exactly if the edit replaces one of them. Two that don't conflict give the same text in either order. For every route: a correction keeps its wording, goes only with its book, is decided only once, and moves only when the text is revised | Converting between a cell and an offset, and that accepting moves the others by the edit that it made. Each acceptance also checks its quote against the text at run time |
 | Columns fit, and break well | No column or page overflows. The function that ends a column picks the last allowed break, and a forbidden one only if it has no other | Recognizing line breaks, which breaks the two lists allow, and that a whole book is broken that way |
 | A page has one holder | For every route: a teammate claims a page only for themselves, and for 24 hours. A live claim never passes to someone else, only its holder changes when it lapses, and only they or the editor end it | That a page whose claim has lapsed can be claimed |
-| A book is its team's | For every route: only the editor changes the text or the team, or decides a correction | That outsiders can't read or proofread it |
+| A book is its team's | For every route: only its team claims, approves or corrects a page, and only the editor changes the text or the team, or decides a correction. A book keeps its format and its editor | That outsiders can't read it, or tell from any reply that it exists |
 
 The tests also compare the server with a plain model, race its callers, crash it and fail its disk, and take the largest book through the built program.

@@ -1,8 +1,9 @@
 // These tests run the real server on a simulated network, disk and clock.
 import server/access_test { Customer }
 import server/request_search
-import server/scenarios
-import ./scenes { book_json, hire, sign_up }
+import server/scenarios { anonymous }
+import server/two_worlds
+import ./scenes { Office, add_book, book_json, fix, hire, sign_up }
 
 fn with_server(scenario: fn()) { scenarios.run(main, scenario) }
 
@@ -42,4 +43,30 @@ test "no route shows or changes another team's book" with scenarios {
 test "no sequence of requests breaks a rule" (seed: request_search.Seed) with scenarios {
   set_time_limit(5m)
   request_search.run(with_server, seed, set_up_customer)
+}
+
+// Sam used to proofread the secret book. He has one of his own, on which Ann works too, and which
+// gives each route something that it can succeed on.
+test "nobody outside its team can tell that a book exists, or what's done to it" with scenarios {
+  set_time_limit(5m)
+  two_worlds.run(with_server, worlds => {
+    (ed, ann, sam) = (sign_up("ed"), sign_up("ann"), sign_up("sam"))
+    his_book = add_book(sam, "さしすせそたちつてとなにぬねの")
+    his = Office { book: his_book, ed: sam, ann, bo: sam, ann_id: hire(sam, his_book, "ann") }
+    _ = sam.post("{his.correct(1, fix(1, 1, "さ", "差"))}/reject", "")
+    _ = his.correct(1, fix(1, 2, "し", "死"))
+    for page in 1..=2 { _ = his.claim_page(sam, page) }
+    _ = his.approve(sam, 2)
+
+    _ = worlds.secretly(owner: ed, outsiders: [sam, anonymous()], () => {
+      created = ed.post("/books", book_json("あいうえおかきくけこ", title: "秘密"))
+      book = "/books/{created.text_at("id")}"
+      office = Office { book, ed, ann, bo: ed, ann_id: hire(ed, book, "ann") }
+      _ = office.accept(office.correct(1, fix(1, 1, "あ", "亜")))
+      _ = office.correct(2, fix(1, 1, "き", "木"))
+      _ = office.claim_page(ann, 1)
+      _ = ed.delete("{book}/team/{hire(ed, book, "sam")}")
+      created
+    })
+  })
 }

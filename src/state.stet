@@ -86,6 +86,30 @@ pub State is saved_state.Stored {
       tx.keeps_rule("only a book's editor changes its text, its settings or its team", only_editor)
     proved require kept_only_editor
 
+    same_format = books.all_changes(before.books, (_, was, now) => {
+      was is none or now is none or was?.format == now?.format
+    })
+
+    same_editor = team.all_changes(before.team, ((book, member), was, now) => {
+      match (was?.role == :editor, now?.role == :editor) {
+        (false, true) => member == user and not before.books.has(book)
+        (true, false) => not books.has(book)
+        else => true
+      }
+    })
+
+    stays_as_supplied = same_format and same_editor
+    kept_as_supplied =
+      tx.keeps_rule("a book keeps its format, and the editor who supplied it", stays_as_supplied)
+    proved require kept_as_supplied
+
+    only_team = pages.all_changes(before.pages, ((book, _), _, _) => {
+      before.team.has((book, user)) or not before.books.has(book)
+    })
+
+    kept_only_team = tx.keeps_rule("only a book's team works on its pages", only_team)
+    proved require kept_only_team
+
     approvals_earned = pages.all_changes(before.pages, (_, was, now) => {
       if now is some(page) and page.review is :approved(reader) {
         was is some(earlier)

@@ -59,6 +59,28 @@ test "only a book's editor changes its text, its settings or its team" {
   expect is_allowed(user, state => state.team.remove(("b", "bo"))) == (user == "ed")
 }
 
+test "a book keeps its format, and the editor who supplied it" {
+  expect not is_allowed("ed", state => {
+    _ = state.books.update("b", book => { book.format.rows = 2 })
+  })
+
+  expect not is_allowed("ed", state => state.team.remove(("b", "ed")))
+  editor = Teammate { name: "ann", role: :editor }
+  expect not is_allowed("ed", state => state.team.put(("b", "ann"), editor))
+  user = each("ed", "ann")
+  expect is_allowed(user, state => state.team.put(("new", "ann"), editor)) == (user == "ann")
+}
+
+test "only a book's team works on its pages" {
+  lapsed = claimed_by("ann", 0s)
+  var before = sample(), tx = saved_state.fake_tx(each("bo", "sam"), Moment.epoch())
+  before.mark(2, lapsed)
+  var after = copy before
+  after.mark(2, :unread)
+  saved_state.run_rules(before, after, edit tx)
+  expect (tx.broken_rule is none) == (tx.user_id == "bo")
+}
+
 test "an approval is its holder's, and is of these very cells" {
   expect is_allowed("ann", state => state.mark(2, :approved("ann")))
   expect not is_allowed("ann", state => state.mark(1, :approved("ann")))
