@@ -3,18 +3,31 @@
 // Its text has few kinds of character, so that a correction that slipped would often still match.
 import json { Json }
 import random
-import server/scenarios { kill, start }
+import server/scenarios { Reply, TestClient, kill, start, wait }
 import ./main
-import ./scenes { Office, fix, open_office }
+import ./scenes { Office, fix, open_office, refusal }
 
 data Letter { id: Int, text: Text }
 data Mark { path: Text, about: List<Int>, replacement: List<Text>, status: Text = "pending" }
 
+type Reader = ann | bo
+
+fn Reader.client(self, office: Office) -> TestClient {
+  if self == :ann { office.ann } else { office.bo }
+}
+
+// The version is the one that the reader was shown, and the model only passes it back.
+data Hold { reader: Reader, version: Int, has_changed: Bool = false, has_lapsed: Bool = false }
+
 data Model {
+  rows: Int,
+  columns: Int,
   text: List<Letter> = [],
   next_id: Int = 0,
   marks: List<Mark> = [],
   approved: Map<Int, List<Text>> = Map(),  // what was on each approved page, by its index
+  held: Map<Int, Hold> = Map(),
+  reflows_while_held: Int = 0,  // how often a page changed under its holder
 }
 
 fn Model.letters(edit self, texts: [Text]) -> List<Letter> {
@@ -22,25 +35,28 @@ fn Model.letters(edit self, texts: [Text]) -> List<Letter> {
   List.filled_by(texts.size, index => Letter { id: @next_id - index, text: texts[index] })
 }
 
-// Three cells to a column, and two columns to a page.
 fn Model.pages(self) -> List<List<List<Letter>>> {
   var columns = List<List<Letter>>(), column = List<Letter>()
   for letter in @text {
     column.push(letter)
-    if letter.text == "\n" {
+    if letter.text.ends_with("\n") {
       columns.push(replace(edit column, []))
-    } else if column.size == 4 {
-      good = [3, 2, 1].filter(at => column[at - 1].text != "「" and column[at].text != "。")
-      carried = column.split_off(good.first() else 3)
+    } else if column.size > @rows {
+      good = List
+        .filled_by(@rows, index => index + 1)
+        .filter(at => column[at - 1].text != "「" and not column[at].text.starts_with("。"))
+      carried = column.split_off(good.last() else @rows)
       columns.push(replace(edit column, carried))
     }
   }
 
   if not column.is_empty() { columns.push(column) }
-  columns.chunks(2).map(page => copy page)
+  columns.chunks(@columns).map(page => copy page)
 }
 
-fn joined(letters: [Letter]) -> Text { letters.map(letter => letter.text).join("") }
+fn texts_of(letters: [Letter]) -> List<Text> { letters.map(letter => letter.text) }
+
+fn joined(letters: [Letter]) -> Text { texts_of(letters).join("") }
 
 // The page, column and row of a character.
 fn Model.place_of(self, id: Int) -> (Int, Int, Int) {
@@ -65,6 +81,7 @@ fn Model.decide(edit self, path: Str, status: Str) {
 
 fn Model.accept(edit self, accepted: Mark) {
   var text = List<Letter>()
+  old_pages = @pages()
   added = @letters(accepted.replacement)
   for letter in @text {
     if letter.id == accepted.about[0] { text.extend(added) }
@@ -79,6 +96,26 @@ fn Model.accept(edit self, accepted: Mark) {
 
   pages = @pages()
   @approved.retain((index, seen) => pages.get(index) is some(page) and page.map(joined) == seen)
+  @held.retain((index, _) => index < pages.size)
+  for index in @held.keys() {
+    if pages[index].map(joined) != old_pages[index].map(joined) {
+      @held[index].has_changed = true
+      @reflows_while_held += 1
+    }
+  }
+}
+
+fn Model.statuses(self) -> List<Text> {
+  corrected = @pending().map(mark => @place_of(mark.about[0]).0)
+  List.filled_by(@pages().size, index => if @approved.has(index) {
+    "approved"
+  } else if @held.get(index)?.has_lapsed == false {
+    "claimed"
+  } else if corrected.has(index + 1) {
+    "corrected"
+  } else {
+    "queued"
+  })
 }
 
 table Piece  | text: Str {
@@ -87,13 +124,26 @@ table Piece  | text: Str {
   stop       | "。"
   opening    | "「"
   line_break | "\n"
+  crlf       | "\r\n"
+  stop_form  | "。\u{fe00}"
 }
 
 type Pieces = List<Piece> where it.size <= 8
 type Length = Int where 1 <= it <= 7
 
 // A u8 chooses among whatever there is at the time.
-type Step = propose(u8, Length, Pieces) | accept(u8) | reject(u8) | approve(u8) | crash
+type Step =
+  | propose(u8, Length, Pieces)
+  | accept(u8)
+  | reject(u8)
+  | approve(u8)
+  | hold(Reader, u8)
+  | hold_next(Reader)
+  | approve_held(Reader, u8)
+  | correct_held(Reader, u8)
+  | next_day
+  | crash
+
 type Steps = List<Step> where it.size <= 16
 
 fn Model.propose(edit self, office: Office, at: Int, length: Int, pieces: [Piece]) {
@@ -109,15 +159,77 @@ fn Model.propose(edit self, office: Office, at: Int, length: Int, pieces: [Piece
   @marks.push(Mark { path, about: quoted.map(letter => letter.id), replacement })
 }
 
+fn outcome(reply: Reply) -> Text {
+  if reply.status() < 300 { "done" } else { refusal(reply) }
+}
+
+// Returns whether they got the page.
+fn Model.hold(edit self, office: Office, reader: Reader, index: Int) -> Bool {
+  reply = office.claim_page(reader.client(office), index + 1)
+  expected = if @approved.has(index) {
+    "409 page_approved"
+  } else if @held.get(index) is some(hold) and hold.reader != reader and not hold.has_lapsed {
+    "409 page_claimed"
+  } else {
+    "done"
+  }
+
+  expect outcome(reply) == expected
+  if expected == "done" {
+    @held[index] = Hold { reader, version: reply.int_at("version") }
+  }
+
+  expected == "done"
+}
+
+fn Model.hold_next(edit self, office: Office, reader: Reader) {
+  reply = reader.client(office).post("{office.book}/claims", "")
+  first = @statuses().find("queued")
+  expect outcome(reply) == if first is none { "409 queue_empty" } else { "done" }
+  if first is some(index) {
+    expect reply.int_at("number") == index + 1
+    @held[index] = Hold { reader, version: reply.int_at("version") }
+  }
+}
+
+// Checks the reply to a reader who returned a held page, and says whether it was taken.
+fn Model.hand_back(edit self, reader: Reader, index: Int, reply: Reply) -> Bool {
+  expected = if @held[index].reader != reader {
+    "409 not_held"
+  } else if @held[index].has_changed {
+    "409 page_changed"
+  } else {
+    "done"
+  }
+
+  expect outcome(reply) == expected
+  if expected == "done" { _ = @held.swap_remove(index) }
+  expected == "done"
+}
+
+fn Model.approve_held(edit self, office: Office, reader: Reader, index: Int) {
+  reply = office.approve(reader.client(office), index + 1, @held[index].version)
+  if @hand_back(reader, index, reply) { @approved[index] = @pages()[index].map(joined) }
+}
+
 fn Model.approve(edit self, office: Office, index: Int) {
-  if @approved.has(index) { return }
-  version = office.claim_page(office.ann, index + 1).int_at("version")
-  expect office.approve(office.ann, index + 1, version).status() == 204
-  @approved[index] = @pages()[index].map(joined)
+  if @hold(office, :ann, index) { @approve_held(office, :ann, index) }
+}
+
+// The reader corrects the page's last character, whose offset depends on all that's before it.
+fn Model.correct_held(edit self, office: Office, reader: Reader, index: Int) {
+  letter = @pages()[index].last()?.last() else panic("no page or column is empty")
+  (page, column, row) = @place_of(letter.id)
+  fixes = [fix(column, row, letter.text, "ああ")]
+  reply = office.send(reader.client(office), page, fixes, @held[index].version)
+  if @hand_back(reader, index, reply) {
+    path = "{office.book}/corrections/{reply.text_at("ids.0")}"
+    @marks.push(Mark { path, about: [letter.id], replacement: ["あ", "あ"] })
+  }
 }
 
 fn Model.run(edit self, office: Office, step: Step) {
-  pending = @pending()
+  (pending, held) = (@pending(), @held.keys())
   match step {
     :propose(choice, length, pieces) => @propose(office, Int(choice) % @text.size, length, pieces)
     :accept(choice) => if not pending.is_empty() {
@@ -132,6 +244,18 @@ fn Model.run(edit self, office: Office, step: Step) {
       @decide(mark.path, "rejected")
     }
     :approve(choice) => @approve(office, Int(choice) % @pages().size)
+    :hold(reader, choice) => _ = @hold(office, reader, Int(choice) % @pages().size)
+    :hold_next(reader) => @hold_next(office, reader)
+    :approve_held(reader, choice) => if not held.is_empty() {
+      @approve_held(office, reader, held[Int(choice) % held.size])
+    }
+    :correct_held(reader, choice) => if not held.is_empty() {
+      @correct_held(office, reader, held[Int(choice) % held.size])
+    }
+    :next_day => {
+      wait(24h)
+      for index in held { @held[index].has_lapsed = true }
+    }
     :crash => {
       kill()
       start([])
@@ -139,25 +263,22 @@ fn Model.run(edit self, office: Office, step: Step) {
   }
 }
 
-data ShownColumn is Json { cells: List<Text>, line_break: Text = "" }
+data ShownColumn is Json { cells: List<Text>, line_break: Text? }
+
+fn ShownColumn.characters(self) -> List<Text> {
+  if @line_break is some(ending) { @cells + [ending] } else { @cells }
+}
 
 fn Model.compare(self, office: Office) {
   expect office.text() == joined(@text)
-  (pages, statuses) = (@pages(), office.statuses())
-  expect statuses.size == pages.size
-  corrected = @pending().map(mark => @place_of(mark.about[0]).0)
-  for index, page in pages {
+  expect office.statuses() == @statuses()
+  for index, page in @pages() {
     reply = office.ann.get("{office.book}/pages/{index + 1}")
     shown = json.decode<List<ShownColumn>>(reply.json_at("columns"))
-    expect shown.map(column => column.cells.join("") + column.line_break) == page.map(joined)
-    expect statuses[index]
-      == if @approved.has(index) {
-        "approved"
-      } else if corrected.has(index + 1) {
-        "corrected"
-      } else {
-        "queued"
-      }
+    expect shown.map(column => column.characters()) == page.map(texts_of)
+    for column in shown {
+      expect column.cells.size <= @rows and not column.cells.any(cell => cell.has('\n'))
+    }
   }
 
   for mark in @marks {
@@ -172,13 +293,17 @@ fn Model.compare(self, office: Office) {
 
 with scenarios
 
-// Returns the model as it ended.
-fn run_both(steps: [Step]) -> Model {
-  var model = Model {}
+// Returns the model as it ended. At the start, Bo holds the second page, and the rest are approved
+// apart from the last.
+fn run_both(rows: Int, columns: Int, steps: [Step]) -> Model {
+  var model = Model { rows, columns }
   scenarios.run(main.main, () => {
-    text = "ああああ。あ「あああ\nああああああああ。\nあ"
-    model.text = model.letters(text.char_list().map(character => "{character}"))
-    office = open_office(text)
+    for character in "ああああ。あ「あああ\nああああああああ。\rあ".chars {
+      model.text += model.letters([if character == '\r' { "\r\n" } else { "{character}" }])
+    }
+
+    office = open_office(joined(model.text), rows, columns)
+    _ = model.hold(office, :bo, 1)
     for index in 0..model.pages().size - 1 { model.approve(office, index) }
     for step in steps {
       model.run(office, step)
@@ -189,27 +314,37 @@ fn run_both(steps: [Step]) -> Model {
   model
 }
 
-test "the server agrees with a plain model" (steps: Steps) {
+type Rows = Int where 1 <= it <= 5
+type Columns = Int where 1 <= it <= 3
+
+test "the server agrees with a plain model" (rows: Rows, columns: Columns, steps: Steps) {
   set_time_limit(120s)
-  _ = run_both(steps)
+  _ = run_both(rows, columns, steps)
 }
 
 // Short generated runs seldom have many corrections pending at once.
 test "the server agrees with the model through a long, busy run" {
   set_time_limit(120s)
-  var rng = random.new(each(1, 2, 3)), steps = List<Step>()
-  for _ in 0..100 {
-    choice = u8(rng.below(256))
-    pieces = List.filled_by(rng.below(7), _ => Piece.all[max(0, rng.below(9) - 4)])
-    steps.push(match rng.below(20) {
+  (seed, rows, columns) = each((1, 3, 2), (2, 3, 2), (3, 3, 2), (4, 1, 3), (5, 2, 1), (6, 5, 3))
+  var rng = random.new(seed), steps = List<Step>()
+  for _ in 0..150 {
+    (choice, reader) = (u8(rng.below(256)), Reader.all[rng.below(2)])
+    pieces = List.filled_by(rng.below(7), _ => Piece.all[max(0, rng.below(11) - 4)])
+    steps.push(match rng.below(30) {
       0..=8 => :propose(choice, 1 + rng.below(4), pieces)
       9..=13 => :accept(choice)
       14 => :reject(choice)
       15 => :crash
-      else => :approve(choice)
+      16..=19 => :approve(choice)
+      20..=21 => :hold(reader, choice)
+      22..=23 => :hold_next(reader)
+      24..=26 => :approve_held(reader, choice)
+      27..=28 => :correct_held(reader, choice)
+      else => :next_day
     })
   }
 
-  statuses = run_both(steps).marks.map(mark => mark.status)
-  expect statuses.has("accepted") and statuses.has("conflict")
+  model = run_both(rows, columns, steps)
+  statuses = model.marks.map(mark => mark.status)
+  expect statuses.has("accepted") and statuses.has("conflict") and model.reflows_while_held > 0
 }

@@ -18,9 +18,9 @@ pub fn book_json(text: Str, rows: Int = 3, columns: Int = 2, title: Str = "猫")
     .finish()
 }
 
-// Returns the path of a new book, which has six cells on a page.
-pub fn add_book(editor: TestClient, text: Str) -> Text {
-  "/books/{editor.post("/books", book_json(text)).text_at("id")}"
+// Returns the path of a new book.
+pub fn add_book(editor: TestClient, text: Str, rows: Int = 3, columns: Int = 2) -> Text {
+  "/books/{editor.post("/books", book_json(text, rows, columns)).text_at("id")}"
 }
 
 // Such as "409 page_changed".
@@ -34,9 +34,9 @@ pub fn hire(editor: TestClient, book: Str, name: Str) -> Text {
 // A book, with its editor and its two proofreaders.
 pub data Office { book: Text, ed: TestClient, ann: TestClient, bo: TestClient, ann_id: Text }
 
-pub fn open_office(text: Str) -> Office {
+pub fn open_office(text: Str, rows: Int = 3, columns: Int = 2) -> Office {
   (ed, ann, bo) = (sign_up("ed"), sign_up("ann"), sign_up("bo"))
-  book = add_book(ed, text)
+  book = add_book(ed, text, rows, columns)
   _ = hire(ed, book, "bo")
   Office { book, ed, ann, bo, ann_id: hire(ed, book, "ann") }
 }
