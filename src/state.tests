@@ -177,3 +177,16 @@ test "a book's bytes are limited, however few characters it has" {
   expect typeset(format, [half, half]).size == 2
   expect typeset(format, [half, half, "a"]) fails error.Error { status: 422, .. }
 }
+
+test "a book has at most 50,000 corrections, and a batch that would pass that is refused" {
+  var state = sample(), tx = saved_state.fake_tx("ed", Moment.epoch())
+  decided = state.corrections.get(("b", "d")) else panic("it's in the sample")
+  for number in 3..50_000 { state.corrections.put(("b", "d{number}"), decided) }
+  state.corrections.put(("another book", "d"), decided)
+
+  one = Proposal { column: 1, row: 1, original: ["あ"], replacement: [], note: "" }
+  expect state.propose(edit tx, "b", 1, 1, [one, one]) fails error.Error { status: 409, .. }
+  expect state.propose(edit tx, "b", 1, 1, [one]).size == 1
+  expect state.propose(edit tx, "b", 1, 1, [one]) fails error.Error { status: 409, .. }
+  expect state.corrections.count_under("b") == 50_000
+}

@@ -11,8 +11,9 @@ data Book is Json { id: Text, pages: Int, pending_corrections: Int }
 data Page is Json { number: Int }
 data Fix is Json { column: Int = 1, row: Int = 1, original: Text, replacement: Text }
 data Fixes is Json { version: Int = 1, corrections: List<Fix> }
+data Found is Json { corrections: List<json.RawJson> }
 data Receipt is Json { ids: List<Text> }
-data Reflow is Json { changed_pages: List<Int>, conflicts: List<Text> }
+data Reflow is Json { revision: Int, changed_pages: List<Int>, conflicts: List<Text> }
 
 const sentence = "吾輩は猫である。名前"  // ten characters
 
@@ -30,14 +31,42 @@ fn book_json(text: Str) -> Text {
 }
 
 // Returns the first one's id.
-fn correct(api: web.Client, book: Str, page: Int, corrections: List<Fix>) -> Text {
-  body = json.encode(Fixes { corrections })
+fn correct(
+  api: web.Client,
+  book: Str,
+  page: Int,
+  corrections: List<Fix>,
+  version: Int = 1,
+) -> Text {
+  body = json.encode(Fixes { version, corrections })
   api.post_json<Receipt>("/books/{book}/pages/{page}/corrections", body).ids[0]
 }
 
 fn check_refused(api: web.Client, path: Url, body: Text, status: u16) {
   result = api.send(path, web.Request { method: "POST", body: :json(body) })
   if result.status() != status { panic("{path} wasn't refused with {status}") }
+}
+
+// Gives a short book 50,000 corrections. Each acceptance makes the rest of its 2,000 conflict, so
+// none is pending when one more is refused.
+fn use_up_corrections(api: web.Client) {
+  book = api.post_json<Book>("/books", book_json(sentence)).id
+  var version = 1, original = "吾", replacement = "我"
+  for _ in 0..25 {
+    batch = List.filled(200, Fix { original, replacement })
+    for _ in 0..9 { _ = correct(api, book, 1, batch, version) }
+    id = correct(api, book, 1, batch, version)
+    version = api.post_json<Reflow>("/books/{book}/corrections/{id}/accept", "\{}").revision
+    swap(edit original, edit replacement)
+  }
+
+  one_more = json.encode(Fixes { version, corrections: [Fix { original, replacement }] })
+  check_refused(api, "/books/{book}/pages/1/corrections", one_more, 409)
+
+  // This has to look at every one.
+  pending = api.get_json<Found>("/books/{book}/corrections?status=pending").corrections
+  if not pending.is_empty() { panic("{pending.size} corrections are still pending") }
+  _ = api.request("/books/{book}", web.Request { method: "DELETE" })
 }
 
 fn main() {
@@ -73,5 +102,6 @@ fn main() {
   if api.get("/books/{book}/text").body != expected.bytes { panic("the text is wrong") }
 
   _ = api.request("/books/{book}", web.Request { method: "DELETE" })
+  use_up_corrections(api)
   if exec.stop(server, :term, 10s) is not :exited(0) { panic("the server didn't stop cleanly") }
 }
