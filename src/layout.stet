@@ -1,4 +1,6 @@
 // Flows characters into columns, and columns into pages.
+part typesetting
+
 import ./characters { Character, is_line_break }
 
 pub type Extent = Int where 1 <= it <= 100
@@ -15,20 +17,6 @@ pub type Column = List<Character>
 
 // A page's columns, from right to left.
 pub type Page = List<Column>
-
-// What a reader gets by reading the pages in order.
-pub spec fn reading_of(pages: [Page]) -> [Character] {
-  pages.flat_map(page => reading_of_page(page))
-}
-
-spec fn reading_of_page(page: [Column]) -> [Character] { page.flat_map(column => column) }
-
-// A column has something in it, and no more than its cells and then a line break.
-spec fn fits(column: [Character], rows: Int) -> Bool {
-  column.size >= 1
-    and (column.size <= rows or (column.size == rows + 1 and is_line_break(column[rows])))
-    and every i in 0..column.size - 1 { not is_line_break(column[i]) }
-}
 
 pub fn text_of(pages: [Page]) -> List<Character> {
   claim result == reading_of(pages)
@@ -51,10 +39,15 @@ pub fn Format.lay_out(self, text: [Character]) -> List<Page> {
     1 <= page.size <= @columns and every column in page { fits(column, @rows) }
   }
 
+  claim @sets(text, result)
+
   var pages = List<Page>(), done = 0
   while done < text.size {
     // The pages so far read as the text so far.
     invariant 0 <= done <= text.size and reading_of(pages) == text[..done]
+    invariant every i in 0..pages.size {
+      @begins_with_page(text[start_of_page(pages, i)..], pages[i])
+    }
 
     (page, size) = @fill_page(text[done..])
     pages.push(page)
@@ -69,9 +62,15 @@ fn Format.fill_page(self, text: [Character]) -> (Page, Int) {
   require not text.is_empty()
   claim 1 <= result.1 <= text.size and reading_of_page(result.0) == text[..result.1]
   claim 1 <= result.0.size <= @columns and every column in result.0 { fits(column, @rows) }
+  claim @begins_with_page(text, result.0)
 
   var page = List<Column>(), done = 0
   while done < text.size and page.size < @columns {
+    invariant 0 <= done <= text.size and reading_of_page(page) == text[..done]
+    invariant every i in 0..page.size {
+      @ends_column(text[start_of_column(page, i)..], page[i].size)
+    }
+
     size = @column_size(text[done..])
     page.push(copy text[done..done + size])
     done += size
@@ -84,15 +83,7 @@ fn Format.fill_page(self, text: [Character]) -> (Page, Int) {
 fn Format.column_size(self, text: [Character]) -> Int {
   require not text.is_empty()
   claim 1 <= result <= text.size and fits(text[..result], @rows)
-
-  // Within a paragraph, no better break is passed over, and a bad one is only made in a full column
-  // that has no good one.
-  claim if result < text.size and not is_line_break(text[result - 1]) {
-    @rows < text.size
-      and (every later in result + 1..=@rows { not @may_break(text, later) })
-      and (@may_break(text, result)
-        or (result == @rows and every earlier in 1..result { not @may_break(text, earlier) }))
-  }
+  claim @ends_column(text, result)
 
   // A line break takes no cell, so it still fits after a full column.
   if text.first_items(@rows + 1).find_where(is_line_break) is some(at) { return at + 1 }
@@ -107,6 +98,7 @@ fn Format.column_size(self, text: [Character]) -> Int {
 // Whether one column may end, and the next begin, just before `text[at]`.
 fn Format.may_break(self, text: [Character], at: Int) -> Bool {
   require 0 < at < text.size
+  claim result == @allows_break(text, at)
 
   not is_listed(text[at - 1], @may_not_end) and not is_listed(text[at], @may_not_begin)
 }
@@ -114,6 +106,14 @@ fn Format.may_break(self, text: [Character], at: Int) -> Bool {
 // Whether the column begins or ends with a forbidden character, for want of any other way to set
 // it.
 pub fn Format.is_broken_by(self, column: [Character]) -> Bool {
+  claim if column.size > 0 {
+    count = if ends_line(column[column.size - 1]) { column.size - 1 } else { column.size }
+    result
+      == (count > 0
+        and (begins_with_any(column[0], @may_not_begin)
+          or begins_with_any(column[count - 1], @may_not_end)))
+  }
+
   cells = cells_of(column)
   (cells.first() is some(first) and is_listed(first, @may_not_begin))
     or (cells.last() is some(last) and is_listed(last, @may_not_end))
@@ -121,6 +121,8 @@ pub fn Format.is_broken_by(self, column: [Character]) -> Bool {
 
 // A character is known by its first code point, so that listing 。 covers its variant forms too.
 fn is_listed(character: Str, list: Set<Char>) -> Bool {
+  claim result == begins_with_any(character, list)
+
   character.bytes.decode_char(0) is some((base, _)) and list.has(base)
 }
 

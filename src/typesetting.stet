@@ -1,0 +1,152 @@
+// What it means for a text to be set properly. Only claims use these, and they call none of the
+// code that they judge.
+part of layout
+
+// What a reader gets by reading the pages in order.
+pub spec fn reading_of(pages: [Page]) -> [Character] {
+  pages.flat_map(page => reading_of_page(page))
+}
+
+pub spec fn reading_of_page(page: [Column]) -> [Character] { page.flat_map(column => column) }
+
+// How many characters come before the page, or the column, that has this index.
+pub spec fn start_of_page(pages: [Page], index: Int) -> Int {
+  require 0 <= index <= pages.size
+
+  reading_of(pages[..index]).size
+}
+
+pub spec fn start_of_column(page: [Column], index: Int) -> Int {
+  require 0 <= index <= page.size
+
+  reading_of_page(page[..index]).size
+}
+
+// Whether these pages are the text, set in this format.
+pub spec fn Format.sets(self, text: [Character], pages: [Page]) -> Bool {
+  reading_of(pages) == text and every i in 0..pages.size {
+    start_of_page(pages, i) <= text.size
+      and @begins_with_page(text[start_of_page(pages, i)..], pages[i])
+  }
+}
+
+// A page has all its columns, unless the text runs out, and each of them ends where it should.
+spec fn Format.begins_with_page(self, text: [Character], page: [Column]) -> Bool {
+  1 <= page.size <= @columns
+    and (page.size == @columns or reading_of_page(page).size == text.size)
+    and every i in 0..page.size {
+      start_of_column(page, i) <= text.size
+        and @ends_column(text[start_of_column(page, i)..], page[i].size)
+    }
+}
+
+// Whether the column that `text` begins with should have `size` characters. It takes the rest of
+// its paragraph if that fits. Otherwise it ends at the last break that's allowed, or is filled if
+// none is.
+spec fn Format.ends_column(self, text: [Character], size: Int) -> Bool {
+  if not 1 <= size <= text.size or not fits(text[..size], @rows) { return false }
+  if size == text.size or ends_line(text[size - 1]) { return true }
+  @rows < text.size
+    and (every i in 0..=@rows { not ends_line(text[i]) })
+    and (every later in size + 1..=@rows { not @allows_break(text, later) })
+    and (@allows_break(text, size)
+      or (size == @rows and every earlier in 1..size { not @allows_break(text, earlier) }))
+}
+
+// A column has something in it, and no more than its cells and then a line break.
+spec fn fits(column: [Character], rows: Int) -> Bool {
+  column.size >= 1
+    and (column.size <= rows or (column.size == rows + 1 and ends_line(column[rows])))
+    and every i in 0..column.size - 1 { not ends_line(column[i]) }
+}
+
+// LF, or CR LF.
+spec fn ends_line(character: [u8]) -> Bool { character == [10] or character == [13, 10] }
+
+// Whether the two lists let a column end just before `text[at]`.
+spec fn Format.allows_break(self, text: [Character], at: Int) -> Bool {
+  require 0 < at < text.size
+
+  not begins_with_any(text[at - 1], @may_not_end) and not begins_with_any(text[at], @may_not_begin)
+}
+
+spec fn begins_with_any(character: [u8], list: Set<Char>) -> Bool {
+  utf8_chars(character).first() is some(first) and any listed in list { Int(listed) == first }
+}
+
+// `sets` leaves nothing open: there's only one way to set a run of characters.
+pub proof fn Format.has_one_layout(self, text: [Character], a: [Page], b: [Page]) {
+  require @sets(text, a), @sets(text, b)
+  claim a == b
+
+  @pages_agree(text, a, b, min(a.size, b.size))
+  if a.size < b.size {
+    prove start_of_page(b, a.size) == text.size
+    prove b[a.size][0].size == 0
+  }
+
+  if b.size < a.size {
+    prove start_of_page(a, b.size) == text.size
+    prove a[b.size][0].size == 0
+  }
+}
+
+proof fn Format.pages_agree(self, text: [Character], a: [Page], b: [Page], count: Int) {
+  require @sets(text, a), @sets(text, b), 0 <= count <= min(a.size, b.size)
+  claim a[..count] == b[..count]
+  decreases count
+
+  if count == 0 { return }
+  last = count - 1
+  @pages_agree(text, a, b, last)
+  page_is_excerpt(a, last)
+  page_is_excerpt(b, last)
+  @has_one_page(text[start_of_page(a, last)..], a[last], b[last])
+}
+
+proof fn Format.has_one_page(self, text: [Character], a: [Column], b: [Column]) {
+  require @begins_with_page(text, a), @begins_with_page(text, b)
+  require reading_of_page(a).is_prefix_of(text), reading_of_page(b).is_prefix_of(text)
+  claim a == b
+
+  @columns_agree(text, a, b, min(a.size, b.size))
+  if a.size < b.size { prove start_of_column(b, a.size) == text.size }
+  if b.size < a.size { prove start_of_column(a, b.size) == text.size }
+}
+
+proof fn Format.columns_agree(self, text: [Character], a: [Column], b: [Column], count: Int) {
+  require @begins_with_page(text, a), @begins_with_page(text, b)
+  require reading_of_page(a).is_prefix_of(text), reading_of_page(b).is_prefix_of(text)
+  require 0 <= count <= min(a.size, b.size)
+  claim a[..count] == b[..count]
+  decreases count
+
+  if count == 0 { return }
+  last = count - 1
+  @columns_agree(text, a, b, last)
+  column_is_excerpt(a, last)
+  column_is_excerpt(b, last)
+  @has_one_column(text[start_of_column(a, last)..], a[last].size, b[last].size)
+  prove a[last] == b[last]
+}
+
+proof fn Format.has_one_column(self, text: [Character], a: Int, b: Int) {
+  require @ends_column(text, a), @ends_column(text, b)
+  claim a == b
+}
+
+// A page has the run of the text that begins at its start, and so has a column.
+pub proof fn page_is_excerpt(pages: [Page], index: Int) {
+  require 0 <= index < pages.size
+  claim reading_of(pages)
+    == reading_of(pages[..index]) + reading_of_page(pages[index]) + reading_of(pages[index + 1..])
+  claim start_of_page(pages, index + 1)
+    == start_of_page(pages, index) + reading_of_page(pages[index]).size
+}
+
+pub proof fn column_is_excerpt(page: [Column], index: Int) {
+  require 0 <= index < page.size
+  claim reading_of_page(page)
+    == reading_of_page(page[..index]) + page[index] + reading_of_page(page[index + 1..])
+  claim start_of_column(page, index + 1) == start_of_column(page, index) + page[index].size
+}
