@@ -75,7 +75,7 @@ The proofs take the store library's word for what its tables do.
 | The pages read as the text | Layout loses, adds and reorders no character. An edit replaces just its own characters. A reflow saves each new page, and leaves none past the end | Cutting text into characters, saving a new book's pages, passing one step's result to the next, and the replies |
 | An approval is of these very cells | For every route: a page is approved only by its holder, and doesn't stay approved if it changes. A changed page gets a new version, and an approval is taken exactly when its holder names the current one | |
 | Only disturbed pages are reopened | For every route: a page whose cells and line breaks are unchanged keeps its approval | Which pages the queue offers |
-| A pending correction stays attached, or conflicts | Moving corrections past an edit leaves each on the same characters, or makes it a conflict exactly if the edit replaces one of them. Two that don't conflict give the same text in either order. For every route: a correction keeps its wording, goes only with its book, is decided only once, and moves only when the text is revised | Converting between a cell and an offset, and that accepting moves the others by the edit that it made. Each acceptance also checks its quote against the text at run time |
+| A pending correction stays attached, or conflicts | Moving corrections past an edit leaves each on the same characters, or makes it a conflict exactly if the edit replaces one of them. Two that don't conflict give the same text in either order. On a page, a cell converts to the offset of its own character, and back to that cell. For every route: a correction keeps its wording, goes only with its book, is decided only once, and moves only when the text is revised | That accepting moves the others by the edit that it made. Each acceptance also checks its quote against the text at run time |
 | Columns fit, and break well | No column or page overflows, and only the last page has columns to spare. A column takes the rest of its paragraph if that fits. Otherwise it ends at the last break that the two lists allow, or is filled if they allow none. Those rules leave just one layout for a text. `breaks_rule` is worked out as true exactly when a column begins or ends with a forbidden character | That a book's saved pages are that layout |
 | A page has one holder | For every route: a teammate claims a page only for themselves, and for 24 hours. A live claim never passes to someone else, only its holder changes when it lapses, and only they or the editor end it | That a page whose claim has lapsed can be claimed |
 | A book is its team's | For every route: only its team claims, approves or corrects a page, and only the editor changes the text or the team, or decides a correction. A book keeps its format and its editor | That outsiders can't read it, or tell from any reply that it exists |
