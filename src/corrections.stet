@@ -78,6 +78,8 @@ pub fn State.pending_count(self, viewer: Viewer) -> Int { @pending.count_under(v
 pub data Located { id: Text, correction: Correction, at: Place? }
 
 pub fn State.correction(self, viewer: Viewer, id: Str) -> Located {
+  claim if succeeds and @is_in_order(viewer.book) { @is_located(viewer.book, id, result) }
+
   @locate(viewer, @page_starts(viewer), id, error.found(@corrections.get((viewer.book, id))))
 }
 
@@ -97,6 +99,22 @@ pub fn State.corrections_where(
 }
 
 fn State.locate(self, viewer: Viewer, starts: [Int], id: Str, correction: Correction) -> Located {
+  claim if @is_in_order(viewer.book)
+      and are_starts_of(@pages_of(viewer.book), starts)
+      and @corrections.row((viewer.book, id)) == correction {
+    @is_located(viewer.book, id, result)
+  }
+
   at = @pending.get((viewer.book, id)).map(span => @place_of(viewer, starts, span.start))
   Located { id, correction, at }
+}
+
+// It's that correction, and has a place exactly if it's pending: the cell where its span begins.
+spec fn State.is_located(self, book: Str, id: Str, located: Located) -> Bool {
+  located.id == id
+    and @corrections.row((book, id)) == located.correction
+    and match @pending.row((book, id)) {
+      some(span) => located.at is some(place) and place.offset(@pages_of(book)) == span.start
+      none => located.at is none
+    }
 }

@@ -16,20 +16,61 @@ pub fn State.page(self, viewer: Viewer, number: Int) -> PageRow {
 
 // The book's current text.
 pub fn State.text(self, viewer: Viewer) -> Text {
+  spec pages = @pages_of(viewer.book)
+  claim if @is_in_order(viewer.book) { result == @text_of(viewer.book).join("") }
+
   var text = ""
+  spec var done = 0
   for row in @pages.all().under(viewer.book) {
-    for column in row.value().columns {
-      for character in column { text.add(character) }
+    invariant if @is_in_order(viewer.book) {
+      are_left(_rest.rows_left(), viewer.book, done, pages.size)
+        and text == reading_of(pages[..done]).join("")
     }
+
+    spec before = text
+    columns = row.value().columns
+    prove if @is_in_order(viewer.book) { row.key().1 == done + 1 and columns == pages[done] }
+    for at, column in columns {
+      invariant text == before + reading_of_page(columns[..at]).join("")
+
+      spec earlier = text
+      for i, character in column {
+        invariant text == earlier + column[..i].join("")
+
+        text.add(character)
+      }
+
+      proof joins_in_turn(reading_of_page(columns[..at]), column)
+    }
+
+    proof if @is_in_order(viewer.book) {
+      joins_in_turn(reading_of(pages[..done]), reading_of_page(columns))
+    }
+
+    spec done += 1
   }
 
+  prove if @is_in_order(viewer.book) { done == pages.size }
+  prove if @is_in_order(viewer.book) { pages[..done] == pages }
   text
 }
 
 // The offset in the text at which each page begins, and then the text's size.
 fn State.page_starts(self, viewer: Viewer) -> List<Int> {
+  spec pages = @pages_of(viewer.book)
+  claim if @is_in_order(viewer.book) { are_starts_of(pages, result) }
+
   var starts: List<Int> = [0], size = 0
   for row in @pages.all().under(viewer.book) {
+    invariant starts.size >= 1
+    invariant if @is_in_order(viewer.book) {
+      are_left(_rest.rows_left(), viewer.book, starts.size - 1, pages.size)
+        and size == starts[starts.size - 1]
+        and every i in 0..starts.size { starts[i] == start_of_page(pages, i) }
+    }
+
+    prove if @is_in_order(viewer.book) { row.key().1 == starts.size }
+    prove if @is_in_order(viewer.book) { row.value().columns == pages[starts.size - 1] }
     size += places.size_of(row.value().columns)
     starts.push(size)
   }
@@ -37,10 +78,20 @@ fn State.page_starts(self, viewer: Viewer) -> List<Int> {
   starts
 }
 
+spec fn are_starts_of(pages: [Page], starts: [Int]) -> Bool {
+  starts.size == pages.size + 1
+    and every i in 0..starts.size { starts[i] == start_of_page(pages, i) }
+}
+
 // The number of the page that has this offset.
 fn page_at(starts: [Int], offset: Int) -> Int { starts.partition_point(start => start <= offset) }
 
 fn State.place_of(self, viewer: Viewer, starts: [Int], offset: Int) -> Place {
+  spec pages = @pages_of(viewer.book)
+  claim if @is_in_order(viewer.book) and are_starts_of(pages, starts) {
+    result.offset(pages) == offset
+  }
+
   number = page_at(starts, offset)
   @pages.read((viewer.book, number), page => {
     places.place_in(number, page.columns, offset - starts[number - 1])
@@ -49,15 +100,57 @@ fn State.place_of(self, viewer: Viewer, starts: [Int], offset: Int) -> Place {
 
 // `count` characters, beginning `offset` into a page. There are fewer if the book ends first.
 fn State.excerpt(self, viewer: Viewer, number: Int, offset: Int, count: Int) -> List<Character> {
+  require offset >= 0, count >= 0
+  spec pages = @pages_of(viewer.book)
+  spec is_known = @is_in_order(viewer.book) and 1 <= number <= pages.size
+  spec rest = if is_known { reading_of(pages[number - 1..]) } else { [] }
+  claim if is_known {
+    result == rest[min(offset, rest.size)..min(offset + count, rest.size)]
+  }
+
   var found = List<Character>(), position = 0
+  spec var done = number - 1
   for row in @pages.all().under(viewer.book).from((viewer.book, number)) {
-    for column in row.value().columns {
-      for character in column {
+    invariant found.size <= count and position >= 0
+    invariant if is_known {
+      done >= number - 1
+        and are_left(_rest.rows_left(), viewer.book, done, pages.size)
+        and position == start_of_page(pages[number - 1..], done - number + 1)
+        and position <= rest.size
+        and found == rest[min(offset, position)..position]
+    }
+
+    columns = row.value().columns
+    spec page_start = position
+    prove if is_known { row.key().1 == done + 1 and columns == pages[done] }
+    proof if is_known {
+      layout.page_is_excerpt(pages[number - 1..], done - number + 1)
+    }
+
+    prove if is_known {
+      rest[page_start..page_start + reading_of_page(columns).size] == reading_of_page(columns)
+    }
+
+    for at, column in columns {
+      invariant found.size <= count and position == page_start + layout.start_of_column(columns, at)
+      invariant if is_known {
+        position <= rest.size and found == rest[min(offset, position)..position]
+      }
+
+      spec column_start = position
+      proof layout.column_is_excerpt(columns, at)
+      prove if is_known { rest[column_start..column_start + column.size] == column }
+      for i, character in column {
+        invariant found.size <= count and position == column_start + i
+        invariant if is_known { found == rest[min(offset, position)..position] }
+
         if found.size == count { return found }
         if position >= offset { found.push(character) }
         position += 1
       }
     }
+
+    spec done += 1
   }
 
   found

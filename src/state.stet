@@ -1,6 +1,6 @@
 // The stored data, and the rules that every change to it has to follow. The tables are private, so
 // routes reach them only through the methods in this module's parts.
-part access, books, team, pages, claims, corrections, decisions
+part access, books, team, pages, claims, corrections, decisions, soundness
 
 import error
 import json { Json }
@@ -9,7 +9,7 @@ import server/saved_state { Tx }
 import server/store
 import ./characters { Character }
 import ./edits { Edit, Span }
-import ./layout { Format, Page }
+import ./layout { Format, Page, reading_of, reading_of_page, start_of_page }
 import ./places { Place }
 
 pub type Title = Text where not it.is_blank() and it.char_count() <= 200
