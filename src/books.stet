@@ -19,7 +19,8 @@ pub fn too_large() -> error.Error {
 
 // Lays out a book's whole text, or fails if the book would be empty or too large.
 pub fn typeset(format: Format, text: [Character]) -> List<Page> {
-  claim if succeeds { layout.reading_of(result) == text }
+  claim if succeeds { format.sets(text, result) and 1 <= result.size <= max_pages }
+  claim if fails { is_out_of_bounds(format, text) }
 
   if text.is_empty() {
     fail error.new(422, "A book can't be empty.", code: "book_empty")
@@ -32,6 +33,12 @@ pub fn typeset(format: Format, text: [Character]) -> List<Page> {
   pages = format.lay_out(text)
   if pages.size > max_pages { fail too_large() }
   pages
+}
+
+spec fn is_out_of_bounds(format: Format, text: [Character]) -> Bool {
+  not 1 <= text.size <= 500_000
+    or text.sum(character => character.size) > 2_000_000
+    or any pages: List<Page> { format.sets(text, pages) and pages.size > 5_000 }
 }
 
 // Returns the new book's id. Whoever adds it is its editor.

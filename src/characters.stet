@@ -12,8 +12,14 @@ pub fn is_line_break(character: Str) -> Bool { character == "\n" or character ==
 // Fails if the text has something that can't be set in a cell. Text is never normalized, since
 // proofreaders have to see the exact form of each character.
 pub fn split(text: Str) -> List<Character> {
+  claim if succeeds { result.join("") == text }
+
   var characters = List<Character>(), starts_line = true
-  for character in unicode.graphemes(text) {
+  var graphemes = unicode.graphemes(text)
+  while not graphemes.rest.is_empty() {
+    invariant characters.join("") + graphemes.rest == text
+
+    character = graphemes.next() else panic("any text begins with a grapheme")
     if character.has_controls() and not is_line_break(character) {
       fail Unprintable.control_character
     }

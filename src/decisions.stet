@@ -16,6 +16,37 @@ pub fn State.reject(edit self, tx: Tx, book: Str, id: Str) {
 
 // Makes the correction, flows the text again, and moves the other pending corrections along.
 pub fn State.accept(edit self, tx: Tx, book: Str, id: Str) -> Reflow {
+  claim if succeeds and (old self).is_sound(book) {
+    @is_sound(book) and any accepted: Edit { was_accepted(old self, self, book, id, accepted) }
+  }
+
+  // It's refused only if it isn't theirs to accept, or the book would be empty or too large.
+  claim if fails and (old self).is_sound(book) {
+    old @team.row((book, tx.user_id))?.role != :editor
+      or old @pending.row((book, id)) is none
+      or any wanted: Edit {
+        (old self).asks_for(book, id, wanted)
+          and old @books.row(book) is some(saved)
+          and is_out_of_bounds(saved.format, wanted.outcome((old self).text_of(book)))
+      }
+  }
+
+  // The reply names just the pages that changed, and the corrections that now conflict.
+  claim if succeeds {
+    every number in 1..=result.pages {
+      result.changed_pages.has(number)
+        == (@pages.row((book, number))?.columns != old @pages.row((book, number))?.columns)
+    }
+  }
+
+  claim if succeeds {
+    every other: Text {
+      result.conflicts.has(other)
+        == (other != id and old @pending.has((book, other)) and not @pending.has((book, other)))
+    }
+  }
+
+  spec before = self
   viewer = @editor(tx, book)
   span = @pending_span(viewer, id)
   wording = @corrections.get((book, id))?.wording else panic("a pending correction has its wording")
@@ -25,7 +56,11 @@ pub fn State.accept(edit self, tx: Tx, book: Str, id: Str) -> Reflow {
 
   accepted = Edit { span, replacement }
 
-  text = layout.text_of(@pages.all().under(book).map(row => row.value().columns))
+  text = layout.text_of(@all_pages(book))
+  prove if before.is_sound(book) { before.asks_for(book, id, accepted) }
+
+  // The test below can only fail on a book that wasn't sound.
+  prove if before.is_sound(book) { text[span.start..span.end].join("") == wording.original }
   if text[span.start..span.end].join("") != wording.original {
     panic("a pending correction stays on the characters that it quotes")
   }
@@ -37,6 +72,16 @@ pub fn State.accept(edit self, tx: Tx, book: Str, id: Str) -> Reflow {
   changed_pages = @replace_pages(book, pages, revised.revision)
   @settle(book, id, :accepted)
   conflicts = @move_pending(book, accepted)
+  proof if before.is_sound(book) {
+    @reads_as(book, pages)
+    prove was_accepted(before, self, book, id, accepted)
+    prove every other: Text { @is_attached(book, other, @text_of(book)) } by {
+      if other != id {
+        follower_is_attached(before, self, book, other, before.text_of(book), accepted)
+      }
+    }
+  }
+
   Reflow { revision: revised.revision, pages: pages.size, changed_pages, conflicts }
 }
 
@@ -62,9 +107,27 @@ fn State.replace_pages(edit self, book: Str, pages: [Page], version: Int) -> Lis
     if number > pages.size { @pages.row((book, number)) is none }
   }
 
+  claim every key: (Text, Int) {
+    if key.0 != book or key.1 < 1 { @pages.row(key) == old @pages.row(key) }
+  }
+
+  claim every number: Int {
+    result.has(number)
+      == (1 <= number <= pages.size
+        and old @pages.row((book, number))?.columns != pages[number - 1])
+  }
+
   var changed = List<Int>()
   for index, columns in pages {
     invariant every done in 0..index { @pages.row((book, done + 1))?.columns == pages[done] }
+    invariant every number: Int {
+      changed.has(number)
+        == (1 <= number <= index and old @pages.row((book, number))?.columns != pages[number - 1])
+    }
+
+    invariant every number: Int {
+      if number > index { @pages.row((book, number)) == old @pages.row((book, number)) }
+    }
 
     key = (book, index + 1)
     if @pages.read(key, page => page.columns == columns) == true { continue }
@@ -90,12 +153,23 @@ fn State.replace_pages(edit self, book: Str, pages: [Page], version: Int) -> Lis
 // Returns the ids of the corrections that conflict with `accepted`.
 fn State.move_pending(edit self, book: Str, accepted: Edit) -> List<Text> {
   claim every id: Text { has_followed(old self, self, (book, id), accepted) }
+  claim every key: (Text, Text) { key.0 == book or is_untouched(old self, self, key) }
+  claim every id: Text {
+    result.has(id) == (old @pending.has((book, id)) and not @pending.has((book, id)))
+  }
 
   var conflicts = List<Text>()
   keys = @pending.keys_in(:under(book))
   for done, key in keys {
     invariant every i in 0..done { has_followed(old self, self, keys[i], accepted) }
-    invariant every i in done..keys.size { @pending.row(keys[i]) == old @pending.row(keys[i]) }
+    invariant every i in done..keys.size { is_untouched(old self, self, keys[i]) }
+    invariant every id: Text {
+      conflicts.has(id) == (old @pending.has((book, id)) and not @pending.has((book, id)))
+    }
+
+    invariant every other: (Text, Text) {
+      if other.0 != book or old @pending.row(other) is none { is_untouched(old self, self, other) }
+    }
 
     span = @pending.get(key) else panic("no key comes twice")
     if span.after(accepted) is some(moved) {
@@ -107,12 +181,4 @@ fn State.move_pending(edit self, book: Str, accepted: Edit) -> List<Text> {
   }
 
   conflicts
-}
-
-// If this correction was pending, it has moved with its characters, or else is now a conflict.
-spec fn has_followed(before: State, after: State, key: (Text, Text), accepted: Edit) -> Bool {
-  span = before.pending.row(key) else return true
-  moved = span.after(accepted)
-  after.pending.row(key) == moved
-    and (moved is not none or after.corrections.row(key)?.status == :conflict)
 }

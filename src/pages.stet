@@ -14,6 +14,24 @@ pub fn State.page(self, viewer: Viewer, number: Int) -> PageRow {
   error.found(@pages.get((viewer.book, number)))
 }
 
+fn State.all_pages(self, book: Str) -> List<Page> {
+  spec pages = @pages_of(book)
+  claim if @is_in_order(book) { result == pages }
+
+  var found = List<Page>()
+  for row in @pages.all().under(book) {
+    invariant if @is_in_order(book) {
+      are_left(_rest.rows_left(), book, found.size, pages.size) and found == pages[..found.size]
+    }
+
+    prove if @is_in_order(book) { row.key().1 == found.size + 1 }
+    prove if @is_in_order(book) { row.value().columns == pages[found.size] }
+    found.push(row.value().columns)
+  }
+
+  found
+}
+
 // The book's current text.
 pub fn State.text(self, viewer: Viewer) -> Text {
   spec pages = @pages_of(viewer.book)

@@ -36,6 +36,108 @@ spec fn State.has_pages(self, book: Str, pages: [Page]) -> Bool {
 // No page is missing, or is where a reader wouldn't come to it.
 spec fn State.is_in_order(self, book: Str) -> Bool { @has_pages(book, @pages_of(book)) }
 
+// Its pages are its text as its format sets it, and each of its pending corrections is on the
+// characters that it quotes. A book that doesn't exist has neither.
+spec fn State.is_sound(self, book: Str) -> Bool {
+  @is_in_order(book)
+    and (if @books.row(book) is some(saved) {
+      saved.format.sets(@text_of(book), @pages_of(book))
+    } else {
+      @pages_of(book).size == 0
+    })
+    and every id: Text { @is_attached(book, id, @text_of(book)) }
+}
+
+spec fn State.is_attached(self, book: Str, id: Str, text: [Character]) -> Bool {
+  span = @pending.row((book, id)) else return true
+  span.end <= text.size
+    and @corrections.row((book, id)) is some(correction)
+    and text[span.start..span.end].join("") == correction.wording.original
+}
+
+// Whether this is the edit that the pending correction `id` asks for.
+spec fn State.asks_for(self, book: Str, id: Str, wanted: Edit) -> Bool {
+  @pending.row((book, id)) == wanted.span
+    and @corrections.row((book, id))?.wording.replacement == wanted.replacement.join("")
+    and wanted.span.end <= @text_of(book).size
+}
+
+// The correction `id` was accepted. The text is the old one with just that edit made, and the
+// book's other corrections have followed their characters.
+spec fn was_accepted(before: State, after: State, book: Str, id: Str, accepted: Edit) -> Bool {
+  before.asks_for(book, id, accepted)
+    and after.text_of(book) == accepted.outcome(before.text_of(book))
+    and was_settled(before, after, (book, id), :accepted)
+    and every other: Text {
+      other == id or has_followed(before, after, (book, other), accepted)
+    }
+}
+
+// If this correction was pending, it has moved with its characters, or else is now a conflict.
+spec fn has_followed(before: State, after: State, key: (Text, Text), accepted: Edit) -> Bool {
+  span = before.pending.row(key) else return is_untouched(before, after, key)
+  moved = span.after(accepted) else return was_settled(before, after, key, :conflict)
+  after.pending.row(key) == moved and after.corrections.row(key) == before.corrections.row(key)
+}
+
+spec fn was_settled(
+  before: State,
+  after: State,
+  key: (Text, Text),
+  status: CorrectionStatus,
+) -> Bool {
+  after.pending.row(key) is none
+    and before.corrections.row(key) is some(was)
+    and after.corrections.row(key) == Correction { ..was, status }
+}
+
+spec fn is_untouched(before: State, after: State, key: (Text, Text)) -> Bool {
+  after.pending.row(key) == before.pending.row(key)
+    and after.corrections.row(key) == before.corrections.row(key)
+}
+
+proof fn State.reads_as(self, book: Str, pages: [Page]) {
+  require @has_pages(book, pages), pages.size <= max_pages
+  claim @pages_of(book) == pages and @is_in_order(book)
+
+  @reads_from(book, pages, 1)
+}
+
+proof fn State.reads_from(self, book: Str, pages: [Page], number: Int) {
+  require @has_pages(book, pages), pages.size <= max_pages, 1 <= number <= pages.size + 1
+  decreases pages.size + 1 - number
+  claim @pages_from(book, number) == pages[number - 1..]
+
+  if number <= pages.size { @reads_from(book, pages, number + 1) }
+}
+
+// A book's pages depend on nothing but its own rows' columns.
+proof fn same_pages(before: State, after: State, book: Str) {
+  require before.is_in_order(book)
+  require every number: Int {
+    before.pages.row((book, number))?.columns == after.pages.row((book, number))?.columns
+  }
+
+  claim after.pages_of(book) == before.pages_of(book) and after.is_in_order(book)
+
+  after.reads_as(book, before.pages_of(book))
+}
+
+proof fn follower_is_attached(
+  before: State,
+  after: State,
+  book: Str,
+  id: Str,
+  text: [Character],
+  accepted: Edit,
+) {
+  require before.is_attached(book, id, text), accepted.span.end <= text.size
+  require has_followed(before, after, (book, id), accepted)
+  claim after.is_attached(book, id, accepted.outcome(text))
+
+  if before.pending.row((book, id)) is some(span) { edits.stays_attached(text, span, accepted) }
+}
+
 // A walk over a book's `count` pages has given the first `done`, and has just the others left.
 spec fn are_left(rows: SpecMap<(Text, Int), PageRow>, book: Str, done: Int, count: Int) -> Bool {
   0 <= done <= count
