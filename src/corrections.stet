@@ -24,6 +24,28 @@ pub fn State.propose(
   version: Int,
   proposals: [Proposal],
 ) -> List<Text> {
+  claim if succeeds and (old self).is_sound(book) {
+    @is_sound(book)
+      and @pages_of(book) == (old self).pages_of(book)
+      and result.size == proposals.size
+      and every i in 0..result.size {
+        old @corrections.row((book, result[i])) is none
+          and @has_recorded(book, result[i], number, proposals[i], (old self).pages_of(book))
+      }
+  }
+
+  // It's refused only for one of these reasons.
+  claim if fails and (old self).is_sound(book) {
+    not (old self).may_return(book, tx.user_id, number, version)
+      or old @pending.count_in(:under(book)) + proposals.size > 2_000
+      or old @corrections.count_in(:under(book)) + proposals.size > 50_000
+      or any proposal in proposals { not proposal.quotes(number, (old self).pages_of(book)) }
+  }
+
+  claim if succeeds { (old self).may_return(book, tx.user_id, number, version) }
+
+  spec before = self
+  spec pages = @pages_of(book)
   viewer = @admit(tx.user_id, book)
   var page = @page(viewer, number)
   is_holder = page.holder() == tx.user_id
@@ -40,6 +62,24 @@ pub fn State.propose(
   page_start = @page_starts(viewer)[number - 1]
   var ids = List<Text>()
   for index, proposal in proposals {
+    invariant ids.size == index and tx.user_id == viewer.member
+    invariant identical(@pages, before.pages) and identical(@books, before.books)
+    invariant if before.is_sound(book) {
+      (every id: Text { @is_attached(book, id, reading_of(pages)) }) and every i in 0..index {
+        before.corrections.row((book, ids[i])) is none
+          and @has_recorded(book, ids[i], number, proposals[i], pages)
+      }
+    }
+
+    invariant every key: (Text, Text) {
+      before.corrections.row(key) is none or @corrections.row(key) is not none
+    }
+
+    proof if before.is_sound(book) {
+      same_pages(before, self, book)
+      reads_on_from(pages, number - 1)
+    }
+
     Proposal { column, row, original, replacement, note } = proposal
     offset = places.offset_in(page.columns, column, row) else fail misquoted(index)
     if @excerpt(viewer, number, offset, original.size) != original { fail misquoted(index) }
@@ -64,7 +104,43 @@ pub fn State.propose(
     @pages.put((book, number), page)
   }
 
+  proof if before.is_sound(book) { same_pages(before, self, book) }
   ids
+}
+
+// They hold the page or are its editor, and they read the version that it has now.
+spec fn State.may_return(self, book: Str, member: Str, number: Int, version: Int) -> Bool {
+  @team.row((book, member)) is some(teammate)
+    and @pages.row((book, number)) is some(page)
+    and page.version == version
+    and (teammate.role == :editor or (page.review is :claimed(held) and held.holder == member))
+}
+
+// Whether the text has its quote, beginning at its cell of page `number`.
+spec fn Proposal.quotes(self, number: Int, pages: [Page]) -> Bool {
+  start = Place { page: number, column: @column, row: @row }.offset(pages) else return false
+  0 <= start <= reading_of(pages).size - @original.size
+    and reading_of(pages)[start..start + @original.size] == @original
+}
+
+// The proposal is saved in its own words, and is pending on the very characters that it points to.
+spec fn State.has_recorded(
+  self,
+  book: Str,
+  id: Str,
+  number: Int,
+  proposal: Proposal,
+  pages: [Page],
+) -> Bool {
+  place = Place { page: number, column: proposal.column, row: proposal.row }
+  proposal.quotes(number, pages)
+    and @pending.row((book, id)) is some(span)
+    and place.offset(pages) == span.start
+    and span.end - span.start == proposal.original.size
+    and @corrections.row((book, id))?.wording is some(wording)
+    and wording.written_at == place
+    and wording.original == proposal.original.join("")
+    and wording.replacement == proposal.replacement.join("")
 }
 
 fn misquoted(index: Int) -> error.Error {
