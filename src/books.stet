@@ -17,9 +17,17 @@ pub fn too_large() -> error.Error {
   )
 }
 
+// A whole book's pages, before they're saved. The type carries what `typeset` proved into the
+// change that saves them.
+pub type Galleys { pub readonly format: Format, pub readonly pages: List<Page> }
+  claim @format.sets(reading_of(@pages), @pages) and 1 <= @pages.size <= max_pages
+
 // Lays out a book's whole text, or fails if the book would be empty or too large.
-pub fn typeset(format: Format, text: [Character]) -> List<Page> {
-  claim if succeeds { format.sets(text, result) and 1 <= result.size <= max_pages }
+pub fn typeset(format: Format, text: [Character]) -> Galleys {
+  claim if succeeds {
+    identical(result.format, format) and reading_of(result.pages) == text
+  }
+
   claim if fails { is_out_of_bounds(format, text) }
 
   if text.is_empty() {
@@ -32,7 +40,7 @@ pub fn typeset(format: Format, text: [Character]) -> List<Page> {
 
   pages = format.lay_out(text)
   if pages.size > max_pages { fail too_large() }
-  pages
+  Galleys { format, pages }
 }
 
 spec fn is_out_of_bounds(format: Format, text: [Character]) -> Bool {
@@ -42,19 +50,28 @@ spec fn is_out_of_bounds(format: Format, text: [Character]) -> Bool {
 }
 
 // Returns the new book's id. Whoever adds it is its editor.
-pub fn State.add_book(edit self, edit tx: Tx, book: Book, pages: [Page]) -> Text {
+pub fn State.add_book(edit self, edit tx: Tx, title: Title, galleys: Galleys) -> Text {
+  claim if succeeds and (old self).is_sound(result) {
+    @is_sound(result) and @pages_of(result) == galleys.pages
+  }
+
+  spec before = self
   if @team.count_by(it => it.editor, tx.user_id) >= max_books_per_editor {
     fail error.conflict("An editor may have 100 books.", code: "too_many_books")
   }
 
   id = tx.new_id()
   name = error.found(tx.members.get(tx.user_id)).name
+  book = Book { title, format: galleys.format }
   @books.insert(id, book)
   @team.insert((id, tx.user_id), Teammate { name, role: :editor })
-  for index, columns in pages {
+  for index, columns in galleys.pages {
+    invariant if before.is_sound(id) { @has_pages(id, galleys.pages[..index]) }
+
     @pages.insert((id, index + 1), PageRow { columns, version: book.revision })
   }
 
+  proof if before.is_sound(id) { @reads_as(id, galleys.pages) }
   id
 }
 

@@ -67,7 +67,7 @@ pub fn State.accept(edit self, tx: Tx, book: Str, id: Str) -> Reflow {
 
   var revised = @book(viewer)
   revised.revision += 1
-  pages = typeset(revised.format, accepted.apply(text))
+  pages = typeset(revised.format, accepted.apply(text)).pages
   @books.put(book, revised)
   changed_pages = @replace_pages(book, pages, revised.revision)
   @settle(book, id, :accepted)

@@ -174,7 +174,7 @@ test "a correction begins as pending, and its author is a teammate" {
 
 test "a book's bytes are limited, however few characters it has" {
   half = "a".repeat(1_000_000)
-  expect typeset(format, [half, half]).size == 2
+  expect typeset(format, [half, half]).pages.size == 2
   expect typeset(format, [half, half, "a"]) fails error.Error { status: 422, .. }
 }
 

@@ -73,14 +73,14 @@ fn create(caller: SignedIn<Text>, request: Request, new: NewBook) -> Response {
   }
 
   // Other writers wait for a change, so the layout is done first.
-  pages = request.compute(() => {
+  galleys = request.compute(() => {
     // Splitting a text that's far too long would use up the request's memory.
     if unicode.grapheme_count(new.text) > stored.max_characters { fail stored.too_large() }
     stored.typeset(format, inputs.characters_in("text", new.text))
   })
 
   database.write(request, caller, (state, tx) => {
-    id = state.add_book(edit tx, Book { title: new.title, format }, pages)
+    id = state.add_book(edit tx, new.title, galleys)
     Created(view_of(state, state.viewer(caller, id))).respond()
   })
 }
