@@ -55,6 +55,11 @@ pub fn State.add_book(edit self, edit tx: Tx, title: Title, galleys: Galleys) ->
     @is_sound(result) and @pages_of(result) == galleys.pages
   }
 
+  claim if succeeds {
+    old @books.row(result) is none
+      and every other: Text { other == result or keeps_text(old self, self, other) }
+  }
+
   spec before = self
   if @team.count_by(it => it.editor, tx.user_id) >= max_books_per_editor {
     fail error.conflict("An editor may have 100 books.", code: "too_many_books")
@@ -67,6 +72,7 @@ pub fn State.add_book(edit self, edit tx: Tx, title: Title, galleys: Galleys) ->
   @team.insert((id, tx.user_id), Teammate { name, role: :editor })
   for index, columns in galleys.pages {
     invariant if before.is_sound(id) { @has_pages(id, galleys.pages[..index]) }
+    invariant every key: (Text, Int) { key.0 == id or @pages.row(key) == before.pages.row(key) }
 
     @pages.insert((id, index + 1), PageRow { columns, version: book.revision })
   }

@@ -34,6 +34,12 @@ pub fn State.propose(
       }
   }
 
+  claim if succeeds {
+    every any_book: Text {
+      if (old self).is_sound(any_book) { keeps_text(old self, self, any_book) }
+    }
+  }
+
   // It's refused only for one of these reasons.
   claim if fails and (old self).is_sound(book) {
     not (old self).may_return(book, tx.user_id, number, version)
@@ -69,6 +75,10 @@ pub fn State.propose(
         before.corrections.row((book, ids[i])) is none
           and @has_recorded(book, ids[i], number, proposals[i], pages)
       }
+    }
+
+    invariant every key: (Text, Text) {
+      if key.0 != book or before.pending.row(key) is not none { is_untouched(before, self, key) }
     }
 
     invariant every key: (Text, Text) {

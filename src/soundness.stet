@@ -55,6 +55,53 @@ spec fn State.is_attached(self, book: Str, id: Str, text: [Character]) -> Bool {
     and text[span.start..span.end].join("") == correction.wording.original
 }
 
+// All that one change may do to a sound book. `State.rules` has every route prove it of every book.
+spec fn is_proper_change(before: State, after: State, book: Str) -> Bool {
+  keeps_text(before, after, book)
+    or after.has_nothing_of(book)
+    or (after.is_sound(book) and before.books.row(book) is none)
+    or (after.is_sound(book) and any id: Text {
+      any accepted: Edit { was_accepted(before, after, book, id, accepted) }
+    })
+}
+
+// A new server's books are all sound, and by the next lemma they stay so.
+pub proof fn begins_sound(book: Str) {
+  claim State {}.is_sound(book)
+
+  State {}.reads_as(book, [])
+}
+
+pub proof fn stays_sound(before: State, after: State, book: Str) {
+  require before.is_sound(book), is_proper_change(before, after, book)
+  claim after.is_sound(book)
+
+  if keeps_text(before, after, book) { same_pages(before, after, book) }
+  if after.has_nothing_of(book) { after.reads_as(book, []) }
+}
+
+// The pages are as they were. A pending correction is left where it is or rejected, and a new one
+// is on the characters that it quotes.
+spec fn keeps_text(before: State, after: State, book: Str) -> Bool {
+  identical(before.books.row(book)?.format, after.books.row(book)?.format)
+    and (every number: Int {
+      before.pages.row((book, number))?.columns == after.pages.row((book, number))?.columns
+    })
+    and every id: Text {
+      if before.pending.row((book, id)) is none {
+        after.is_attached(book, id, before.text_of(book))
+      } else {
+        is_untouched(before, after, (book, id)) or was_settled(before, after, (book, id), :rejected)
+      }
+    }
+}
+
+spec fn State.has_nothing_of(self, book: Str) -> Bool {
+  @books.row(book) is none
+    and @has_pages(book, [])
+    and every id: Text { @pending.row((book, id)) is none }
+}
+
 // Whether this is the edit that the pending correction `id` asks for.
 spec fn State.asks_for(self, book: Str, id: Str, wanted: Edit) -> Bool {
   @pending.row((book, id)) == wanted.span

@@ -245,6 +245,13 @@ pub State is saved_state.Stored {
       decided_once,
     )
     proved require kept_decided_once
+
+    // This one is only proved, since testing it would read the whole book again in each change.
+    if not tx.skips_proof {
+      proved require every book: Text {
+        if before.is_sound(book) { is_proper_change(before, after, book) }
+      }
+    }
   }
 }
 
