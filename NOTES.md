@@ -22,7 +22,7 @@ SPEC.md leaves these open. Each has the answer that the program gives today.
 - A cell holds one character as a reader sees it, with any variation selector or combining mark. Latin letters and digits take a cell each. There's no ruby, and no digits set across a column.
 - The two lists match a character by its first code point.
 - Text is never normalized. LF and CR LF are line breaks. Any other control character is refused, and so is a combining mark that begins a text, a line or a replacement.
-- A replacement never merges with its neighbors, so two halves of a flag emoji that a correction brings together stay in two cells.
+- A replacement never merges with its neighbors, so two halves of a flag emoji that a correction brings together stay in two cells. They then have to be quoted one at a time.
 - A book can't be empty, so a correction that would delete all of it can't be accepted. Nor can one that would make it too large. Either stays pending.
 - A book's page size and lists can't be changed, and it keeps the editor who supplied it. The editor may proofread too.
 - A claim lasts 24 hours, and then the page is queued again. Its holder may still return it until someone else claims it. One person may hold several pages.

@@ -13,6 +13,19 @@ pub fn State.claim_next(edit self, tx: Tx, book: Str) -> Int {
 
 // Claiming a page that one already holds renews the claim.
 pub fn State.claim_page(edit self, tx: Tx, book: Str, number: Int) {
+  claim succeeds
+    == (old @team.has((book, tx.user_id))
+      and old @pages.row((book, number)) is some(seen)
+      and match seen.review {
+        :unread => true
+        :claimed(held) => held.holder == tx.user_id or held.until <= tx.now
+        :approved(_) => false
+      })
+
+  claim if succeeds {
+    @pages.row((book, number))?.review is some(:claimed(held)) and held.holder == tx.user_id
+  }
+
   var page = @page(@admit(tx.user_id, book), number)
   match page.review {
     :unread => {}
@@ -52,6 +65,7 @@ pub fn State.approve(edit self, tx: Tx, book: Str, number: Int, version: Int) {
       and seen.review is :claimed(held)
       and held.holder == tx.user_id
       and seen.version == version)
+  claim if succeeds { @pages.row((book, number))?.review == :approved(tx.user_id) }
 
   var page = @page(@admit(tx.user_id, book), number)
   if page.holder() != tx.user_id { fail not_held() }

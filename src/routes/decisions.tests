@@ -103,6 +103,19 @@ test "a page that goes and comes back is a new one" {
   })
 }
 
+test "two halves of a flag that a correction brings together stay in two cells" {
+  scenarios.run(main.main, () => {
+    (left, right) = ("\u{1f1ef}", "\u{1f1f5}")
+    office = open_office("{left}あ{right}い")
+    later = office.correct(1, fix(1, 3, right, "う"))
+    _ = mend(office, 1, fix(1, 2, "あ", ""))
+    expect office.ed.get("{office.book}/pages/1").int_at("columns.0.cells.size") == 3
+    both = [fix(1, 1, "{left}{right}", "")]
+    expect refusal(office.send(office.ed, 1, both, version: 2)) == "422 misquoted"
+    expect office.accept(later).status() == 200 and office.text() == "{left}うい"
+  })
+}
+
 test "a rejected correction changes nothing, and its page is queued again" {
   with_three_pages(office => {
     path = office.correct(1, fix(1, 1, text, ""))
