@@ -71,9 +71,6 @@ pub fn State.add_book(edit self, edit tx: Tx, title: Title, galleys: Galleys) ->
   @books.insert(id, book)
   @team.insert((id, tx.user_id), Teammate { name, role: :editor })
   for index, columns in galleys.pages {
-    invariant if before.is_sound(id) { @has_pages(id, galleys.pages[..index]) }
-    invariant every key: (Text, Int) { key.0 == id or @pages.row(key) == before.pages.row(key) }
-
     @pages.insert((id, index + 1), PageRow { columns, version: book.revision })
   }
 

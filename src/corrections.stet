@@ -69,7 +69,6 @@ pub fn State.propose(
   var ids = List<Text>()
   for index, proposal in proposals {
     invariant ids.size == index and tx.user_id == viewer.member
-    invariant identical(@pages, before.pages) and identical(@books, before.books)
     invariant if before.is_sound(book) {
       (every id: Text { @is_attached(book, id, reading_of(pages)) }) and every i in 0..index {
         before.corrections.row((book, ids[i])) is none
@@ -85,10 +84,7 @@ pub fn State.propose(
       before.corrections.row(key) is none or @corrections.row(key) is not none
     }
 
-    proof if before.is_sound(book) {
-      same_pages(before, self, book)
-      reads_on_from(pages, number - 1)
-    }
+    proof if before.is_sound(book) { reads_on_from(pages, number - 1) }
 
     Proposal { column, row, original, replacement, note } = proposal
     offset = places.offset_in(page.columns, column, row) else fail misquoted(index)

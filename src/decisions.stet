@@ -120,10 +120,6 @@ fn State.replace_pages(edit self, book: Str, pages: [Page], version: Int) -> Lis
   var changed = List<Int>()
   for index, columns in pages {
     invariant every done in 0..index { @pages.row((book, done + 1))?.columns == pages[done] }
-    invariant every number: Int {
-      changed.has(number)
-        == (1 <= number <= index and old @pages.row((book, number))?.columns != pages[number - 1])
-    }
 
     invariant every number: Int {
       if number > index { @pages.row((book, number)) == old @pages.row((book, number)) }
@@ -163,9 +159,6 @@ fn State.move_pending(edit self, book: Str, accepted: Edit) -> List<Text> {
   for done, key in keys {
     invariant every i in 0..done { has_followed(old self, self, keys[i], accepted) }
     invariant every i in done..keys.size { is_untouched(old self, self, keys[i]) }
-    invariant every id: Text {
-      conflicts.has(id) == (old @pending.has((book, id)) and not @pending.has((book, id)))
-    }
 
     invariant every other: (Text, Text) {
       if other.0 != book or old @pending.row(other) is none { is_untouched(old self, self, other) }

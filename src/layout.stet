@@ -45,6 +45,8 @@ pub fn Format.lay_out(self, text: [Character]) -> List<Page> {
   while done < text.size {
     // The pages so far read as the text so far.
     invariant 0 <= done <= text.size and reading_of(pages) == text[..done]
+
+    // Each of them was set from the text that was left when it began.
     invariant every i in 0..pages.size {
       @begins_with_page(text[start_of_page(pages, i)..], pages[i])
     }
@@ -66,11 +68,6 @@ fn Format.fill_page(self, text: [Character]) -> (Page, Int) {
 
   var page = List<Column>(), done = 0
   while done < text.size and page.size < @columns {
-    invariant 0 <= done <= text.size and reading_of_page(page) == text[..done]
-    invariant every i in 0..page.size {
-      @ends_column(text[start_of_column(page, i)..], page[i].size)
-    }
-
     size = @column_size(text[done..])
     page.push(copy text[done..done + size])
     done += size

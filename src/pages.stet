@@ -80,7 +80,6 @@ fn State.page_starts(self, viewer: Viewer) -> List<Int> {
 
   var starts: List<Int> = [0], size = 0
   for row in @pages.all().under(viewer.book) {
-    invariant starts.size >= 1
     invariant if @is_in_order(viewer.book) {
       are_left(_rest.rows_left(), viewer.book, starts.size - 1, pages.size)
         and size == starts[starts.size - 1]

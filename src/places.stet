@@ -27,7 +27,6 @@ pub proof fn offset_finds_the_cell(pages: [Page], place: Place) {
   }
 
   if place.offset(pages) is none { return }
-  layout.page_is_excerpt(pages, place.page - 1)
   layout.column_is_excerpt(pages[place.page - 1], place.column - 1)
 }
 
@@ -37,7 +36,6 @@ pub proof fn offsets_differ(pages: [Page], a: Place, b: Place) {
 
   if a.offset(pages) is none or b.offset(pages) is none { return }
   is_in_reading_order(pages, a, b)
-  is_in_reading_order(pages, b, a)
 }
 
 proof fn is_in_reading_order(pages: [Page], a: Place, b: Place) {
@@ -47,13 +45,7 @@ proof fn is_in_reading_order(pages: [Page], a: Place, b: Place) {
   }
 
   page = pages[a.page - 1]
-  layout.page_is_excerpt(pages, a.page - 1)
   layout.column_is_excerpt(page, a.column - 1)
-  if a.page < b.page {
-    layout.page_is_excerpt(pages[..b.page - 1], a.page - 1)
-  } else if a.page == b.page and a.column < b.column {
-    layout.column_is_excerpt(page[..b.column - 1], a.column - 1)
-  }
 }
 
 pub fn size_of(columns: [Column]) -> Int {

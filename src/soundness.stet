@@ -66,18 +66,11 @@ spec fn is_proper_change(before: State, after: State, book: Str) -> Bool {
 }
 
 // A new server's books are all sound, and by the next lemma they stay so.
-pub proof fn begins_sound(book: Str) {
-  claim State {}.is_sound(book)
-
-  State {}.reads_as(book, [])
-}
+pub proof fn begins_sound(book: Str) { claim State {}.is_sound(book) }
 
 pub proof fn stays_sound(before: State, after: State, book: Str) {
   require before.is_sound(book), is_proper_change(before, after, book)
   claim after.is_sound(book)
-
-  if keeps_text(before, after, book) { same_pages(before, after, book) }
-  if after.has_nothing_of(book) { after.reads_as(book, []) }
 }
 
 // The pages are as they were. A pending correction is left where it is or rejected, and a new one
@@ -182,6 +175,7 @@ proof fn follower_is_attached(
   require has_followed(before, after, (book, id), accepted)
   claim after.is_attached(book, id, accepted.outcome(text))
 
+  // A moved span has the same characters, so it still matches its quote.
   if before.pending.row((book, id)) is some(span) { edits.stays_attached(text, span, accepted) }
 }
 

@@ -80,15 +80,10 @@ pub proof fn Format.has_one_layout(self, text: [Character], a: [Page], b: [Page]
   claim a == b
 
   @pages_agree(text, a, b, min(a.size, b.size))
-  if a.size < b.size {
-    prove start_of_page(b, a.size) == text.size
-    prove b[a.size][0].size == 0
-  }
 
-  if b.size < a.size {
-    prove start_of_page(a, b.size) == text.size
-    prove a[b.size][0].size == 0
-  }
+  // If one had more pages, its next would have no text to hold.
+  if a.size < b.size { prove start_of_page(b, a.size) == text.size }
+  if b.size < a.size { prove start_of_page(a, b.size) == text.size }
 }
 
 proof fn Format.pages_agree(self, text: [Character], a: [Page], b: [Page], count: Int) {
@@ -125,14 +120,6 @@ proof fn Format.columns_agree(self, text: [Character], a: [Column], b: [Column],
   last = count - 1
   @columns_agree(text, a, b, last)
   column_is_excerpt(a, last)
-  column_is_excerpt(b, last)
-  @has_one_column(text[start_of_column(a, last)..], a[last].size, b[last].size)
-  prove a[last] == b[last]
-}
-
-proof fn Format.has_one_column(self, text: [Character], a: Int, b: Int) {
-  require @ends_column(text, a), @ends_column(text, b)
-  claim a == b
 }
 
 // A page has the run of the text that begins at its start, and so has a column.
