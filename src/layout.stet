@@ -33,6 +33,23 @@ pub fn text_of(pages: [Page]) -> List<Character> {
   text
 }
 
+pub fn write_page(edit text: Text, page: [Column]) {
+  claim text == old text + reading_of_page(page).join("")
+
+  for at, column in page {
+    invariant text == old text + reading_of_page(page[..at]).join("")
+
+    spec earlier = text
+    for done, character in column {
+      invariant text == earlier + column[..done].join("")
+
+      text.add(character)
+    }
+
+    proof joins_in_turn(reading_of_page(page[..at]), column)
+  }
+}
+
 pub fn Format.lay_out(self, text: [Character]) -> List<Page> {
   claim reading_of(result) == text
   claim every page in result {

@@ -45,24 +45,13 @@ pub fn State.text(self, viewer: Viewer) -> Text {
         and text == reading_of(pages[..done]).join("")
     }
 
-    spec before = text
-    columns = row.value().columns
-    prove if @is_in_order(viewer.book) { row.key().1 == done + 1 and columns == pages[done] }
-    for at, column in columns {
-      invariant text == before + reading_of_page(columns[..at]).join("")
-
-      spec earlier = text
-      for i, character in column {
-        invariant text == earlier + column[..i].join("")
-
-        text.add(character)
-      }
-
-      proof joins_in_turn(reading_of_page(columns[..at]), column)
+    prove if @is_in_order(viewer.book) {
+      row.key().1 == done + 1 and row.value().columns == pages[done]
     }
 
+    layout.write_page(edit text, row.value().columns)
     proof if @is_in_order(viewer.book) {
-      joins_in_turn(reading_of(pages[..done]), reading_of_page(columns))
+      layout.joins_in_turn(reading_of(pages[..done]), reading_of_page(pages[done]))
     }
 
     spec done += 1
@@ -119,54 +108,36 @@ fn State.place_of(self, viewer: Viewer, starts: [Int], offset: Int) -> Place {
 fn State.excerpt(self, viewer: Viewer, number: Int, offset: Int, count: Int) -> List<Character> {
   require offset >= 0, count >= 0
   spec pages = @pages_of(viewer.book)
-  spec is_known = @is_in_order(viewer.book) and 1 <= number <= pages.size
-  spec rest = if is_known { reading_of(pages[number - 1..]) } else { [] }
+  spec is_known = @is_in_order(viewer.book)
+    and 1 <= number <= pages.size
+    and offset <= reading_of_page(pages[number - 1]).size
   claim if is_known {
-    result == rest[min(offset, rest.size)..min(offset + count, rest.size)]
+    result == places.window(reading_of(pages[number - 1..]), offset, count)
   }
 
-  var found = List<Character>(), position = 0
+  var found = List<Character>(), skip = offset
   spec var done = number - 1
   for row in @pages.all().under(viewer.book).from((viewer.book, number)) {
-    invariant found.size <= count and position >= 0
+    invariant found.size <= count and skip >= 0
     invariant if is_known {
-      done >= number - 1
-        and are_left(_rest.rows_left(), viewer.book, done, pages.size)
-        and position == start_of_page(pages[number - 1..], done - number + 1)
-        and position <= rest.size
-        and found == rest[min(offset, position)..position]
-    }
-
-    columns = row.value().columns
-    spec page_start = position
-    prove if is_known { row.key().1 == done + 1 and columns == pages[done] }
-    proof if is_known {
-      layout.page_is_excerpt(pages[number - 1..], done - number + 1)
+      are_left(_rest.rows_left(), viewer.book, done, pages.size)
+        and ((skip == 0 and done >= number) or (skip == offset and done == number - 1))
+        and skip <= reading_of(pages[done..]).size
+        and offset <= reading_of(pages[number - 1..]).size
+        and found + reading_of(pages[done..])[skip..] == reading_of(pages[number - 1..])[offset..]
     }
 
     prove if is_known {
-      rest[page_start..page_start + reading_of_page(columns).size] == reading_of_page(columns)
+      row.key().1 == done + 1 and row.value().columns == pages[done]
     }
 
-    for at, column in columns {
-      invariant found.size <= count and position == page_start + layout.start_of_column(columns, at)
-      invariant if is_known {
-        position <= rest.size and found == rest[min(offset, position)..position]
-      }
-
-      spec column_start = position
-      proof layout.column_is_excerpt(columns, at)
-      prove if is_known { rest[column_start..column_start + column.size] == column }
-      for i, character in column {
-        invariant found.size <= count and position == column_start + i
-        invariant if is_known { found == rest[min(offset, position)..position] }
-
-        if found.size == count { return found }
-        if position >= offset { found.push(character) }
-        position += 1
-      }
+    prove if is_known {
+      reading_of(pages[done..]) == reading_of_page(pages[done]) + reading_of(pages[done + 1..])
     }
 
+    found += places.excerpt_of(row.value().columns, skip, count - found.size)
+    if found.size == count { break }
+    skip = 0
     spec done += 1
   }
 

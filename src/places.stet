@@ -1,4 +1,5 @@
 // Converts between a cell's place on a page and its offset in the text.
+import ./characters { Character }
 import ./layout { Column, Page, reading_of, reading_of_page, start_of_column, start_of_page }
 
 // All three count from 1. A line break is in the row after its column's last cell.
@@ -81,4 +82,28 @@ pub fn place_in(number: Int, page: [Column], offset: Int) -> Place {
   // Every character of the page was found above.
   prove offset >= reading_of_page(page).size
   panic("the offset is on the page")
+}
+
+// Up to `count` of a page's characters, from `offset` on.
+pub fn excerpt_of(page: [Column], offset: Int, count: Int) -> List<Character> {
+  require offset >= 0, count >= 0
+  claim result == window(reading_of_page(page), offset, count)
+
+  var found = List<Character>(), skip = offset
+  for index, column in page {
+    invariant skip == max(0, offset - start_of_column(page, index))
+    invariant found == window(reading_of_page(page[..index]), offset, count)
+
+    skipped = min(skip, column.size)
+    found.extend(column[skipped..].first_items(count - found.size))
+    skip -= skipped
+  }
+
+  found
+}
+
+pub spec fn window(text: [Character], offset: Int, count: Int) -> [Character] {
+  require offset >= 0, count >= 0
+
+  text[min(offset, text.size)..min(offset + count, text.size)]
 }

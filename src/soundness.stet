@@ -186,10 +186,6 @@ spec fn are_left(rows: SpecMap<(Text, Int), PageRow>, book: Str, done: Int, coun
     and every number: Int { rows.has((book, number)) == (done < number <= count) }
 }
 
-proof fn joins_in_turn(a: [Character], b: [Character]) {
-  claim (a + b).join("") == a.join("") + b.join("")
-}
-
 proof fn reads_on_from(pages: [Page], index: Int) {
   require 0 <= index <= pages.size
   claim reading_of(pages) == reading_of(pages[..index]) + reading_of(pages[index..])

@@ -137,3 +137,7 @@ pub proof fn column_is_excerpt(page: [Column], index: Int) {
     == reading_of_page(page[..index]) + page[index] + reading_of_page(page[index + 1..])
   claim start_of_column(page, index + 1) == start_of_column(page, index) + page[index].size
 }
+
+pub proof fn joins_in_turn(a: [Character], b: [Character]) {
+  claim (a + b).join("") == a.join("") + b.join("")
+}
