@@ -32,10 +32,11 @@ pub fn State.accept(edit self, tx: Tx, book: Str, id: Str) -> Reflow {
   }
 
   // The reply names just the pages that changed, and the corrections that now conflict.
-  claim if succeeds {
-    every number in 1..=result.pages {
+  claim if succeeds and (old self).is_sound(book) {
+    result.pages == @pages_of(book).size and every number: Int {
       result.changed_pages.has(number)
-        == (@pages.row((book, number))?.columns != old @pages.row((book, number))?.columns)
+        == (@pages.row((book, number)) is some(page)
+          and old @pages.row((book, number))?.columns != page.columns)
     }
   }
 
@@ -120,7 +121,6 @@ fn State.replace_pages(edit self, book: Str, pages: [Page], version: Int) -> Lis
   var changed = List<Int>()
   for index, columns in pages {
     invariant every done in 0..index { @pages.row((book, done + 1))?.columns == pages[done] }
-
     invariant every number: Int {
       if number > index { @pages.row((book, number)) == old @pages.row((book, number)) }
     }
@@ -159,7 +159,6 @@ fn State.move_pending(edit self, book: Str, accepted: Edit) -> List<Text> {
   for done, key in keys {
     invariant every i in 0..done { has_followed(old self, self, keys[i], accepted) }
     invariant every i in done..keys.size { is_untouched(old self, self, keys[i]) }
-
     invariant every other: (Text, Text) {
       if other.0 != book or old @pending.row(other) is none { is_untouched(old self, self, other) }
     }
