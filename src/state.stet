@@ -70,7 +70,8 @@ pub const database = saved_state.Database<State>.new()
 pub State is saved_state.Stored {
   keeps_members = true
 
-  // These run after every change, and are proved for every route.
+  // These run after every change, and are proved for every route. Each pass over the changed pages
+  // unpacks them all, which a reflow of a long book feels, so related rules share one.
   fn rules(before: State, after: State, edit tx: Tx) {
     // A new table won't compile until it's listed here.
     State { books, team, pages, corrections, pending } = after
@@ -79,11 +80,14 @@ pub State is saved_state.Stored {
     only_editor = books.all_changes(before.books, (book, _, _) => before.lets_edit(user, book))
       and team.all_changes(before.team, ((book, _), _, _) => before.lets_edit(user, book))
       and pages.all_changes(before.pages, ((book, _), was, now) => {
-        was?.columns == now?.columns or before.lets_edit(user, book)
+        before.lets_edit(user, book)
+          or (was?.columns == now?.columns and before.team.has((book, user)))
       })
 
-    kept_only_editor =
-      tx.keeps_rule("only a book's editor changes its text, its settings or its team", only_editor)
+    kept_only_editor = tx.keeps_rule(
+      "only its team works on a book, and only its editor changes its text, settings or team",
+      only_editor,
+    )
     proved require kept_only_editor
 
     same_format = books.all_changes(before.books, (_, was, now) => {
@@ -102,13 +106,6 @@ pub State is saved_state.Stored {
     kept_as_supplied =
       tx.keeps_rule("a book keeps its format, and the editor who supplied it", stays_as_supplied)
     proved require kept_as_supplied
-
-    only_team = pages.all_changes(before.pages, ((book, _), _, _) => {
-      before.team.has((book, user)) or not before.books.has(book)
-    })
-
-    kept_only_team = tx.keeps_rule("only a book's team works on its pages", only_team)
-    proved require kept_only_team
 
     approvals_earned = pages.all_changes(before.pages, (_, was, now) => {
       if now is some(page) and page.review is :approved(reader) {
@@ -163,31 +160,23 @@ pub State is saved_state.Stored {
     proved require kept_versions_fresh
 
     claims_respected = pages.all_changes(before.pages, ((book, _), was, now) => {
-      if was?.review is some(:claimed(held)) and tx.now < held.until and now is some(page) {
+      if now is some(page) and was?.review != page.review {
+        is_anothers =
+          was?.review is some(:claimed(held)) and tx.now < held.until and held.holder != user
         match page.review {
-          :claimed(next) => next == held or (next.holder == held.holder and user == held.holder)
-          :unread | :approved(_) => user == held.holder or before.lets_edit(user, book)
+          :claimed(next) => not is_anothers and next.holder == user and next.until == tx.now + 24h
+          :unread | :approved(_) => not is_anothers or before.lets_edit(user, book)
         }
       } else {
         true
       }
     })
 
-    kept_claims_respected =
-      tx.keeps_rule("only its holder or the editor ends a live claim", claims_respected)
+    kept_claims_respected = tx.keeps_rule(
+      "a teammate claims a page for a day, and only they or the editor end that",
+      claims_respected,
+    )
     proved require kept_claims_respected
-
-    claims_fair = pages.all_changes(before.pages, ((book, _), was, now) => {
-      if now?.review is some(:claimed(held)) and was?.review != now?.review {
-        held.holder == user and before.team.has((book, user)) and held.until == tx.now + 24h
-      } else {
-        true
-      }
-    })
-
-    kept_claims_fair =
-      tx.keeps_rule("a teammate claims a page for themselves, and for a day", claims_fair)
-    proved require kept_claims_fair
 
     all_anchored = corrections.all_changes(
       before.corrections,
