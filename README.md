@@ -68,16 +68,22 @@ curl -s -H "$editor" $book/text
 - A refusal has a code, as in `{"error":"page_changed","message":"…"}`. A write that's repeated with the same `Idempotency-Key` header is done once.
 
 ## What's proved, and what's only tested
-The proofs take the store library's word for what its tables do.
+"For every route" means that `stet prove` fails if any route, even one that's added later, could save a change that breaks the rule.
 
 | Rule | Proved | Only tested |
 |-|-|-|
-| The pages read as the text | Layout loses, adds and reorders no character. An edit replaces just its own characters. A reflow saves each new page, and leaves none past the end | Cutting text into characters, saving a new book's pages, passing one step's result to the next, and the replies |
-| An approval is of these very cells | For every route: a page is approved only by its holder, and doesn't stay approved if it changes. A changed page gets a new version, and an approval is taken exactly when its holder names the current one | |
-| Only disturbed pages are reopened | For every route: a page whose cells and line breaks are unchanged keeps its approval | Which pages the queue offers |
-| A pending correction stays attached, or conflicts | Moving corrections past an edit leaves each on the same characters, or makes it a conflict exactly if the edit replaces one of them. Two that don't conflict give the same text in either order. On a page, a cell converts to the offset of its own character, and back to that cell. For every route: a correction keeps its wording, goes only with its book, is decided only once, and moves only when the text is revised | That accepting moves the others by the edit that it made. Each acceptance also checks its quote against the text at run time |
-| Columns fit, and break well | No column or page overflows, and only the last page has columns to spare. A column takes the rest of its paragraph if that fits. Otherwise it ends at the last break that the two lists allow, or is filled if they allow none. Those rules leave just one layout for a text. `breaks_rule` is worked out as true exactly when a column begins or ends with a forbidden character | That a book's saved pages are that layout |
-| A page has one holder | For every route: a teammate claims a page only for themselves, and for 24 hours. A live claim never passes to someone else, only its holder changes when it lapses, and only they or the editor end it | That a page whose claim has lapsed can be claimed |
-| A book is its team's | For every route: only its team claims, approves or corrects a page, and only the editor changes the text or the team, or decides a correction. A book keeps its format and its editor | That outsiders can't read it, or tell from any reply that it exists |
+| The pages read as the text | Cutting text into characters loses nothing, and a new book's pages read as its characters. For every route: pages are numbered from 1 with no gap, and a book's text changes only when one pending correction is accepted. It's then the old text with just that edit made. The text that's read back is the pages in order | Where one character ends and the next begins, and the cells in a page's reply |
+| An approval is of these very cells | For every route: a page is approved only by its holder, and doesn't stay approved if it changes. A changed page gets a new version. An approval is taken exactly when its holder names the current one | Whether a book is `finished` |
+| Only disturbed pages are reopened | For every route: a page whose cells and line breaks are unchanged keeps its approval. An acceptance lists exactly the pages that changed | Each page's status, and which pages the queue offers |
+| A pending correction stays attached, or conflicts | A correction is saved on the characters that begin at the cell that it names, and is shown at the cell where they now begin. For every route: a pending correction is on the characters that it quotes. It moves only with an accepted edit, to those very characters, and becomes a conflict exactly if that edit replaces one of them. It keeps its wording, goes only with its book, and is decided only once. An acceptance lists exactly its conflicts. Two edits that don't conflict give the same text in either order | Listing and filtering corrections |
+| Columns fit, and break well | For every route, of the saved pages: no column or page overflows, and only the last page has columns to spare. A column takes the rest of its paragraph if that fits. Otherwise it ends at the last break that the two lists allow, or is filled if they allow none. Those rules leave just one layout for a run of characters. The test behind `breaks_rule` is true exactly when a column begins or ends with a forbidden character | |
+| A page has one holder | For every route: a member claims a page only for themselves, and for 24 hours. A live claim never passes to someone else, only its holder changes when it lapses, and only they or the editor end it. A teammate gets the page that they ask for unless it's approved or someone else's claim is live | That a removed proofreader loses their claims |
+| A book is its team's | For every route: only its team claims, approves or corrects a page, and only the editor changes the text or the team, or decides a correction. A book keeps its format and its editor | That outsiders can't read it, or tell from a reply that it exists |
+| Fair work isn't refused | Corrections are refused only for who sent them, a missing page or an old version, a wrong quote or the limits on their number. The editor's acceptance of a pending one is refused only if the book would be empty or too large | That the limits are enforced, and that the other writes succeed |
 
-The tests also compare the server with a plain model, race its callers, crash it and fail its disk, and take the largest book through the built program.
+Where the proofs stop:
+- They're about the methods of `State` and the code that those call. Signing in, reading a request, passing its values on and writing the reply are only tested. So is the store's own work, since the proofs take its word for what its tables do.
+- They say nothing of a request that panics or runs out of time, which saves nothing.
+- The rules about a whole book's text, layout and quotes (src/soundness.stet) are proved to hold of an empty store, and to be kept by every change. Nothing checks them of data that was saved before they were written, except that each acceptance checks its own quote at run time. The other rules for every route are also checked at run time, on the rows that a change edits.
+
+The tests also compare the server with a plain model at several page sizes, race its callers, crash it and fail its disk. A script takes the largest book, and a book with 50,000 corrections, through the built program.
