@@ -79,7 +79,7 @@ curl -s -H "$editor" $book/text
 | Columns fit, and break well | For every route, of the saved pages: no column or page overflows, and only the last page has columns to spare. A column takes the rest of its paragraph if that fits. Otherwise it ends at the last break that the two lists allow, or is filled if they allow none. Those rules leave just one layout for a run of characters. The test behind `breaks_rule` is true exactly when a column begins or ends with a forbidden character | |
 | A page has one holder | For every route: a member claims a page only for themselves, and for 24 hours. A live claim never passes to someone else, only its holder changes when it lapses, and only they or the editor end it. A teammate gets the page that they ask for unless it's approved or someone else's claim is live | That a removed proofreader loses their claims |
 | A book is its team's | For every route: only its team claims, approves or corrects a page, and only the editor changes the text or the team, or decides a correction. A book keeps its format and its editor | That outsiders can't read it, or tell from a reply that it exists |
-| Fair work isn't refused | Corrections are refused only for who sent them, a missing page or an old version, a wrong quote or the limits on their number. The editor's acceptance of a pending one is refused only if the book would be empty or too large | That the limits are enforced, and that the other writes succeed |
+| Fair work isn't refused | Well-formed corrections are refused only for who sent them, a missing page or an old version, a wrong quote or the limits on their number. The editor's acceptance of a pending one is refused only if the book would be empty or too large | That the limits are enforced, and that the other writes succeed |
 
 Where the proofs stop:
 - They're about the methods of `State` and the code that those call. Signing in, reading a request, passing its values on and writing the reply are only tested. So is the store's own work, since the proofs take its word for what its tables do.

@@ -45,8 +45,6 @@ pub fn write_page(edit text: Text, page: [Column]) {
 
       text.add(character)
     }
-
-    proof joins_in_turn(reading_of_page(page[..at]), column)
   }
 }
 

@@ -44,9 +44,6 @@ proof fn is_in_reading_order(pages: [Page], a: Place, b: Place) {
   claim if a.page < b.page or (a.page == b.page and a.column < b.column) {
     a.offset(pages) is some(earlier) and b.offset(pages) is some(later) and earlier < later
   }
-
-  page = pages[a.page - 1]
-  layout.column_is_excerpt(page, a.column - 1)
 }
 
 pub fn size_of(columns: [Column]) -> Int {
@@ -92,6 +89,8 @@ pub fn excerpt_of(page: [Column], offset: Int, count: Int) -> List<Character> {
   var found = List<Character>(), skip = offset
   for index, column in page {
     invariant skip == max(0, offset - start_of_column(page, index))
+
+    // What's found so far is the excerpt of the columns so far.
     invariant found == window(reading_of_page(page[..index]), offset, count)
 
     skipped = min(skip, column.size)
