@@ -92,6 +92,17 @@ test "a page that changes while it's held has to be read again" {
   })
 }
 
+test "a quote that runs on to a page that has since changed is refused" {
+  scenarios.run(main.main, () => {
+    office = open_office("ありがと。", rows: 3, columns: 1)
+    _ = office.claim_page(office.ann, 1)
+    expect mend(office, 2, fix(1, 1, "と", "とう")).json_at("changed_pages") == "[2]"
+
+    // Ann saw the same mistake. Her page is unchanged, and her quote still matches.
+    expect refusal(office.send(office.ann, 1, [fix(1, 3, "がと", "がとう")])) == "409 page_changed"
+  })
+}
+
 test "a page that goes and comes back is a new one" {
   with_three_pages(office => {
     _ = office.claim_page(office.bo, 3)
