@@ -5,13 +5,15 @@ const max_pending_per_book = 2_000
 const max_corrections_per_book = 50_000
 
 // A correction as it's sent. It quotes `original`, which begins at this column and row, and may run
-// on to later pages.
+// on to later pages. `later_versions` are those that its sender read of the pages that follow, in
+// order. One that's left out is the same as the first page's.
 pub data Proposal {
   column: Int,
   row: Int,
   original: List<Character>,
   replacement: List<Character>,
   note: Text,
+  later_versions: List<Int> = [],
 }
 
 // Hands a page back with corrections, and returns their ids. The editor needs no claim, so that a
@@ -50,6 +52,11 @@ pub fn State.propose(
 
   claim if succeeds { (old self).may_return(book, tx.user_id, number, version) }
 
+  // Nobody corrects a page that changed after they read it, wherever their quote begins.
+  claim if succeeds and (old self).is_sound(book) {
+    every proposal in proposals { (old self).is_as_read(book, number, version, proposal) }
+  }
+
   spec before = self
   spec pages = @pages_of(book)
   viewer = @admit(tx.user_id, book)
@@ -86,7 +93,7 @@ pub fn State.propose(
 
     proof if before.is_sound(book) { reads_on_from(pages, number - 1) }
 
-    Proposal { column, row, original, replacement, note } = proposal
+    Proposal { column, row, original, replacement, note, later_versions: _ } = proposal
     offset = places.offset_in(page.columns, column, row) else fail misquoted(index)
     if @excerpt(viewer, number, offset, original.size) != original { fail misquoted(index) }
 
@@ -120,6 +127,19 @@ spec fn State.may_return(self, book: Str, member: Str, number: Int, version: Int
     and @pages.row((book, number)) is some(page)
     and page.version == version
     and (teammate.role == :editor or (page.review is :claimed(held) and held.holder == member))
+}
+
+// Each later page that the quote runs on to still has the version that its sender read.
+spec fn State.is_as_read(self, book: Str, number: Int, version: Int, proposal: Proposal) -> Bool {
+  pages = @pages_of(book)
+  place = Place { page: number, column: proposal.column, row: proposal.row }
+  start = place.offset(pages) else return true
+  every index in number..pages.size {
+    if start_of_page(pages, index) < start + proposal.original.size {
+      @pages.row((book, index + 1))?.version
+        == (proposal.later_versions.get(index - number) else version)
+    }
+  }
 }
 
 // Whether the text has its quote, beginning at its cell of page `number`.
