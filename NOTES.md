@@ -11,7 +11,7 @@ SPEC.md leaves these open. Each has the answer that the program gives today.
 
 ## Rules that must always hold
 1. Reading all the pages in order gives exactly the current text.
-2. A page keeps its approval only if every cell is unchanged, and nobody approves a page that changed after they read it.
+2. A page keeps its approval only if every cell is unchanged, and nobody approves or corrects a page that changed after they read it.
 3. A correction reopens only the pages that it disturbs.
 4. A pending correction stays attached to the characters it was written about, or is returned as a conflict. None is lost, or applied twice.
 5. No column overflows, and none is broken at a forbidden character if there's another place to break it.
@@ -30,7 +30,6 @@ SPEC.md leaves these open. Each has the answer that the program gives today.
 - A page on which a pending correction begins is `corrected`, unless it's held or approved. The queue passes over it until those corrections are decided or move away, but it can be claimed by number.
 - An approved page can't be claimed. The editor can send a correction for any page without a claim, and an approval stands until a correction that changes its page is accepted.
 - A page's corrections are taken all together or not at all. One that changes nothing is refused.
-- A correction names the version of the page that it begins on. Any part of it on later pages is checked only by its quote.
 - A conflict is final. Its author finds it by listing their corrections, and may send it again against the new text.
 - A book is finished when every page is approved and no correction is pending.
 - Any editor may add any member to a team, without asking them. A proofreader who is removed loses their claims, and their approvals and corrections stand.

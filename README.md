@@ -63,7 +63,8 @@ curl -s -H "$editor" $book/text
 | `POST …/corrections/:id/reject` | Editor | Rejects it |
 
 - Pages, columns and rows count from 1. A column that ends a paragraph has a `line_break`, which is in the row after its last cell.
-- A correction gives a `column` and a `row`, quotes the `original` that begins there, and has a `replacement` and an optional `note`. The quote may run on to later pages. To insert, quote a character beside the gap and repeat it in the replacement.
+- A correction gives a `column` and a `row`, quotes the `original` that begins there, and has a `replacement` and an optional `note`. To insert, quote a character beside the gap and repeat it in the replacement.
+- A quote may run on to later pages. Its `later_versions` then lists the versions that were read of those, in order. Any that's left out is taken to be `version`.
 - The lists of books and corrections take a `limit`. If there's more, pass their `next` as `from`.
 - A refusal has a code, as in `{"error":"page_changed","message":"…"}`. A write that's repeated with the same `Idempotency-Key` header is done once.
 
@@ -75,7 +76,7 @@ curl -s -H "$editor" $book/text
 | The pages read as the text | Cutting text into characters loses nothing, and a new book's pages read as its characters. For every route: pages are numbered from 1 with no gap, and a book's text changes only when one pending correction is accepted. It's then the old text with just that edit made. The text that's read back is the pages in order | Where one character ends and the next begins, and the cells in a page's reply |
 | An approval is of these very cells | For every route: a page is approved only by its holder, and doesn't stay approved if it changes. A changed page gets a new version. An approval is taken exactly when its holder names the current one | Whether a book is `finished` |
 | Only disturbed pages are reopened | For every route: a page whose cells and line breaks are unchanged keeps its approval. An acceptance lists exactly the pages that changed | Each page's status, and which pages the queue offers |
-| A pending correction stays attached, or conflicts | A correction is saved on the characters that begin at the cell that it names, and is shown at the cell where they now begin. For every route: a pending correction is on the characters that it quotes. It moves only with an accepted edit, to those very characters, and becomes a conflict exactly if that edit replaces one of them. It keeps its wording, goes only with its book, and is decided only once. An acceptance lists exactly its conflicts. Two edits that don't conflict give the same text in either order | Listing and filtering corrections |
+| A pending correction stays attached, or conflicts | A correction is taken only if each page that it quotes has the version that it names. It's saved on the characters that begin at the cell that it names, and is shown at the cell where they now begin. For every route: a pending correction is on the characters that it quotes. It moves only with an accepted edit, to those very characters, and becomes a conflict exactly if that edit replaces one of them. It keeps its wording, goes only with its book, and is decided only once. An acceptance lists exactly its conflicts. Two edits that don't conflict give the same text in either order | Listing and filtering corrections |
 | Columns fit, and break well | For every route, of the saved pages: no column or page overflows, and only the last page has columns to spare. A column takes the rest of its paragraph if that fits. Otherwise it ends at the last break that the two lists allow, or is filled if they allow none. Those rules leave just one layout for a run of characters. The test behind `breaks_rule` is true exactly when a column begins or ends with a forbidden character | |
 | A page has one holder | For every route: a member claims a page only for themselves, and for 24 hours. A live claim never passes to someone else, only its holder changes when it lapses, and only they or the editor end it. A teammate gets the page that they ask for unless it's approved or someone else's claim is live | That a removed proofreader loses their claims |
 | A book is its team's | For every route: only its team claims, approves or corrects a page, and only the editor changes the text or the team, or decides a correction. A book keeps its format and its editor | That outsiders can't read it, or tell from a reply that it exists |

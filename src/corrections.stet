@@ -47,7 +47,10 @@ pub fn State.propose(
     not (old self).may_return(book, tx.user_id, number, version)
       or old @pending.count_in(:under(book)) + proposals.size > 2_000
       or old @corrections.count_in(:under(book)) + proposals.size > 50_000
-      or any proposal in proposals { not proposal.quotes(number, (old self).pages_of(book)) }
+      or any proposal in proposals {
+        not proposal.quotes(number, (old self).pages_of(book))
+          or not (old self).is_as_read(book, number, version, proposal)
+      }
   }
 
   claim if succeeds { (old self).may_return(book, tx.user_id, number, version) }
@@ -72,7 +75,7 @@ pub fn State.propose(
     )
   }
 
-  page_start = @page_starts(viewer)[number - 1]
+  starts = @page_starts(viewer)
   var ids = List<Text>()
   for index, proposal in proposals {
     invariant ids.size == index and tx.user_id == viewer.member
@@ -83,6 +86,10 @@ pub fn State.propose(
       }
     }
 
+    invariant if before.is_sound(book) {
+      every i in 0..index { before.is_as_read(book, number, version, proposals[i]) }
+    }
+
     invariant every key: (Text, Text) {
       if key.0 != book or before.pending.row(key) is not none { is_untouched(before, self, key) }
     }
@@ -91,15 +98,11 @@ pub fn State.propose(
       before.corrections.row(key) is none or @corrections.row(key) is not none
     }
 
-    proof if before.is_sound(book) { reads_on_from(pages, number - 1) }
-
+    proof if before.is_sound(book) { same_pages(before, self, book) }
+    span = @span_of(viewer, starts, number, version, proposal) catch e { fail e.refusal(index) }
     Proposal { column, row, original, replacement, note, later_versions: _ } = proposal
-    offset = places.offset_in(page.columns, column, row) else fail misquoted(index)
-    if @excerpt(viewer, number, offset, original.size) != original { fail misquoted(index) }
-
     id = tx.new_id()
-    start = page_start + offset
-    @pending.insert((book, id), Span { start, end: start + original.size })
+    @pending.insert((book, id), span)
     wording = Wording {
       author: tx.user_id,
       written_at: Place { page: number, column, row },
@@ -119,6 +122,59 @@ pub fn State.propose(
 
   proof if before.is_sound(book) { same_pages(before, self, book) }
   ids
+}
+
+type Mismatch = misquoted | later_page_changed
+
+// The characters that a proposal for page `number` is about.
+fn State.span_of(
+  self,
+  viewer: Viewer,
+  starts: [Int],
+  number: Int,
+  version: Int,
+  proposal: Proposal,
+) -> Span {
+  require number >= 1
+  spec pages = @pages_of(viewer.book)
+  spec is_known = @is_in_order(viewer.book) and are_starts_of(pages, starts)
+  claim if is_known {
+    succeeds
+      == (proposal.quotes(number, pages) and @is_as_read(viewer.book, number, version, proposal))
+  }
+
+  claim if is_known and succeeds {
+    Place { page: number, column: proposal.column, row: proposal.row }.offset(pages) == result.start
+      and result.end == result.start + proposal.original.size
+  }
+
+  offset = @pages.read((viewer.book, number), page => {
+    places.offset_in(page.columns, proposal.column, proposal.row)
+  }) else panic("the page was found")
+
+  within = offset else fail Mismatch.misquoted
+  start = starts[number - 1] + within
+  end = start + proposal.original.size
+  for index in number..starts.size - 1 {
+    invariant every done in number..index {
+      if starts[done] < end {
+        @pages.row((viewer.book, done + 1))?.version
+          == (proposal.later_versions.get(done - number) else version)
+      }
+    }
+
+    seen = proposal.later_versions.get(index - number) else version
+    if starts[index] < end and @pages.read((viewer.book, index + 1), page => page.version) != seen {
+      fail Mismatch.later_page_changed
+    }
+  }
+
+  proof if is_known { reads_on_from(pages, number - 1) }
+  if @excerpt(viewer, number, within, proposal.original.size) != proposal.original {
+    fail Mismatch.misquoted
+  }
+
+  Span { start, end }
 }
 
 // They hold the page or are its editor, and they read the version that it has now.
@@ -169,9 +225,21 @@ spec fn State.has_recorded(
     and wording.replacement == proposal.replacement.join("")
 }
 
-fn misquoted(index: Int) -> error.Error {
-  refusal = error.new(422, "The text at that place isn't what was quoted.", code: "misquoted")
-  error.with_field(refusal, "corrections[{index}].original")
+// `index` is the correction's place in its batch.
+fn Mismatch.refusal(self, index: Int) -> error.Error {
+  match self {
+    :misquoted => error.with_field(
+      error.new(422, "The text at that place isn't what was quoted.", code: "misquoted"),
+      "corrections[{index}].original",
+    )
+    :later_page_changed => error.with_field(
+      error.conflict(
+        "The quote runs on to a page that has another version. Read it, and name that version.",
+        code: "page_changed",
+      ),
+      "corrections[{index}].later_versions",
+    )
+  }
 }
 
 pub fn State.pending_count(self, viewer: Viewer) -> Int { @pending.count_under(viewer.book) }

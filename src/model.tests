@@ -152,9 +152,13 @@ fn Model.propose(edit self, office: Office, at: Int, length: Int, pieces: [Piece
   if replacement.join("") == joined(quoted) { return }
 
   (page, column, row) = @place_of(quoted[0].id)
-  version = office.ed.get("{office.book}/pages/{page}").int_at("version")
-  reply =
-    office.send(office.ed, page, [fix(column, row, joined(quoted), replacement.join(""))], version)
+  versions = List.filled_by(@place_of(quoted[quoted.size - 1].id).0 - page + 1, ahead => {
+    office.ed.get("{office.book}/pages/{page + ahead}").int_at("version")
+  })
+
+  var wanted = fix(column, row, joined(quoted), replacement.join(""))
+  wanted.later_versions = versions[1..]
+  reply = office.send(office.ed, page, [wanted], versions[0])
   path = "{office.book}/corrections/{reply.text_at("ids.0")}"
   @marks.push(Mark { path, about: quoted.map(letter => letter.id), replacement })
 }

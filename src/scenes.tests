@@ -55,7 +55,13 @@ pub fn Office.statuses(self) -> List<Text> {
   List.filled_by(listed.int_at("pages.size"), index => listed.text_at("pages.{index}.status"))
 }
 
-pub data Fix is Json { column: Int, row: Int, original: Text, replacement: Text }
+pub data Fix is Json {
+  column: Int,
+  row: Int,
+  original: Text,
+  replacement: Text,
+  later_versions: List<Int> = [],
+}
 
 pub fn fix(column: Int, row: Int, original: Str, replacement: Str) -> Fix {
   Fix { column, row, original, replacement }

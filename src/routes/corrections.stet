@@ -50,6 +50,7 @@ data NewCorrection {
   original: Quote,
   replacement: Passage,
   note: Passage = "",
+  later_versions: List<Int> = [],
 }
 
 type NewCorrections = List<NewCorrection> where 1 <= it.size <= 200
@@ -70,6 +71,7 @@ fn proposal_of(index: Int, new: NewCorrection) -> Proposal {
     original: inputs.characters_in("{field}.original", new.original),
     replacement: inputs.characters_in("{field}.replacement", new.replacement),
     note: new.note,
+    later_versions: new.later_versions,
   }
 }
 

@@ -99,7 +99,14 @@ test "a quote that runs on to a page that has since changed is refused" {
     expect mend(office, 2, fix(1, 1, "と", "とう")).json_at("changed_pages") == "[2]"
 
     // Ann saw the same mistake. Her page is unchanged, and her quote still matches.
-    expect refusal(office.send(office.ann, 1, [fix(1, 3, "がと", "がとう")])) == "409 page_changed"
+    var late = fix(1, 3, "がと", "がとう")
+    expect refusal(office.send(office.ann, 1, [late])) == "409 page_changed"
+    late.later_versions = [1]
+    expect refusal(office.send(office.ann, 1, [late])) == "409 page_changed"
+
+    // She may quote the next page once she has read it again.
+    late.later_versions = [2]
+    expect office.send(office.ann, 1, [late]).status() == 201
   })
 }
 
