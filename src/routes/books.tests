@@ -33,6 +33,15 @@ test "a book that can't be set is refused" {
   })
 }
 
+test "a character that's too long to quote is refused" {
+  scenarios.run(main.main, () => {
+    longest = "あ" + "\u{3099}".repeat(999)
+    office = open_office(longest)
+    expect office.send(office.ed, 1, [fix(1, 1, longest, "あ")]).status() == 201
+    expect refusal(office.ed.post("/books", book_json("{longest}\u{3099}"))) == "400 unprintable"
+  })
+}
+
 test "a stranger can't find a book" {
   scenarios.run(main.main, () => {
     (book, stranger) = (add_book(sign_up("ed"), "あ"), sign_up("sam"))

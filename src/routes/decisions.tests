@@ -128,9 +128,22 @@ test "two halves of a flag that a correction brings together stay in two cells" 
     later = office.correct(1, fix(1, 3, right, "う"))
     _ = mend(office, 1, fix(1, 2, "あ", ""))
     expect office.ed.get("{office.book}/pages/1").int_at("columns.0.cells.size") == 3
-    both = [fix(1, 1, "{left}{right}", "")]
-    expect refusal(office.send(office.ed, 1, both, version: 2)) == "422 misquoted"
-    expect office.accept(later).status() == 200 and office.text() == "{left}うい"
+    both = office.send(office.ed, 1, [fix(1, 1, "{left}{right}", "")], version: 2)
+    expect both.status() == 201
+    expect office.accept(later).text_at("conflicts.0") == both.text_at("ids.0")
+    expect office.text() == "{left}うい"
+  })
+}
+
+test "a mark that's left in a cell of its own can be corrected" {
+  scenarios.run(main.main, () => {
+    office = open_office("か\u{200b}\u{3099}い")
+    _ = mend(office, 1, fix(1, 2, "\u{200b}", ""))
+    fixes = [fix(1, 2, "\u{3099}", ""), fix(1, 1, "か\u{3099}", "が")]
+    reply = office.send(office.ed, 1, fixes, version: 2)
+    expect reply.status() == 201
+    _ = office.accept("{office.book}/corrections/{reply.text_at("ids.1")}")
+    expect office.text() == "がい"
   })
 }
 
