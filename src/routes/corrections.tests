@@ -1,6 +1,7 @@
+import json
 import server/scenarios
 import ../main
-import ../scenes { Office, fix, open_office, refusal }
+import ../scenes { Fix, Office, book_json, fix, open_office, refusal, sign_up }
 
 with scenarios
 
@@ -83,5 +84,61 @@ test "corrections are listed by status, author and page" {
     next = office.bo.get("{office.book}/corrections?limit=2").text_at("next")
     expect office.bo.get("{office.book}/corrections?from={next}").text_at("corrections.0.original")
       == "き"
+  })
+}
+
+// One of each kind of code point that Unicode joins to its neighbors, or keeps apart from them.
+table Piece    | text: Str   | count: Int {
+  letter       | "か"        | 1
+  mark         | "\u{3099}"  | 1
+  many_marks   | "\u{3099}"  | 600
+  spacing_mark | "\u{903}"   | 1
+  prefix       | "\u{600}"   | 1
+  no_width     | "\u{200b}"  | 1
+  joiner       | "\u{200d}"  | 1
+  emoji        | "😀"        | 1
+  half_flag    | "\u{1f1ef}" | 1
+  jamo_first   | "\u{1100}"  | 1
+  jamo_vowel   | "\u{1161}"  | 1
+  line_break   | "\n"        | 1
+}
+
+type Pieces = List<Piece> where it.size <= 6
+
+fn joined(pieces: [Piece]) -> Text { pieces.map(piece => piece.text.repeat(piece.count)).join("") }
+
+// The cells of a page that has one column.
+fn cells_on(office: Office, page: Int) -> List<Text> {
+  shown = office.ed.get("{office.book}/pages/{page}")
+  json.decode<List<Text>>(shown.json_at("columns.0.cells"))
+}
+
+test "whatever a page shows can be quoted" (first: Pieces, second: Pieces) {
+  scenarios.run(main.main, () => {
+    (ed, text) = (sign_up("ed"), "あ{joined(first)}\u{2060}{joined(second)}")
+    created = ed.post("/books", book_json(text, rows: 20, columns: 1))
+    if created.status() != 201 {
+      expect refusal(created) == "400 unprintable"
+      return
+    }
+
+    // Deleting the U+2060 brings together what may be two parts of one character.
+    office = Office { book: "/books/{created.text_at("id")}", ed, ann: ed, bo: ed, ann_id: "" }
+    for page in 1..=created.int_at("pages") {
+      row = cells_on(office, page).find("\u{2060}") else continue
+      _ = office.accept(office.correct(page, fix(1, row + 1, "\u{2060}", "")))
+      break
+    }
+
+    for page in 1..=ed.get(office.book).int_at("pages") {
+      cells = cells_on(office, page)
+      version = ed.get("{office.book}/pages/{page}").int_at("version")
+      for row, cell in cells {
+        pair = cells[row..].first_items(2).join("")
+        var fixes: List<Fix> = [fix(1, row + 1, cell, "x")]
+        if pair.char_count() <= 1_000 { fixes.push(fix(1, row + 1, pair, "x")) }
+        expect office.send(ed, page, fixes, version).status() == 201
+      }
+    }
   })
 }
