@@ -22,7 +22,7 @@ SPEC.md leaves these open. Each has the answer that the program gives today.
 - A cell holds one character as a reader sees it, with any variation selector or combining mark. Latin letters and digits take a cell each. There's no ruby, and no digits set across a column.
 - The two lists match a character by its first code point.
 - Text is never normalized. LF and CR LF are line breaks. Any other control character is refused, and so is a combining mark that begins a text, a line or a replacement.
-- A replacement never merges with its neighbors, so two halves of a flag emoji that a correction brings together stay in two cells. They then have to be quoted one at a time.
+- A replacement never merges with its neighbors, so two halves of a flag emoji that a correction brings together stay in two cells. A quote is matched as text against whole cells, so it may take either or both.
 - A book can't be empty, so a correction that would delete all of it can't be accepted. Nor can one that would make it too large. Either stays pending.
 - A book's page size and lists can't be changed, and it keeps the editor who supplied it. The editor may proofread too.
 - A claim lasts 24 hours, and then the page is queued again. Its holder may still return it until someone else claims it. One person may hold several pages.
@@ -35,4 +35,4 @@ SPEC.md leaves these open. Each has the answer that the program gives today.
 - Any editor may add any member to a team, without asking them. A proofreader who is removed loses their claims, and their approvals and corrections stand.
 - Once a proofreader is removed or their book is deleted, a repeat of any earlier write of theirs with the same `Idempotency-Key` gets 409 `already_done`, and not its first reply.
 - A book has at most 500,000 characters, 2,000,000 bytes and 5,000 pages, of up to 100 columns of up to 100 cells. It has at most 200 people and 50,000 corrections, of which 2,000 may be pending. An editor has at most 100 books.
-- A page is returned with at most 200 corrections, in at most 1 MB. A quote, a replacement, a note and each list have at most 1,000 code points, and a title 200.
+- A page is returned with at most 200 corrections, in at most 1 MB. One character, a quote, a replacement, a note and each list have at most 1,000 code points, and a title 200.

@@ -5,7 +5,10 @@ import unicode
 // selector or combining mark that follows it. Each takes one cell, apart from a line break.
 pub type Character = Text
 
-pub type Unprintable = control_character | stray_mark
+// The most that a correction may quote, and so the most that one character may have.
+pub const max_code_points = 1_000
+
+pub type Unprintable = control_character | stray_mark | too_long
 
 pub fn is_line_break(character: Str) -> Bool { character == "\n" or character == "\r\n" }
 
@@ -24,13 +27,37 @@ pub fn split(text: Str) -> List<Character> {
       fail Unprintable.control_character
     }
 
-    // Anywhere else, a mark is already part of the character before it.
+    if character.char_count() > max_code_points { fail Unprintable.too_long }
+
+    // Anywhere else, a mark joins the character before it, unless that's an invisible one.
     if starts_line and is_mark(character) { fail Unprintable.stray_mark }
     starts_line = is_line_break(character)
     characters.push(character)
   }
 
   characters
+}
+
+// How many characters, from the first, it takes to spell `text`. It's none if they don't spell it.
+pub fn count_spelling(characters: [Character], text: Str) -> Int? {
+  claim if result is some(count) {
+    1 <= count <= characters.size and characters[..count].join("") == text
+  }
+
+  claim every count in 1..=characters.size {
+    if characters[..count].join("") == text { result is some(fewest) and fewest <= count }
+  }
+
+  var spelled = ""
+  for done, character in characters {
+    invariant spelled == characters[..done].join("")
+    invariant every count in 1..=done { characters[..count].join("") != text }
+
+    spelled.add(character)
+    if spelled == text { return done + 1 }
+  }
+
+  none
 }
 
 // Whether it would become part of any letter that it was put after.

@@ -10,7 +10,7 @@ const max_corrections_per_book = 50_000
 pub data Proposal {
   column: Int,
   row: Int,
-  original: List<Character>,
+  original: Text,
   replacement: List<Character>,
   note: Text,
   later_versions: List<Int> = [],
@@ -47,17 +47,17 @@ pub fn State.propose(
     not (old self).may_return(book, tx.user_id, number, version)
       or old @pending.count_in(:under(book)) + proposals.size > 2_000
       or old @corrections.count_in(:under(book)) + proposals.size > 50_000
-      or any proposal in proposals {
-        not proposal.quotes(number, (old self).pages_of(book))
-          or not (old self).is_as_read(book, number, version, proposal)
-      }
+      or any proposal in proposals { not (old self).can_place(book, number, version, proposal) }
   }
 
   claim if succeeds { (old self).may_return(book, tx.user_id, number, version) }
 
   // Nobody corrects a page that changed after they read it, wherever their quote begins.
   claim if succeeds and (old self).is_sound(book) {
-    every proposal in proposals { (old self).is_as_read(book, number, version, proposal) }
+    every i in 0..result.size {
+      @pending.row((book, result[i])) is some(span)
+        and (old self).is_as_read(book, number, version, proposals[i], span.end)
+    }
   }
 
   spec before = self
@@ -87,7 +87,10 @@ pub fn State.propose(
     }
 
     invariant if before.is_sound(book) {
-      every i in 0..index { before.is_as_read(book, number, version, proposals[i]) }
+      every i in 0..index {
+        @pending.row((book, ids[i])) is some(span)
+          and before.is_as_read(book, number, version, proposals[i], span.end)
+      }
     }
 
     invariant every key: (Text, Text) {
@@ -106,7 +109,7 @@ pub fn State.propose(
     wording = Wording {
       author: tx.user_id,
       written_at: Place { page: number, column, row },
-      original: original.join(""),
+      original,
       replacement: replacement.join(""),
       note,
     }
@@ -138,15 +141,12 @@ fn State.span_of(
   require number >= 1
   spec pages = @pages_of(viewer.book)
   spec is_known = @is_in_order(viewer.book) and are_starts_of(pages, starts)
-  claim if is_known {
-    succeeds
-      == (proposal.quotes(number, pages) and @is_as_read(viewer.book, number, version, proposal))
+  claim if is_known and succeeds {
+    proposal.quotes(number, pages, result.start, result.end)
+      and @is_as_read(viewer.book, number, version, proposal, result.end)
   }
 
-  claim if is_known and succeeds {
-    Place { page: number, column: proposal.column, row: proposal.row }.offset(pages) == result.start
-      and result.end == result.start + proposal.original.size
-  }
+  claim if is_known and fails { not @can_place(viewer.book, number, version, proposal) }
 
   offset = @pages.read((viewer.book, number), page => {
     places.offset_in(page.columns, proposal.column, proposal.row)
@@ -154,7 +154,17 @@ fn State.span_of(
 
   within = offset else fail Mismatch.misquoted
   start = starts[number - 1] + within
-  end = start + proposal.original.size
+
+  // The quote is matched as text, since by itself it may not split as it does in the book.
+  proof if is_known { reads_on_from(pages, number - 1) }
+  ahead = @excerpt(viewer, number, within, proposal.original.char_count())
+  end = start + (characters.count_spelling(ahead, proposal.original) else fail Mismatch.misquoted)
+
+  // No shorter run reads as the quote, so any other would reach these pages too.
+  prove if is_known {
+    every count in 1..end - start { not proposal.quotes(number, pages, start, start + count) }
+  }
+
   for index in number..starts.size - 1 {
     invariant every done in number..index {
       if starts[done] < end {
@@ -169,11 +179,6 @@ fn State.span_of(
     }
   }
 
-  proof if is_known { reads_on_from(pages, number - 1) }
-  if @excerpt(viewer, number, within, proposal.original.size) != proposal.original {
-    fail Mismatch.misquoted
-  }
-
   Span { start, end }
 }
 
@@ -185,24 +190,40 @@ spec fn State.may_return(self, book: Str, member: Str, number: Int, version: Int
     and (teammate.role == :editor or (page.review is :claimed(held) and held.holder == member))
 }
 
-// Each later page that the quote runs on to still has the version that its sender read.
-spec fn State.is_as_read(self, book: Str, number: Int, version: Int, proposal: Proposal) -> Bool {
-  pages = @pages_of(book)
+// Its quote is right, and is of pages that are as its sender read them. Each character that it
+// quotes has a code point or more.
+spec fn State.can_place(self, book: Str, number: Int, version: Int, proposal: Proposal) -> Bool {
   place = Place { page: number, column: proposal.column, row: proposal.row }
-  start = place.offset(pages) else return true
-  every index in number..pages.size {
-    if start_of_page(pages, index) < start + proposal.original.size {
+  start = place.offset(@pages_of(book)) else return false
+  any count in 1..=proposal.original.char_count() {
+    proposal.quotes(number, @pages_of(book), start, start + count)
+      and @is_as_read(book, number, version, proposal, start + count)
+  }
+}
+
+// Each page after `number`, as far as the offset `end`, has the version that the sender read.
+spec fn State.is_as_read(
+  self,
+  book: Str,
+  number: Int,
+  version: Int,
+  proposal: Proposal,
+  end: Int,
+) -> Bool {
+  every index in max(number, 0)..@pages_of(book).size {
+    if start_of_page(@pages_of(book), index) < end {
       @pages.row((book, index + 1))?.version
         == (proposal.later_versions.get(index - number) else version)
     }
   }
 }
 
-// Whether the text has its quote, beginning at its cell of page `number`.
-spec fn Proposal.quotes(self, number: Int, pages: [Page]) -> Bool {
-  start = Place { page: number, column: @column, row: @row }.offset(pages) else return false
-  0 <= start <= reading_of(pages).size - @original.size
-    and reading_of(pages)[start..start + @original.size] == @original
+// Whether the characters between these offsets begin at its cell of page `number`, and read as its
+// quote.
+spec fn Proposal.quotes(self, number: Int, pages: [Page], start: Int, end: Int) -> Bool {
+  Place { page: number, column: @column, row: @row }.offset(pages) == start
+    and 0 <= start < end <= reading_of(pages).size
+    and reading_of(pages)[start..end].join("") == @original
 }
 
 // The proposal is saved in its own words, and is pending on the very characters that it points to.
@@ -215,13 +236,11 @@ spec fn State.has_recorded(
   pages: [Page],
 ) -> Bool {
   place = Place { page: number, column: proposal.column, row: proposal.row }
-  proposal.quotes(number, pages)
-    and @pending.row((book, id)) is some(span)
-    and place.offset(pages) == span.start
-    and span.end - span.start == proposal.original.size
+  @pending.row((book, id)) is some(span)
+    and proposal.quotes(number, pages, span.start, span.end)
     and @corrections.row((book, id))?.wording is some(wording)
     and wording.written_at == place
-    and wording.original == proposal.original.join("")
+    and wording.original == proposal.original
     and wording.replacement == proposal.replacement.join("")
 }
 

@@ -184,7 +184,7 @@ test "a book has at most 50,000 corrections, and a batch that would pass that is
   for number in 3..50_000 { state.corrections.put(("b", "d{number}"), decided) }
   state.corrections.put(("another book", "d"), decided)
 
-  one = Proposal { column: 1, row: 1, original: ["あ"], replacement: [], note: "" }
+  one = Proposal { column: 1, row: 1, original: "あ", replacement: [], note: "" }
   expect state.propose(edit tx, "b", 1, 1, [one, one]) fails error.Error { status: 409, .. }
   expect state.propose(edit tx, "b", 1, 1, [one]).size == 1
   expect state.propose(edit tx, "b", 1, 1, [one]) fails error.Error { status: 409, .. }

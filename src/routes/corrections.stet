@@ -3,6 +3,7 @@ import error
 import json { Json }
 import server/http { Request, Response, SignedIn }
 import server/verbs { Verbs }
+import ../characters
 import ../places { Place }
 import ../state { database, CorrectionStatus, Located, Proposal, Wording }
 import ./inputs { Limit }
@@ -42,7 +43,7 @@ fn view_of(located: Located) -> CorrectionView {
 }
 
 type Passage = Text where it.char_count() <= 1_000
-type Quote = Text where 1 <= it.char_count() <= 1_000
+type Quote = Text where 1 <= it.char_count() <= characters.max_code_points
 
 data NewCorrection {
   column: Int,
@@ -68,7 +69,7 @@ fn proposal_of(index: Int, new: NewCorrection) -> Proposal {
   Proposal {
     column: new.column,
     row: new.row,
-    original: inputs.characters_in("{field}.original", new.original),
+    original: new.original,
     replacement: inputs.characters_in("{field}.replacement", new.replacement),
     note: new.note,
     later_versions: new.later_versions,

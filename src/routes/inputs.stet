@@ -14,6 +14,7 @@ pub fn characters_in(field: Str, text: Str) -> List<Character> {
       )
       :stray_mark =>
         error.bad_request("A combining mark has to follow its letter.", code: "unprintable")
+      :too_long => error.bad_request("A character may have 1,000 code points.", code: "unprintable")
     }
 
     fail error.with_field(refusal, field)
