@@ -1,6 +1,6 @@
 import server/scenarios
 import ../main
-import ../scenes { add_book, hire, refusal, sign_up }
+import ../scenes { add_book, hire, open_office, refusal, sign_up }
 
 with scenarios
 
@@ -29,6 +29,18 @@ test "only the editor chooses the team, and they stay in it" {
     expect refusal(ed.post("{book}/team", `{"name":"cy"}`)) == "422 unknown_member"
     expect refusal(ed.post("{book}/team", `{"name":"ed"}`)) == "409 already_in_team"
     expect refusal(ed.delete("{book}/team/{editor}")) == "409 is_editor"
+  })
+}
+
+test "leaving one team doesn't lose the reply to a claim in another" {
+  scenarios.run(main.main, () => {
+    (office, sam) = (open_office("あいうえおかき"), sign_up("sam"))
+    ann = office.ann.with_header("idempotency-key", "k")
+    first = ann.post("{office.book}/claims", "")
+
+    other = add_book(sam, "ん")
+    _ = sam.delete("{other}/team/{hire(sam, other, "ann")}")
+    expect ann.post("{office.book}/claims", "").body == first.body
   })
 }
 
