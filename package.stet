@@ -7,3 +7,5 @@ limits src/main.stet
   // `including` lets an operator link a subfolder to another disk, which they name in MORE_DATA.
   may edit ($DATA or data) including $MORE_DATA
   nobody may use saved_state.Tx.skip_proof
+  // It covers all of a member's books, and any editor can put any member in a team.
+  nobody may use saved_state.Tx.withhold_stored_responses

@@ -1,0 +1,59 @@
+// What a proofreader gets by repeating a write with the same Idempotency-Key.
+import server/scenarios { Reply, TestClient }
+import ./main
+import ./scenes { Office, add_book, fix, hire, open_office, sign_up }
+
+with scenarios
+
+// Every write that a proofreader can make. Ann holds page 1 beforehand.
+type Write = claim_next | claim_page | release | approve | correct
+
+fn Write.send(self, office: Office, ann: TestClient) -> Reply {
+  match self {
+    :claim_next => ann.post("{office.book}/claims", "")
+    :claim_page => office.claim_page(ann, 2)
+    :release => ann.delete("{office.book}/pages/1/claim")
+    :approve => office.approve(ann, 1)
+    :correct => office.send(ann, 1, [fix(1, 1, "あ", "亜")])
+  }
+}
+
+type Parting = removed | deleted
+
+fn Parting.happen(self, editor: TestClient, book: Str, member: Str) {
+  path = if self == :removed { "{book}/team/{member}" } else { copy book }
+  expect editor.delete(path).status() == 204
+}
+
+// Returns Ann's first reply, and the one that she gets after `meanwhile`.
+fn repeat(write: Write, meanwhile: fn(Office)) -> (Reply, Reply) {
+  office = open_office("あああああああ")
+  _ = office.claim_page(office.ann, 1)
+  ann = office.ann.with_header("idempotency-key", "k")
+  first = write.send(office, ann)
+  expect first.status() < 300
+  meanwhile(office)
+  (first, write.send(office, ann))
+}
+
+test "nothing that happens to another book changes the reply to a repeat" {
+  scenarios.run(main.main, () => {
+    (first, again) = repeat(each(Write.all), _ => {
+      sam = sign_up("sam")
+      other = add_book(sam, "ん")
+      each(Parting.all).happen(sam, other, hire(sam, other, "ann"))
+    })
+
+    expect again.status() == first.status() and again.body == first.body
+  })
+}
+
+test "no repeat shows a book's text to someone who has lost it" {
+  scenarios.run(main.main, () => {
+    (_, again) = repeat(each(Write.all), office => {
+      each(Parting.all).happen(office.ed, office.book, office.ann_id)
+    })
+
+    expect not again.contains("あ")
+  })
+}
