@@ -78,12 +78,8 @@ pub fn State.add_book(edit self, edit tx: Tx, title: Title, galleys: Galleys) ->
   id
 }
 
-pub fn State.delete_book(edit self, edit tx: Tx, book: Str) {
-  // As when one is removed, a proofreader mustn't get a page back by repeating a request.
-  for (member, teammate) in @teammates(@editor(tx, book)) {
-    if teammate.role == :proofreader { tx.withhold_stored_responses(member) }
-  }
-
+pub fn State.delete_book(edit self, tx: Tx, book: Str) {
+  _ = @editor(tx, book)
   State { books: _, team: _, pages: _, corrections: _, pending: _ } = self  // Each is listed below.
   @books.remove(book)
   _ = @team.remove_range(:under(book))

@@ -26,7 +26,7 @@ pub fn State.add_proofreader(edit self, tx: Tx, book: Str, name: Str) -> (Text, 
   (member.id, teammate)
 }
 
-pub fn State.remove_proofreader(edit self, edit tx: Tx, book: Str, member: Str) {
+pub fn State.remove_proofreader(edit self, tx: Tx, book: Str, member: Str) {
   _ = @editor(tx, book)
   if error.found(@team.get((book, member))).role == :editor {
     fail error.conflict("A book keeps its editor.", code: "is_editor")
@@ -34,7 +34,4 @@ pub fn State.remove_proofreader(edit self, edit tx: Tx, book: Str, member: Str) 
 
   @team.remove((book, member))
   @release_all(book, member)
-
-  // Otherwise they could still read a page, by repeating a request that had returned it.
-  tx.withhold_stored_responses(member)
 }

@@ -87,7 +87,7 @@ fn create(caller: SignedIn<Text>, request: Request, new: NewBook) -> Response {
 
 fn delete(caller: SignedIn<Text>, request: Request, book: Str) -> Response {
   database.write(request, caller, (state, tx) => {
-    state.delete_book(edit tx, book)
+    state.delete_book(tx, book)
     http.empty(204)
   })
 }

@@ -78,9 +78,9 @@ test "only its editor deletes a book, and their other books stay" {
 test "a deleted book's page can't be read by repeating the request that claimed it" {
   scenarios.run(main.main, () => {
     office = open_office("あい")
-    ann = office.ann.with_header("idempotency-key", "k")
-    for _ in 0..2 { expect office.claim_page(ann, 1).contains("あ") }
+    reader = [office.ann, office.ed][each(0, 1)].with_header("idempotency-key", "k")
+    for _ in 0..2 { expect office.claim_page(reader, 1).contains("あ") }
     _ = office.ed.delete(office.book)
-    expect refusal(office.claim_page(ann, 1)) == "409 already_done"
+    expect refusal(office.claim_page(reader, 1)) == "404 not_found"
   })
 }

@@ -48,7 +48,14 @@ fn show(caller: SignedIn<Text>, request: Request, book: Str, page: Int) -> PageV
   database.read(request, state => view_of(state, state.viewer(caller, book), page, now))
 }
 
+// A repeated write gets its stored reply, and skips the change's own checks. So one whose reply
+// shows a page calls this first.
+fn check_still_in_team(caller: SignedIn<Text>, book: Str) {
+  _ = database.state().viewer(caller, book)
+}
+
 fn claim_next(caller: SignedIn<Text>, request: Request, book: Str) -> Response {
+  check_still_in_team(caller, book)
   database.write(request, caller, (state, tx) => {
     page = state.claim_next(tx, book)
     http.json_of(200, view_of(state, state.viewer(caller, book), page, tx.now))
@@ -56,6 +63,7 @@ fn claim_next(caller: SignedIn<Text>, request: Request, book: Str) -> Response {
 }
 
 fn claim_page(caller: SignedIn<Text>, request: Request, book: Str, page: Int) -> Response {
+  check_still_in_team(caller, book)
   database.write(request, caller, (state, tx) => {
     state.claim_page(tx, book, page)
     http.json_of(200, view_of(state, state.viewer(caller, book), page, tx.now))

@@ -33,7 +33,7 @@ fn add(caller: SignedIn<Text>, request: Request, book: Str, new: NewProofreader)
 
 fn remove(caller: SignedIn<Text>, request: Request, book: Str, member: Str) -> Response {
   database.write(request, caller, (state, tx) => {
-    state.remove_proofreader(edit tx, book, member)
+    state.remove_proofreader(tx, book, member)
     http.empty(204)
   })
 }
