@@ -67,6 +67,11 @@ pub fn State.approve(edit self, tx: Tx, book: Str, number: Int, version: Int) {
       and seen.version == version)
   claim if succeeds { @pages.row((book, number))?.review == :approved(tx.user_id) }
 
+  // No other page is approved along with it, unread.
+  claim every key: (Text, Int) {
+    key == (book, number) or @pages.row(key) == old @pages.row(key)
+  }
+
   var page = @page(@admit(tx.user_id, book), number)
   if page.holder() != tx.user_id { fail not_held() }
   page.check_version(version)

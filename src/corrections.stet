@@ -242,6 +242,7 @@ spec fn State.has_recorded(
     and wording.written_at == place
     and wording.original == proposal.original
     and wording.replacement == proposal.replacement.join("")
+    and wording.note == proposal.note
 }
 
 // `index` is the correction's place in its batch.

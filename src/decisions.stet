@@ -10,6 +10,9 @@ pub data Reflow is Json {
 }
 
 pub fn State.reject(edit self, tx: Tx, book: Str, id: Str) {
+  claim if succeeds { was_settled(old self, self, (book, id), :rejected) }
+  claim every key: (Text, Text) { key == (book, id) or is_untouched(old self, self, key) }
+
   _ = @pending_span(@editor(tx, book), id)
   @settle(book, id, :rejected)
 }

@@ -33,6 +33,18 @@ test "a book that can't be set is refused" {
   })
 }
 
+test "a title and each list are taken up to their limits" {
+  scenarios.run(main.main, () => {
+    ed = sign_up("ed")
+    (extra, status) = each((0, 201), (1, 400))
+    expect ed.post("/books", book_json("あ", title: "猫".repeat(200 + extra))).status() == status
+    for list in ["。」", "「"] {
+      body = book_json("あ").replace(list, "。".repeat(1_000 + extra))
+      expect ed.post("/books", body).status() == status
+    }
+  })
+}
+
 test "a character that's too long to quote is refused" {
   scenarios.run(main.main, () => {
     longest = "あ" + "\u{3099}".repeat(999)

@@ -66,6 +66,43 @@ test "only a page's holder or the editor corrects it" {
   })
 }
 
+// Ed sends `count` corrections of the first character.
+fn send_noted(office: Office, count: Int, replacement: Str, note: Str) -> scenarios.Reply {
+  body = json.encode(Noted { corrections: List.filled(count, NotedFix { replacement, note }) })
+  office.ed.post("{office.book}/pages/1/corrections", body)
+}
+
+data NotedFix {
+  column: Int = 1,
+  row: Int = 1,
+  original: Text = "あ",
+  replacement: Text,
+  note: Text,
+}
+
+data Noted is json.Json { version: Int = 1, corrections: List<NotedFix> }
+
+test "a correction is shown with its note, and where it was written" {
+  with_three_pages(office => {
+    id = send_noted(office, 1, "亜", "旧字に\n合わせる").text_at("ids.0")
+    shown = office.ann.get("{office.book}/corrections/{id}")
+    expect shown.text_at("note") == "旧字に\n合わせる"
+    expect shown.json_at("written_at") == `{"page":1,"column":1,"row":1}`
+  })
+}
+
+test "a batch, a quote, a replacement and a note are taken up to their limits" {
+  scenarios.run(main.main, () => {
+    office = open_office("あ".repeat(1_001), rows: 100)
+    (extra, status) = each((0, 201), (1, 400))
+    long = "あ".repeat(1_000 + extra)
+    expect send_noted(office, 200 + extra, "亜", "").status() == status
+    expect office.send(office.ed, 1, [fix(1, 1, long, "")]).status() == status
+    expect send_noted(office, 1, long, "").status() == status
+    expect send_noted(office, 1, "亜", long).status() == status
+  })
+}
+
 test "corrections are listed by status, author and page" {
   with_three_pages(office => {
     _ = office.correct(1, fix(1, 1, "あ", "亜"))
