@@ -69,18 +69,18 @@ curl -s -H "$editor" $book/text
 - A refusal has a code, as in `{"error":"page_changed","message":"…"}`. A write that's repeated with the same `Idempotency-Key` header is done once.
 
 ## What's proved, and what's only tested
-"For every route" means that `stet prove` fails if any route, even one that's added later, could save a change that breaks the rule.
+"For every route" means that `stet prove` fails if any route, even one that's added later, could save a change that breaks the rule. "In today's routes" means that it's proved of the methods that they call, and that a new route would need its own proof.
 
 | Rule | Proved | Only tested |
 |-|-|-|
 | The pages read as the text | Cutting text into characters loses nothing, and a new book's pages read as its characters. For every route: pages are numbered from 1 with no gap, and a book's text changes only when one pending correction is accepted. It's then the old text with just that edit made. The text that's read back is the pages in order | Where one character ends and the next begins, and the cells in a page's reply |
-| An approval is of these very cells | For every route: a page is approved only by its holder, and doesn't stay approved if it changes. A changed page gets a new version. An approval is taken exactly when its holder names the current one | Whether a book is `finished` |
-| Only disturbed pages are reopened | For every route: a page whose cells and line breaks are unchanged keeps its approval. An acceptance lists exactly the pages that changed | Each page's status, and which pages the queue offers |
-| A pending correction stays attached, or conflicts | A correction is taken only if each page that it quotes has the version that it names. It's saved on the characters that begin at the cell that it names, and is shown at the cell where they now begin. For every route: a pending correction is on the characters that it quotes. It moves only with an accepted edit, to those very characters, and becomes a conflict exactly if that edit replaces one of them. It keeps its wording, goes only with its book, and is decided only once. An acceptance lists exactly its conflicts. Two edits that don't conflict give the same text in either order | Listing and filtering corrections |
+| An approval is of these very cells | For every route: a page is approved only by its holder, and doesn't stay approved if it changes. A changed page gets a new version. In today's routes: an approval is taken exactly when its holder names the current version, and changes no other page | Whether a book is `finished` |
+| Only disturbed pages are reopened | For every route: a page whose cells and line breaks are unchanged keeps its approval. In today's routes: an acceptance lists exactly the pages that changed or are new, and gives the page count | Each page's status, and which pages the queue offers |
+| A pending correction stays attached, or conflicts | In today's routes: a correction is taken only if each page that it quotes has the version that it names. It's saved as it was sent, on the characters that begin at the cell that it names, and is shown at the cell where they now begin. An acceptance lists exactly its conflicts, and a rejection changes no other correction. For every route: a pending correction is on the characters that it quotes. It moves only with an accepted edit, to those very characters, and becomes a conflict exactly if that edit replaces one of them. It keeps its wording, goes only with its book, and is decided only once. Two edits that don't conflict give the same text in either order | Listing and filtering corrections |
 | Columns fit, and break well | For every route, of the saved pages: no column or page overflows, and only the last page has columns to spare. A column takes the rest of its paragraph if that fits. Otherwise it ends at the last break that the two lists allow, or is filled if they allow none. Those rules leave just one layout for a run of characters. The test behind `breaks_rule` is true exactly when a column begins or ends with a forbidden character | |
-| A page has one holder | For every route: a member claims a page only for themselves, and for 24 hours. A live claim never passes to someone else, only its holder changes when it lapses, and only they or the editor end it. A teammate gets the page that they ask for unless it's approved or someone else's claim is live | That a removed proofreader loses their claims |
-| A book is its team's | For every route: only its team claims, approves or corrects a page, and only the editor changes the text or the team, or decides a correction. A book keeps its format and its editor | That outsiders can't read it, or tell from a reply that it exists |
-| Fair work isn't refused | Well-formed corrections are refused only for who sent them, a missing page or an old version, a wrong quote or the limits on their number. The editor's acceptance of a pending one is refused only if the book would be empty or too large | That the limits are enforced, and that the other writes succeed |
+| A page has one holder | For every route: a member claims a page only for themselves, and for 24 hours. A live claim never passes to someone else, only its holder changes when it lapses, and only they or the editor end it. In today's routes: a teammate gets the page that they ask for unless it's approved or someone else's claim is live | That a removed proofreader loses their claims |
+| A book is its team's | For every route: only its team claims, approves or corrects a page, and only the editor changes the text or the team, or decides a correction. A book keeps its format and its editor | That outsiders can't read it, even by repeating a request, or tell from a reply that it exists |
+| Fair work isn't refused | In today's routes: well-formed corrections are refused only for who sent them, a missing page or an old version, a wrong quote or the limits on their number. The editor's acceptance of a pending one is refused only if the book would be empty or too large | That no cell is empty or too long to quote, that the limits are enforced, and that the other writes succeed |
 
 Where the proofs stop:
 - They're about the methods of `State` and the code that those call. Signing in, reading a request, passing its values on and writing the reply are only tested. So is the store's own work, since the proofs take its word for what its tables do.

@@ -4,7 +4,7 @@ part of state
 const max_books_per_editor = 100
 
 // Accepting a correction lays the whole book out in one change, which the store stops after about
-// a second. These keep the slowest book to under half of that.
+// a second. These keep the slowest book to about half of that.
 pub const max_characters = 500_000
 const max_text_bytes = 2_000_000
 const max_pages = 5_000
