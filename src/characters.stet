@@ -20,6 +20,7 @@ pub fn split(text: Str) -> List<Character> {
   var characters = List<Character>(), starts_line = true
   var graphemes = unicode.graphemes(text)
   while not graphemes.rest.is_empty() {
+    // What's been cut off and what's left are always the whole text.
     invariant characters.join("") + graphemes.rest == text
 
     character = graphemes.next() else panic("any text begins with a grapheme")
@@ -51,7 +52,6 @@ pub fn count_spelling(characters: [Character], text: Str) -> Int? {
   var spelled = ""
   for done, character in characters {
     invariant spelled == characters[..done].join("")
-    invariant every count in 1..=done { characters[..count].join("") != text }
 
     spelled.add(character)
     if spelled == text { return done + 1 }

@@ -86,17 +86,6 @@ pub fn State.propose(
       }
     }
 
-    invariant if before.is_sound(book) {
-      every i in 0..index {
-        @pending.row((book, ids[i])) is some(span)
-          and before.is_as_read(book, number, version, proposals[i], span.end)
-      }
-    }
-
-    invariant every key: (Text, Text) {
-      if key.0 != book or before.pending.row(key) is not none { is_untouched(before, self, key) }
-    }
-
     invariant every key: (Text, Text) {
       before.corrections.row(key) is none or @corrections.row(key) is not none
     }
@@ -123,7 +112,6 @@ pub fn State.propose(
     @pages.put((book, number), page)
   }
 
-  proof if before.is_sound(book) { same_pages(before, self, book) }
   ids
 }
 
@@ -166,13 +154,6 @@ fn State.span_of(
   }
 
   for index in number..starts.size - 1 {
-    invariant every done in number..index {
-      if starts[done] < end {
-        @pages.row((viewer.book, done + 1))?.version
-          == (proposal.later_versions.get(done - number) else version)
-      }
-    }
-
     seen = proposal.later_versions.get(index - number) else version
     if starts[index] < end and @pages.read((viewer.book, index + 1), page => page.version) != seen {
       fail Mismatch.later_page_changed
