@@ -1,6 +1,6 @@
 import json
 import tasks
-import server/scenarios
+import server/scenarios { wait }
 import ../main
 import ../scenes { Office, fix, open_office, refusal }
 
@@ -186,6 +186,8 @@ test "whatever fails, a correction is made wholly and once, or not at all" {
     _ = office.approve(office.bo, 2)
     replies = simulate(() => tasks.map_index(2, index => office.accept(paths[index])))
 
+    // A write goes on after its connection is lost, so let any that's still being saved finish.
+    wait(1m)
     is_made = paths.map(path => office.ed.get(path).text_at("status") == "accepted")
     for index, reply in replies {
       if reply.end is :status(200) { expect is_made[index] }
