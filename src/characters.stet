@@ -12,18 +12,27 @@ pub type Unprintable = control_character | stray_mark | too_long
 
 pub fn is_line_break(character: Str) -> Bool { character == "\n" or character == "\r\n" }
 
-// Fails if the text has something that can't be set in a cell. Text is never normalized, since
-// proofreaders have to see the exact form of each character.
+// Text is never normalized, since proofreaders have to see the exact form of each character.
 pub fn split(text: Str) -> List<Character> {
-  claim if succeeds { result.join("") == text }
+  claim result.join("") == text
 
-  var characters = List<Character>(), starts_line = true
+  var characters = List<Character>()
   var graphemes = unicode.graphemes(text)
   while not graphemes.rest.is_empty() {
     // What's been cut off and what's left are always the whole text.
     invariant characters.join("") + graphemes.rest == text
 
-    character = graphemes.next() else panic("any text begins with a grapheme")
+    characters.push(graphemes.next() else panic("any text begins with a grapheme"))
+  }
+
+  characters
+}
+
+// Fails if the text has something that can't be set in a cell. It's only for text that's being sent
+// in, since what's saved may have been taken under looser rules.
+pub fn check_printable(text: [Character]) {
+  var starts_line = true
+  for character in text {
     if character.has_controls() and not is_line_break(character) {
       fail Unprintable.control_character
     }
@@ -33,10 +42,7 @@ pub fn split(text: Str) -> List<Character> {
     // Anywhere else, a mark joins the character before it, unless that's an invisible one.
     if starts_line and is_mark(character) { fail Unprintable.stray_mark }
     starts_line = is_line_break(character)
-    characters.push(character)
   }
-
-  characters
 }
 
 // How many characters, from the first, it takes to spell `text`. It's none if they don't spell it.

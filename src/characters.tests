@@ -6,14 +6,15 @@ test "a variation selector or a voicing mark shares its letter's cell" {
 }
 
 test "a control character is refused" {
-  expect split(each("あ\tい", "あ\rい", "\u{0}", "\u{85}")) fails Unprintable.control_character
+  expect check_printable(
+    split(each("あ\tい", "あ\rい", "\u{0}", "\u{85}"))
+  ) fails Unprintable.control_character
 }
 
 test "a mark with no letter before it is refused" {
-  expect split(each("\u{3099}あ", "あ\n\u{e0100}", "ﾞ")) fails Unprintable.stray_mark
+  expect check_printable(
+    split(each("\u{3099}あ", "あ\n\u{e0100}", "ﾞ"))
+  ) fails Unprintable.stray_mark
 }
 
-test "splitting loses nothing" (text: Text) {
-  characters = split(text) catch _ { return }
-  expect characters.join("") == text
-}
+test "splitting loses nothing" (text: Text) { expect split(text).join("") == text }

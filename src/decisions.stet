@@ -54,11 +54,7 @@ pub fn State.accept(edit self, tx: Tx, book: Str, id: Str) -> Reflow {
   viewer = @editor(tx, book)
   span = @pending_span(viewer, id)
   wording = @corrections.get((book, id))?.wording else panic("a pending correction has its wording")
-  replacement = characters.split(wording.replacement) catch _ {
-    panic("it was split when it was sent")
-  }
-
-  accepted = Edit { span, replacement }
+  accepted = Edit { span, replacement: characters.split(wording.replacement) }
 
   text = layout.text_of(@all_pages(book))
   prove if before.is_sound(book) { before.asks_for(book, id, accepted) }

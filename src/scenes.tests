@@ -87,3 +87,8 @@ pub fn Office.correct(self, page: Int, wanted: Fix) -> Text {
 pub fn Office.accept(self, correction: Str) -> Reply { @ed.post("{correction}/accept", "") }
 
 pub fn Office.text(self) -> Text { @ed.get("{@book}/text").body }
+
+// The cells of a page that has one column.
+pub fn Office.cells_on(self, page: Int) -> List<Text> {
+  json.decode<List<Text>>(@ed.get("{@book}/pages/{page}").json_at("columns.0.cells"))
+}

@@ -144,12 +144,6 @@ type Pieces = List<Piece> where it.size <= 6
 
 fn joined(pieces: [Piece]) -> Text { pieces.map(piece => piece.text.repeat(piece.count)).join("") }
 
-// The cells of a page that has one column.
-fn cells_on(office: Office, page: Int) -> List<Text> {
-  shown = office.ed.get("{office.book}/pages/{page}")
-  json.decode<List<Text>>(shown.json_at("columns.0.cells"))
-}
-
 test "whatever a page shows can be quoted" (first: Pieces, second: Pieces) {
   scenarios.run(main.main, () => {
     (ed, text) = (sign_up("ed"), "あ{joined(first)}\u{2060}{joined(second)}")
@@ -162,13 +156,13 @@ test "whatever a page shows can be quoted" (first: Pieces, second: Pieces) {
     // Deleting the U+2060 brings together what may be two parts of one character.
     office = Office { book: "/books/{created.text_at("id")}", ed, ann: ed, bo: ed, ann_id: "" }
     for page in 1..=created.int_at("pages") {
-      row = cells_on(office, page).find("\u{2060}") else continue
+      row = office.cells_on(page).find("\u{2060}") else continue
       _ = office.accept(office.correct(page, fix(1, row + 1, "\u{2060}", "")))
       break
     }
 
     for page in 1..=ed.get(office.book).int_at("pages") {
-      cells = cells_on(office, page)
+      cells = office.cells_on(page)
       version = ed.get("{office.book}/pages/{page}").int_at("version")
       for row, cell in cells {
         pair = cells[row..].first_items(2).join("")

@@ -6,7 +6,8 @@ pub type Limit = Int where 1 <= it <= 200
 
 // Splits the text that was sent in `field`, or fails with 400.
 pub fn characters_in(field: Str, text: Str) -> List<Character> {
-  characters.split(text) catch e {
+  sent = characters.split(text)
+  characters.check_printable(sent) catch e {
     refusal = match e {
       :control_character => error.bad_request(
         "Line breaks are the only control characters allowed.",
@@ -19,4 +20,6 @@ pub fn characters_in(field: Str, text: Str) -> List<Character> {
 
     fail error.with_field(refusal, field)
   }
+
+  sent
 }

@@ -1,0 +1,35 @@
+// Work that was saved with invisible characters in it opens as it was, and can be carried on.
+import server/scenarios
+import ./earlier_build { upgrade }
+import ./scenes { Office, fix, open_office }
+
+with scenarios
+
+test "saved invisible characters keep their cells, and can be accepted and deleted" {
+  earlier_build.run(() => {
+    office = open_office("\u{feff}吾輩は猫", rows: 4, columns: 1)
+    Office { book, ed, bo, .. } = office
+    _ = office.claim_page(bo, 2)
+    _ = office.approve(bo, 2)
+    pending = office.correct(1, fix(1, 3, "輩", "\u{200b}"))
+
+    upgrade()
+    expect office.cells_on(1) == ["\u{feff}", "吾", "輩", "は"] and office.cells_on(2) == ["猫"]
+    expect office.text() == "\u{feff}吾輩は猫" and office.statuses() == ["corrected", "approved"]
+    expect office.accept(pending).json_at("changed_pages") == "[1]"
+    expect office.statuses() == ["queued", "approved"]
+
+    id = office.send(ed, 1, [fix(1, 1, "\u{feff}", "")], version: 2).text_at("ids.0")
+    expect office.accept("{book}/corrections/{id}").int_at("pages") == 1
+    expect office.text() == "吾\u{200b}は猫"
+  })
+}
+
+test "a saved replacement keeps a byte order mark that it begins with" {
+  earlier_build.run(() => {
+    office = open_office("猫")
+    pending = office.correct(1, fix(1, 1, "猫", "\u{feff}犬"))
+    upgrade()
+    expect office.accept(pending).status() == 200 and office.cells_on(1) == ["\u{feff}", "犬"]
+  })
+}
