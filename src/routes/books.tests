@@ -33,6 +33,36 @@ test "a book that can't be set is refused" {
   })
 }
 
+test "a byte order mark that begins a manuscript is dropped" {
+  scenarios.run(main.main, () => {
+    office = open_office("\u{feff}吾輩は猫", rows: 4, columns: 1)
+    expect office.ed.get(office.book).int_at("pages") == 1
+    expect office.cells_on(1) == ["吾", "輩", "は", "猫"] and office.text() == "吾輩は猫"
+    expect refusal(office.ed.post("/books", book_json("\u{feff}"))) == "422 book_empty"
+  })
+}
+
+test "a book with any other invisible character is refused" {
+  scenarios.run(main.main, () => {
+    ed = sign_up("ed")
+    for text in ["吾輩は猫\u{200b}。", "\u{feff}\u{feff}猫"] {
+      reply = ed.post("/books", book_json(text, rows: 4, columns: 1))
+      expect reply.status() == 400
+      expect reply.text_at("error") == "unprintable" and reply.text_at("field") == "text"
+    }
+
+    expect ed.get("/books").int_at("books.size") == 0
+  })
+}
+
+test "a space takes a cell, and a selector, a mark or a joiner shares its character's" {
+  scenarios.run(main.main, () => {
+    cells: List<Text> = ["\u{3000}", "葛\u{e0100}", "か\u{3099}", "👩\u{200d}👧"]
+    office = open_office(cells.join(""), rows: 4, columns: 1)
+    expect office.ed.get(office.book).int_at("pages") == 1 and office.cells_on(1) == cells
+  })
+}
+
 test "a title and each list are taken up to their limits" {
   scenarios.run(main.main, () => {
     ed = sign_up("ed")

@@ -55,6 +55,20 @@ test "one bad correction refuses them all, and the claim is kept" {
   })
 }
 
+test "a replacement with an invisible character is refused, even a leading byte order mark" {
+  scenarios.run(main.main, () => {
+    office = open_office("\u{feff}吾輩は猫", rows: 4, columns: 1)
+    _ = office.claim_page(office.ann, 1)
+    reply = office.send(office.ann, 1, [fix(1, 1, "吾輩", "私"), fix(1, 4, "猫", "\u{feff}犬")])
+    expect refusal(reply) == "400 unprintable"
+    expect reply.text_at("field") == "corrections[1].replacement"
+    expect office.ed.get("{office.book}/corrections").int_at("corrections.size") == 0
+
+    // She still holds the page.
+    expect office.approve(office.ann, 1).status() == 204
+  })
+}
+
 test "only a page's holder or the editor corrects it" {
   with_three_pages(office => {
     fixes = [fix(1, 1, "あ", "亜")]
