@@ -10,7 +10,6 @@ SPEC.md leaves these open. Each has the answer that the program gives today.
 - **Who accepts corrections?** The book's editor, who is whoever supplied it. Anyone may sign up and supply a book.
 - **Should sign-up be open?** It is, and the limits below are per book. One book's corrections can take 600 MB, and an editor may have 100 books, so a stranger could fill the server's memory. Sign-up by invitation, or a limit on an editor's bytes, would stop that.
 - **Must a proofreader agree to join a team?** No. Any editor may add any member, and only that editor can remove them, so a stranger's books can clutter their list. The alternative is an invitation, or a way to leave.
-- **Do invisible characters take a cell?** Yes. A byte order mark, a zero-width space, a direction mark, U+2028 and U+2029 each take one, which looks blank and can be corrected. They could be refused instead, as control characters are.
 - **Should a correction's characters ever join their neighbors?** They don't, so two halves of a flag emoji that a correction brings together stay in two cells, as do a letter and a mark that an invisible character kept apart. Joining them would change cells that nobody quoted.
 
 ## Rules that must always hold
@@ -21,11 +20,16 @@ SPEC.md leaves these open. Each has the answer that the program gives today.
 5. No column overflows, and none is broken at a forbidden character if there's another place to break it.
 6. Two proofreaders never hold the same page.
 7. Only a book's team can see it, and only its editor can change its text.
+8. No invisible character gets into a new book or a new replacement.
+9. Saved work opens as it was, and can be carried on.
 
 ## Other rules
 - A cell holds one character as a reader sees it, with any variation selector or combining mark. Latin letters and digits take a cell each. There's no ruby, and no digits set across a column.
 - The two lists match a character by its first code point.
-- Text is never normalized. LF and CR LF are line breaks. Any other control character is refused, and so is a combining mark that begins a text, a line or a replacement.
+- Text is never normalized. LF and CR LF are line breaks, and a space takes a cell.
+- One U+FEFF at the very start of a new book's text is dropped, and counts toward no limit or position. Nothing is dropped from a replacement.
+- Any other control or invisible character in a new book's text or a new replacement is refused as `unprintable`, and so is a combining mark that begins a text, a line or a replacement. "Invisible" is what Unicode's rules for cutting text into characters class as Control, which leaves out joiners and variation selectors. Titles, notes, quotes and the two lists may have any character.
+- A book that was saved with invisible cells keeps them, and they can be quoted and so deleted. A pending correction is accepted as it was written, even if its replacement would now be refused.
 - A quote is matched as text against whole cells, so whatever a page shows can be quoted.
 - A book can't be empty, so a correction that would delete all of it can't be accepted. Nor can one that would make it too large. Either stays pending.
 - A book's page size and lists can't be changed, and it keeps the editor who supplied it. The editor may proofread too.

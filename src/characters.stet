@@ -33,13 +33,10 @@ pub fn split(text: Str) -> List<Character> {
 pub fn check_printable(text: [Character]) {
   var starts_line = true
   for character in text {
-    if character.has_controls() and not is_line_break(character) {
-      fail Unprintable.control_character
-    }
-
+    if is_control(character) { fail Unprintable.control_character }
     if character.char_count() > max_code_points { fail Unprintable.too_long }
 
-    // Anywhere else, a mark joins the character before it, unless that's an invisible one.
+    // Anywhere else, a mark joins the character before it.
     if starts_line and is_mark(character) { fail Unprintable.stray_mark }
     starts_line = is_line_break(character)
   }
@@ -64,6 +61,12 @@ pub fn count_spelling(characters: [Character], text: Str) -> Int? {
   }
 
   none
+}
+
+// Whether Unicode's rules for cutting text class it as Control, as they do a tab or a zero-width
+// space. Those and line breaks are the only characters that a mark won't join.
+fn is_control(character: Str) -> Bool {
+  not is_line_break(character) and unicode.grapheme_count("{character}\u{301}") > 1
 }
 
 // Whether it would become part of any letter that it was put after.

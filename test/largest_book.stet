@@ -77,7 +77,9 @@ fn main() {
 
   text = sentence.repeat(50_000)
   check_refused(api, "/books", book_json("{text}あ"), 422)
-  Book { id: book, pages, .. } = api.post_json<Book>("/books", book_json(text))
+
+  // A byte order mark counts toward no limit.
+  Book { id: book, pages, .. } = api.post_json<Book>("/books", book_json("\u{feff}{text}"))
   if pages != 5_000 { panic("it has {pages} pages") }
   if api.post_json<Page>("/books/{book}/claims", "\{}").number != 1 { panic("page 1 isn't first") }
 

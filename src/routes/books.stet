@@ -72,11 +72,14 @@ fn create(caller: SignedIn<Text>, request: Request, new: NewBook) -> Response {
     may_not_end: Set.of(new.may_not_end.char_list()),
   }
 
+  // A byte order mark belongs to the manuscript's file, and not to its text.
+  text = new.text.trim_prefix("\u{feff}")
+
   // Other writers wait for a change, so the layout is done first.
   galleys = request.compute(() => {
     // Splitting a text that's far too long would use up the request's memory.
-    if unicode.grapheme_count(new.text) > stored.max_characters { fail stored.too_large() }
-    stored.typeset(format, inputs.characters_in("text", new.text))
+    if unicode.grapheme_count(text) > stored.max_characters { fail stored.too_large() }
+    stored.typeset(format, inputs.characters_in("text", text))
   })
 
   database.write(request, caller, (state, tx) => {

@@ -1,7 +1,9 @@
 import json
 import server/scenarios
+import ../characters
+import ../earlier_build
 import ../main
-import ../scenes { Fix, Office, book_json, fix, open_office, refusal, sign_up }
+import ../scenes { Fix, Office, add_book, book_json, fix, open_office, refusal, sign_up }
 
 with scenarios
 
@@ -158,32 +160,53 @@ type Pieces = List<Piece> where it.size <= 6
 
 fn joined(pieces: [Piece]) -> Text { pieces.map(piece => piece.text.repeat(piece.count)).join("") }
 
+// Deletes the first `divider`, which brings together what may be two parts of one character. Then
+// it quotes each cell, and each pair.
+fn quote_all_without(divider: Str, ed: scenarios.TestClient, book: Str) {
+  office = Office { book, ed, ann: ed, bo: ed, ann_id: "" }
+  for page in 1..=ed.get(book).int_at("pages") {
+    row = office.cells_on(page).find(divider) else continue
+    _ = office.accept(office.correct(page, fix(1, row + 1, divider, "")))
+    break
+  }
+
+  for page in 1..=ed.get(book).int_at("pages") {
+    cells = office.cells_on(page)
+    version = ed.get("{book}/pages/{page}").int_at("version")
+    for row, cell in cells {
+      pair = cells[row..].first_items(2).join("")
+      var fixes: List<Fix> = [fix(1, row + 1, cell, "x")]
+      if pair.char_count() <= 1_000 { fixes.push(fix(1, row + 1, pair, "x")) }
+      expect office.send(ed, page, fixes, version).status() == 201
+    }
+  }
+}
+
 test "whatever a page shows can be quoted" (first: Pieces, second: Pieces) {
   scenarios.run(main.main, () => {
-    (ed, text) = (sign_up("ed"), "あ{joined(first)}\u{2060}{joined(second)}")
+    (ed, text) = (sign_up("ed"), "あ{joined(first)}・{joined(second)}")
     created = ed.post("/books", book_json(text, rows: 20, columns: 1))
     if created.status() != 201 {
       expect refusal(created) == "400 unprintable"
       return
     }
 
-    // Deleting the U+2060 brings together what may be two parts of one character.
-    office = Office { book: "/books/{created.text_at("id")}", ed, ann: ed, bo: ed, ann_id: "" }
-    for page in 1..=created.int_at("pages") {
-      row = office.cells_on(page).find("\u{2060}") else continue
-      _ = office.accept(office.correct(page, fix(1, row + 1, "\u{2060}", "")))
-      break
-    }
+    quote_all_without("・", ed, "/books/{created.text_at("id")}")
+  })
+}
 
-    for page in 1..=ed.get(office.book).int_at("pages") {
-      cells = office.cells_on(page)
-      version = ed.get("{office.book}/pages/{page}").int_at("version")
-      for row, cell in cells {
-        pair = cells[row..].first_items(2).join("")
-        var fixes: List<Fix> = [fix(1, row + 1, cell, "x")]
-        if pair.char_count() <= 1_000 { fixes.push(fix(1, row + 1, pair, "x")) }
-        expect office.send(ed, page, fixes, version).status() == 201
-      }
-    }
+test "a book that was saved with invisible cells can all be quoted" (
+  first: Pieces,
+  second: Pieces,
+) {
+  text = "あ{joined(first)}\u{2060}{joined(second)}"
+
+  // The earlier build refused these too, though its stand-in wouldn't.
+  if characters.split(text).any(character => character.char_count() > 1_000) { return }
+  earlier_build.run(() => {
+    ed = sign_up("ed")
+    book = add_book(ed, text, rows: 20, columns: 1)
+    earlier_build.upgrade()
+    quote_all_without("\u{2060}", ed, book)
   })
 }

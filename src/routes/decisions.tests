@@ -1,6 +1,7 @@
 import json
 import tasks
 import server/scenarios { wait }
+import ../earlier_build
 import ../main
 import ../scenes { Office, fix, open_office, refusal }
 
@@ -136,8 +137,9 @@ test "two halves of a flag that a correction brings together stay in two cells" 
 }
 
 test "a mark that's left in a cell of its own can be corrected" {
-  scenarios.run(main.main, () => {
+  earlier_build.run(() => {
     office = open_office("か\u{200b}\u{3099}い")
+    earlier_build.upgrade()
     _ = mend(office, 1, fix(1, 2, "\u{200b}", ""))
     fixes = [fix(1, 2, "\u{3099}", ""), fix(1, 1, "か\u{3099}", "が")]
     reply = office.send(office.ed, 1, fixes, version: 2)

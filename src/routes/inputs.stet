@@ -10,7 +10,7 @@ pub fn characters_in(field: Str, text: Str) -> List<Character> {
   characters.check_printable(sent) catch e {
     refusal = match e {
       :control_character => error.bad_request(
-        "Line breaks are the only control characters allowed.",
+        "Line breaks are the only control or invisible characters allowed.",
         code: "unprintable",
       )
       :stray_mark =>

@@ -31,14 +31,16 @@ fn is_taken(text: Str) -> Bool {
 }
 
 test "of all code points, just Unicode's controls are refused between two letters" {
-  var misjudged = 0
+  var misjudged = List<Int>()
   for code in 0..=0x10ffff {
     code_point = Char.of(u32(code)) else continue
-    is_control = controls.any(((first, last)) => first <= code <= last)
-    if is_taken("あ{code_point}い") == is_control { misjudged += 1 }
+
+    // CR has a class of its own, but without an LF it's no line break here.
+    is_control = code_point == '\r' or controls.any(((first, last)) => first <= code <= last)
+    if is_taken("あ{code_point}い") == is_control { misjudged.push(code) }
   }
 
-  expect misjudged == 0
+  expect misjudged == []
 }
 
 // Each fills one cell, whichever others are beside it.
