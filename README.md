@@ -67,6 +67,7 @@ curl -s -H "$editor" $book/text
 - A quote may run on to later pages. Its `later_versions` then lists the versions that were read of those, in order. Any that's left out is taken to be `version`.
 - The lists of books and corrections take a `limit`. If there's more, pass their `next` as `from`.
 - A refusal has a code, as in `{"error":"page_changed","message":"…"}`. A write that's repeated with the same `Idempotency-Key` header is done once.
+- A byte order mark that begins a book's `text` is dropped. Any other invisible character there, or in a `replacement`, gets 400 `unprintable`. Every `unprintable` message names the first character at fault by its first code point, as in `U+200B at line 2, character 5`. Lines and characters count from 1 within that `field`, and characters are counted as cells are.
 
 ## What's proved, and what's only tested
 "For every route" means that `stet prove` fails if any route, even one that's added later, could save a change that breaks the rule. "In today's routes" means that it's proved of the methods that they call, and that a new route would need its own proof.

@@ -8,7 +8,11 @@ pub type Character = Text
 // The most that a correction may quote, and so the most that one character may have.
 pub const max_code_points = 1_000
 
-pub type Unprintable = control_character | stray_mark | too_long
+pub type Fault = control_character | stray_mark | too_long
+
+// A character that can't be set, known by its first code point. `position` is its place in its
+// line, and both count from 1.
+pub data Unprintable { fault: Fault, code_point: Char, line: Int, position: Int }
 
 pub fn is_line_break(character: Str) -> Bool { character == "\n" or character == "\r\n" }
 
@@ -28,18 +32,32 @@ pub fn split(text: Str) -> List<Character> {
   characters
 }
 
-// Fails if the text has something that can't be set in a cell. It's only for text that's being sent
+// Fails at the first character that can't be set in a cell. It's only for text that's being sent
 // in, since what's saved may have been taken under looser rules.
 pub fn check_printable(text: [Character]) {
-  var starts_line = true
+  var line = 1, position = 1
   for character in text {
-    if is_control(character) { fail Unprintable.control_character }
-    if character.char_count() > max_code_points { fail Unprintable.too_long }
+    if fault_of(character, starts_line: position == 1) is some(fault) {
+      (code_point, _) = character.bytes.decode_char(0) else panic("no character is empty")
+      fail Unprintable { fault, code_point, line, position }
+    }
 
-    // Anywhere else, a mark joins the character before it.
-    if starts_line and is_mark(character) { fail Unprintable.stray_mark }
-    starts_line = is_line_break(character)
+    if is_line_break(character) {
+      line += 1
+      position = 1
+    } else {
+      position += 1
+    }
   }
+}
+
+fn fault_of(character: Str, starts_line: Bool) -> Fault? {
+  if is_control(character) { return :control_character }
+  if character.char_count() > max_code_points { return :too_long }
+
+  // Anywhere else, a mark joins the character before it.
+  if starts_line and is_mark(character) { return :stray_mark }
+  none
 }
 
 // How many characters, from the first, it takes to spell `text`. It's none if they don't spell it.

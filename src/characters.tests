@@ -6,15 +6,13 @@ test "a variation selector or a voicing mark shares its letter's cell" {
 }
 
 test "a control character is refused" {
-  expect check_printable(
-    split(each("あ\tい", "あ\rい", "\u{0}", "\u{85}"))
-  ) fails Unprintable.control_character
+  text = each("あ\tい", "あ\rい", "\u{0}", "\u{85}")
+  expect check_printable(split(text)) fails Unprintable { fault: :control_character, .. }
 }
 
 test "a mark with no letter before it is refused" {
-  expect check_printable(
-    split(each("\u{3099}あ", "あ\n\u{e0100}", "ﾞ"))
-  ) fails Unprintable.stray_mark
+  text = each("\u{3099}あ", "あ\n\u{e0100}", "ﾞ")
+  expect check_printable(split(text)) fails Unprintable { fault: :stray_mark, .. }
 }
 
 test "splitting loses nothing" (text: Text) { expect split(text).join("") == text }

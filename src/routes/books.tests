@@ -42,13 +42,24 @@ test "a byte order mark that begins a manuscript is dropped" {
   })
 }
 
-test "a book with any other invisible character is refused" {
+test "a book with any other invisible character is refused, and its first fault is named" {
   scenarios.run(main.main, () => {
     ed = sign_up("ed")
-    for text in ["吾輩は猫\u{200b}。", "\u{feff}\u{feff}猫"] {
+    cases: List<(Text, Text)> = [
+      ("吾輩は猫\u{200b}。", "U+200B at line 1, character 5"),
+      ("\u{feff}\u{feff}猫", "U+FEFF at line 1, character 1"),
+      ("\u{feff}一\r\n\n葛\u{e0100}城\u{2028}\u{200b}", "U+2028 at line 3, character 3"),
+      ("\u{feff}一\r\n\n葛\u{e0100}城\t\u{200b}", "U+0009 at line 3, character 3"),
+      ("あ\rい", "U+000D at line 1, character 2"),
+      ("あ\n\u{301}", "U+0301 at line 2, character 1"),
+      ("\u{feff}\u{e0100}\u{3099}\t", "U+E0100 at line 1, character 1"),
+      ("あ𠮷{"\u{3099}".repeat(1_000)}\t", "U+20BB7 at line 1, character 2"),
+    ]
+
+    for (text, place) in cases {
       reply = ed.post("/books", book_json(text, rows: 4, columns: 1))
-      expect reply.status() == 400
-      expect reply.text_at("error") == "unprintable" and reply.text_at("field") == "text"
+      expect refusal(reply) == "400 unprintable" and reply.text_at("field") == "text"
+      expect reply.text_at("message").contains("{place} ")
     }
 
     expect ed.get("/books").int_at("books.size") == 0

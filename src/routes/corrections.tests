@@ -64,6 +64,7 @@ test "a replacement with an invisible character is refused, even a leading byte 
     reply = office.send(office.ann, 1, [fix(1, 1, "吾輩", "私"), fix(1, 4, "猫", "\u{feff}犬")])
     expect refusal(reply) == "400 unprintable"
     expect reply.text_at("field") == "corrections[1].replacement"
+    expect reply.text_at("message").contains("U+FEFF at line 1, character 1 ")
     expect office.ed.get("{office.book}/corrections").int_at("corrections.size") == 0
 
     // She still holds the page.

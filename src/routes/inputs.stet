@@ -7,19 +7,30 @@ pub type Limit = Int where 1 <= it <= 200
 // Splits the text that was sent in `field`, or fails with 400.
 pub fn characters_in(field: Str, text: Str) -> List<Character> {
   sent = characters.split(text)
-  characters.check_printable(sent) catch e {
-    refusal = match e {
-      :control_character => error.bad_request(
-        "Line breaks are the only control or invisible characters allowed.",
-        code: "unprintable",
-      )
-      :stray_mark =>
-        error.bad_request("A combining mark has to follow its letter.", code: "unprintable")
-      :too_long => error.bad_request("A character may have 1,000 code points.", code: "unprintable")
-    }
+  characters.check_printable(sent) catch e { fail error.with_field(refusal_of(e), field) }
+  sent
+}
 
-    fail error.with_field(refusal, field)
+fn refusal_of(found: Unprintable) -> error.Error {
+  digits = in_hex(Int(found.code_point), min_digits: 4)
+  rule: Literal = match found.fault {
+    :control_character => "Line breaks are the only control or invisible characters allowed."
+    :stray_mark => "A combining mark has to follow its letter."
+    :too_long => "A character may have 1,000 code points."
   }
 
-  sent
+  error.bad_request(
+    "U+{digits} at line {found.line}, character {found.position} can't be printed. {rule}",
+    code: "unprintable",
+  )
+}
+
+const hex_digits: [Literal] = [
+  "0", "1", "2", "3", "4", "5", "6", "7", "8", "9", "A", "B", "C", "D", "E", "F",
+]
+
+// An error's message may hold literals but no other text, so it can't use `Int.hex`.
+fn in_hex(number: Int, min_digits: Int) -> error.Sentence {
+  if number == 0 and min_digits <= 0 { return "" }
+  "{in_hex(number / 16, min_digits - 1)}{hex_digits[number % 16]}"
 }

@@ -91,8 +91,11 @@ test "no control gets into a book or a replacement" (
       office.send(office.ed, 1, [fix(1, 1, "あ", text)]),
     ]
 
+    place = "line {before.lines.size + 1}, character {before.rest.size + 1}"
     for reply in replies {
       expect reply.status() == 400 and reply.text_at("error") == "unprintable"
+      expect reply.text_at("message")
+        .contains("U+{control.code().hex(4).upper_ascii()} at {place} ")
     }
   })
 }
