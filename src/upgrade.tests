@@ -1,7 +1,7 @@
 // Work that was saved with invisible characters in it opens as it was, and can be carried on.
 import server/scenarios
 import ./earlier_build { upgrade }
-import ./scenes { Office, fix, open_office }
+import ./scenes { Office, book_json, fix, open_office, refusal }
 
 with scenarios
 
@@ -31,5 +31,25 @@ test "a saved replacement keeps a byte order mark that it begins with" {
     pending = office.correct(1, fix(1, 1, "猫", "\u{feff}犬"))
     upgrade()
     expect office.accept(pending).status() == 200 and office.cells_on(1) == ["\u{feff}", "犬"]
+  })
+}
+
+fn send_invisible(office: Office, is_book: Bool, key: Str) -> scenarios.Reply {
+  ed = office.ed.with_header("idempotency-key", key)
+  if is_book {
+    ed.post("/books", book_json("犬\u{200b}"))
+  } else {
+    office.send(ed, 1, [fix(1, 1, "猫", "犬\u{200b}")])
+  }
+}
+
+test "a repeat of a saved write gets its first reply, though its text would now be refused" {
+  earlier_build.run(() => {
+    (office, is_book) = (open_office("猫"), each(true, false))
+    first = send_invisible(office, is_book, key: "first")
+    upgrade()
+    again = send_invisible(office, is_book, key: "first")
+    expect again.status() == 201 and again.body == first.body
+    expect refusal(send_invisible(office, is_book, key: "second")) == "400 unprintable"
   })
 }
