@@ -41,6 +41,6 @@ SPEC.md leaves these open. Each has the answer that the program gives today.
 - A conflict is final. Its author finds it by listing their corrections, and may send it again against the new text.
 - A book is finished when every page is approved and no correction is pending.
 - A proofreader who is removed loses their claims, and their approvals and corrections stand.
-- Once someone is removed from a book or it's deleted, a claim that they repeat with the same `Idempotency-Key` gets 404, and not the page. Any other repeat gets its first reply, which has none of the book's text.
+- Once someone is removed from a book or it's deleted, a claim that they repeat with the same `Idempotency-Key` gets 404, and not the page. Any other repeat gets its first reply, which has none of the book's text, even if what it sent would now be `unprintable`.
 - A book has at most 500,000 characters, 2,000,000 bytes and 5,000 pages, of up to 100 columns of up to 100 cells. It has at most 200 people and 50,000 corrections, of which 2,000 may be pending. An editor has at most 100 books.
 - A page is returned with at most 200 corrections, in at most 1 MB. One character, a quote, a replacement, a note and each list have at most 1,000 code points, and a title 200.

@@ -80,7 +80,9 @@ fn create(caller: SignedIn<Text>, request: Request, new: NewBook) -> Response {
     // Splitting a text that's far too long would use up the request's memory.
     if unicode.grapheme_count(text) > stored.max_characters { fail stored.too_large() }
     stored.typeset(format, inputs.characters_in("text", text))
-  })
+  }) catch e {
+    return inputs.refuse_unless_repeat(request, caller, e)
+  }
 
   database.write(request, caller, (state, tx) => {
     id = state.add_book(edit tx, new.title, galleys)

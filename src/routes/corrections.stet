@@ -84,7 +84,14 @@ fn propose(
   sent: CorrectedPage,
 ) -> Response {
   var proposals = List<Proposal>()
-  for index, new in sent.corrections { proposals.push(proposal_of(index, new)) }
+  for index, new in sent.corrections {
+    proposal = proposal_of(index, new) catch e {
+      return inputs.refuse_unless_repeat(request, caller, e)
+    }
+
+    proposals.push(proposal)
+  }
+
   database.write(request, caller, (state, tx) => {
     http.json_of(201, Receipt { ids: state.propose(edit tx, book, page, sent.version, proposals) })
   })

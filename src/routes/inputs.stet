@@ -1,6 +1,8 @@
 // Inputs that several routes read.
 import error
+import server/http { Request, Response, SignedIn }
 import ../characters { Character, Unprintable }
+import ../state { database }
 
 pub type Limit = Int where 1 <= it <= 200
 
@@ -9,6 +11,17 @@ pub fn characters_in(field: Str, text: Str) -> List<Character> {
   sent = characters.split(text)
   characters.check_printable(sent) catch e { fail error.with_field(refusal_of(e), field) }
   sent
+}
+
+// Fails with `refusal`, unless this repeats a write that was saved while its text was still
+// allowed. The store then sends that one's reply, and doesn't run the change.
+pub fn refuse_unless_repeat(
+  request: Request,
+  caller: SignedIn<Text>,
+  refusal: error.Error,
+) -> Response {
+  if refusal.code != "unprintable" { fail refusal }
+  database.write(request, caller, (_, _) => fail refusal)
 }
 
 fn refusal_of(found: Unprintable) -> error.Error {
