@@ -1,17 +1,5 @@
 # Notes
 
-## Open questions
-SPEC.md leaves these open. Each has the answer that the program gives today.
-
-- **What if a column has nowhere that it may end,** as in a run of 」 that's longer than the column? It's filled to the bottom and marked `breaks_rule`, and the book isn't refused. So is a column whose paragraph itself begins or ends with a forbidden character. Otherwise characters are pushed to the next column, and never hung below the grid or squeezed.
-- **Is a page that moves to another number unchanged?** No. Pages are compared by number, since a page that moves may also change sides.
-- **Is a line break part of a page?** Yes. It takes no cell, but a page that gains or loses one is reread, even if its cells look the same.
-- **What is an insertion written about?** A character beside the gap. Every correction quotes at least one character, and two conflict exactly when they quote a character in common. So if two people supply the same missing character, one quoting what's before the gap and one what's after, both stay pending, and accepting both doubles it. Making corrections that merely touch conflict would stop that, but would also return unrelated ones.
-- **Who accepts corrections?** The book's editor, who is whoever supplied it. Anyone may sign up and supply a book.
-- **Should sign-up be open?** It is, and the limits below are per book. One book's corrections can take 600 MB, and an editor may have 100 books, so a stranger could fill the server's memory. Sign-up by invitation, or a limit on an editor's bytes, would stop that.
-- **Must a proofreader agree to join a team?** No. Any editor may add any member, and only that editor can remove them, so a stranger's books can clutter their list. The alternative is an invitation, or a way to leave.
-- **Should a correction's characters ever join their neighbors?** They don't, so two halves of a flag emoji that a correction brings together stay in two cells, as do a letter and a mark that an invisible character kept apart. Joining them would change cells that nobody quoted.
-
 ## Rules that must always hold
 1. Reading all the pages in order gives exactly the current text.
 2. A page keeps its approval only if every cell is unchanged, and nobody approves or corrects a page that changed after they read it.
@@ -25,12 +13,19 @@ SPEC.md leaves these open. Each has the answer that the program gives today.
 
 ## Other rules
 - A cell holds one character as a reader sees it, with any variation selector or combining mark. Latin letters and digits take a cell each. There's no ruby, and no digits set across a column.
-- The two lists match a character by its first code point.
+- The two lists match a character by its first code point. To obey them, characters are pushed to the next column, and never hung below the grid or squeezed.
+- A column that has nowhere that it may end, as in a long run of 」, is filled to the bottom and marked `breaks_rule`, and the book isn't refused. A column whose paragraph itself begins or ends with a forbidden character is marked too.
+- Pages are compared by number, so one that moves to another number has changed.
+- A line break takes no cell, but is part of its page. A page that gains or loses one is reread.
 - Text is never normalized. LF and CR LF are line breaks, and a space takes a cell.
 - One U+FEFF at the very start of a new book's text is dropped, and counts toward no limit or position. Nothing is dropped from a replacement.
 - Any other control or invisible character in a new book's text or a new replacement is refused as `unprintable`, and so is a combining mark that begins a text, a line or a replacement. "Invisible" is what Unicode's rules for cutting text into characters class as Control, which leaves out joiners and variation selectors. Titles, notes, quotes and the two lists may have any character.
 - A book that was saved with invisible cells keeps them, and they can be quoted and so deleted. A pending correction is accepted as it was written, even if its replacement would now be refused.
 - A quote is matched as text against whole cells, so whatever a page shows can be quoted.
+- Every correction quotes at least one character, so an insertion quotes one beside the gap. Two conflict exactly when they quote a character in common, and not when they merely touch.
+- Characters that a correction brings together never join, so two halves of a flag emoji stay in two cells.
+- Anyone may sign up and supply a book. They're then its editor, who accepts its corrections.
+- An editor may add any member to a team without asking them, and only that editor can remove them.
 - A book can't be empty, so a correction that would delete all of it can't be accepted. Nor can one that would make it too large. Either stays pending.
 - A book's page size and lists can't be changed, and it keeps the editor who supplied it. The editor may proofread too.
 - A claim lasts 24 hours, and then the page is queued again. Its holder may still return it until someone else claims it. One person may hold several pages.
@@ -42,5 +37,5 @@ SPEC.md leaves these open. Each has the answer that the program gives today.
 - A book is finished when every page is approved and no correction is pending.
 - A proofreader who is removed loses their claims, and their approvals and corrections stand.
 - Once someone is removed from a book or it's deleted, a claim that they repeat with the same `Idempotency-Key` gets 404, and not the page. Any other repeat gets its first reply, which has none of the book's text, even if what it sent would now be `unprintable`.
-- A book has at most 500,000 characters, 2,000,000 bytes and 5,000 pages, of up to 100 columns of up to 100 cells. It has at most 200 people and 50,000 corrections, of which 2,000 may be pending. An editor has at most 100 books.
+- A book has at most 500,000 characters, 2,000,000 bytes and 5,000 pages, of up to 100 columns of up to 100 cells. It has at most 200 people and 50,000 corrections, of which 2,000 may be pending. An editor has at most 100 books, with no other limit on their total size.
 - A page is returned with at most 200 corrections, in at most 1 MB. One character, a quote, a replacement, a note and each list have at most 1,000 code points, and a title 200.

@@ -7,6 +7,8 @@ An HTTP service that lays out vertical Japanese text for proofreaders to claim b
 
 It listens on http://127.0.0.1:8080, and keeps its data in data/. `HOST`, `PORT` and `DATA` change those.
 
+Sign-up is open, and an editor adds people to a team without asking them. Anyone who can reach the service can join and fill its memory, so it belongs on the publisher's own network.
+
 ## A first book
 An editor signs up, supplies a book and adds a proofreader:
 
@@ -64,6 +66,7 @@ curl -s -H "$editor" $book/text
 
 - Pages, columns and rows count from 1. A column that ends a paragraph has a `line_break`, which is in the row after its last cell.
 - A correction gives a `column` and a `row`, quotes the `original` that begins there, and has a `replacement` and an optional `note`. To insert, quote a character beside the gap and repeat it in the replacement.
+- Two corrections that supply the same missing character from opposite sides of the gap don't conflict. The editor should accept only one.
 - A quote may run on to later pages. Its `later_versions` then lists the versions that were read of those, in order. Any that's left out is taken to be `version`.
 - The lists of books and corrections take a `limit`. If there's more, pass their `next` as `from`.
 - A refusal has a code, as in `{"error":"page_changed","message":"…"}`. A write that's repeated with the same `Idempotency-Key` header is done once.
@@ -79,6 +82,7 @@ curl -s -H "$editor" $book/text
 | Only disturbed pages are reopened | For every route: a page whose cells and line breaks are unchanged keeps its approval. In today's routes: an acceptance lists exactly the pages that changed or are new, and gives the page count | Each page's status, and which pages the queue offers |
 | A pending correction stays attached, or conflicts | In today's routes: a correction is taken only if each page that it quotes has the version that it names. It's saved as it was sent, on the characters that begin at the cell that it names, and is shown at the cell where they now begin. An acceptance lists exactly its conflicts, and a rejection changes no other correction. For every route: a pending correction is on the characters that it quotes. It moves only with an accepted edit, to those very characters, and becomes a conflict exactly if that edit replaces one of them. It keeps its wording, goes only with its book, and is decided only once. Two edits that don't conflict give the same text in either order | Listing and filtering corrections |
 | Columns fit, and break well | For every route, of the saved pages: no column or page overflows, and only the last page has columns to spare. A column takes the rest of its paragraph if that fits. Otherwise it ends at the last break that the two lists allow, or is filled if they allow none. Those rules leave just one layout for a run of characters. The test behind `breaks_rule` is true exactly when a column begins or ends with a forbidden character | |
+| New text has no invisible character | | All of it: which characters are refused, where the refusal says they are, that a leading byte order mark is dropped, and that work saved with invisible characters can be carried on |
 | A page has one holder | For every route: a member claims a page only for themselves, and for 24 hours. A live claim never passes to someone else, only its holder changes when it lapses, and only they or the editor end it. In today's routes: a teammate gets the page that they ask for unless it's approved or someone else's claim is live | That a removed proofreader loses their claims |
 | A book is its team's | For every route: only its team claims, approves or corrects a page, and only the editor changes the text or the team, or decides a correction. A book keeps its format and its editor | That outsiders can't read it, even by repeating a request, or tell from a reply that it exists |
 | Fair work isn't refused | In today's routes: well-formed corrections are refused only for who sent them, a missing page or an old version, a wrong quote or the limits on their number. The editor's acceptance of a pending one is refused only if the book would be empty or too large | That no cell is empty or too long to quote, that the limits are enforced, and that the other writes succeed |
@@ -88,4 +92,4 @@ Where the proofs stop:
 - They say nothing of a request that panics or runs out of time, which saves nothing.
 - The rules about a whole book's text, layout and quotes (src/soundness.stet) are proved to hold of an empty store, and to be kept by every change. Nothing checks them of data that was saved before they were written, except that each acceptance checks its own quote at run time. The other rules for every route are also checked at run time, on the rows that a change edits.
 
-The tests also compare the server with a plain model at several page sizes, race its callers, crash it and fail its disk. A script takes the largest book, and a book with 50,000 corrections, through the built program.
+The tests also compare the server with a plain model at several page sizes, race its callers, crash it and fail its disk. They try every code point against Unicode's list of controls, and save old work with a stand-in for the earlier build (src/earlier_build.tests). A script takes the largest book, and a book with 50,000 corrections, through the built program.
