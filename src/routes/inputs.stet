@@ -25,7 +25,7 @@ pub fn refuse_unless_repeat(
 }
 
 fn refusal_of(found: Unprintable) -> error.Error {
-  digits = in_hex(Int(found.code_point), min_digits: 4)
+  digits = in_hex(found.code_point)
   rule: Literal = match found.fault {
     :control_character => "Line breaks are the only control or invisible characters allowed."
     :stray_mark => "A combining mark has to follow its letter."
@@ -42,8 +42,15 @@ const hex_digits: [Literal] = [
   "0", "1", "2", "3", "4", "5", "6", "7", "8", "9", "A", "B", "C", "D", "E", "F",
 ]
 
-// An error's message may hold literals but no other text, so it can't use `Int.hex`.
-fn in_hex(number: Int, min_digits: Int) -> error.Sentence {
-  if number == 0 and min_digits <= 0 { return "" }
-  "{in_hex(number / 16, min_digits - 1)}{hex_digits[number % 16]}"
+// In at least four digits. An error's message may hold literals but no other text, so it can't use
+// `Int.hex`.
+fn in_hex(code_point: Char) -> error.Sentence {
+  var digits: error.Sentence = "", rest = Int(code_point), count = 0
+  while rest > 0 or count < 4 {
+    digits = "{hex_digits[rest % 16]}{digits}"
+    rest /= 16
+    count += 1
+  }
+
+  digits
 }
