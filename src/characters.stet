@@ -1,8 +1,9 @@
 // Cuts text into the characters that fill cells.
 import unicode
 
-// A line break, or what a reader sees as one character: a code point together with any variation
-// selector or combining mark that follows it. Each takes one cell, apart from a line break.
+// A line break, a page break, or what a reader sees as one character: a code point together with
+// any variation selector or combining mark that follows it. Each takes one cell, apart from a
+// break.
 pub type Character = Text
 
 // The most that a correction may quote, and so the most that one character may have.
@@ -15,6 +16,12 @@ pub type Fault = control_character | stray_mark | too_long
 pub data Unprintable { fault: Fault, code_point: Char, line: Int, position: Int }
 
 pub fn is_line_break(character: Str) -> Bool { character == "\n" or character == "\r\n" }
+
+// A form feed.
+pub fn is_page_break(character: Str) -> Bool { character == "\u{c}" }
+
+// Either kind ends a paragraph.
+pub fn is_break(character: Str) -> Bool { is_line_break(character) or is_page_break(character) }
 
 // Text is never normalized, since proofreaders have to see the exact form of each character.
 pub fn split(text: Str) -> List<Character> {
@@ -35,13 +42,14 @@ pub fn split(text: Str) -> List<Character> {
 // Fails at the first character that can't be set in a cell. It's only for text that's being sent
 // in, since what's saved may have been taken under looser rules.
 pub fn check_printable(text: [Character]) {
-  var line = 1, position = 1
+  var line = 1, position = 1, starts_paragraph = true
   for character in text {
-    if fault_of(character, starts_line: position == 1) is some(fault) {
+    if fault_of(character, starts_paragraph) is some(fault) {
       (code_point, _) = character.bytes.decode_char(0) else panic("no character is empty")
       fail Unprintable { fault, code_point, line, position }
     }
 
+    starts_paragraph = is_break(character)
     if is_line_break(character) {
       line += 1
       position = 1
@@ -51,12 +59,12 @@ pub fn check_printable(text: [Character]) {
   }
 }
 
-fn fault_of(character: Str, starts_line: Bool) -> Fault? {
+fn fault_of(character: Str, starts_paragraph: Bool) -> Fault? {
   if is_control(character) { return :control_character }
   if character.char_count() > max_code_points { return :too_long }
 
   // Anywhere else, a mark joins the character before it.
-  if starts_line and is_mark(character) { return :stray_mark }
+  if starts_paragraph and is_mark(character) { return :stray_mark }
   none
 }
 
@@ -82,9 +90,9 @@ pub fn count_spelling(characters: [Character], text: Str) -> Int? {
 }
 
 // Whether Unicode's rules for cutting text class it as Control, as they do a tab or a zero-width
-// space. Those and line breaks are the only characters that a mark won't join.
+// space, and it isn't a break. Those and breaks are the only characters that a mark won't join.
 fn is_control(character: Str) -> Bool {
-  not is_line_break(character) and unicode.grapheme_count("{character}\u{301}") > 1
+  not is_break(character) and unicode.grapheme_count("{character}\u{301}") > 1
 }
 
 // Whether it would become part of any letter that it was put after.

@@ -11,7 +11,7 @@ test "a control character is refused" {
 }
 
 test "a mark with no letter before it is refused" {
-  text = each("\u{3099}あ", "あ\n\u{e0100}", "ﾞ")
+  text = each("\u{3099}あ", "あ\n\u{e0100}", "あ\u{c}\u{3099}", "ﾞ")
   expect check_printable(split(text)) fails Unprintable { fault: :stray_mark, .. }
 }
 

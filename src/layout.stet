@@ -1,7 +1,7 @@
 // Flows characters into columns, and columns into pages.
 part typesetting
 
-import ./characters { Character, is_line_break }
+import ./characters { Character, is_break, is_line_break, is_page_break }
 
 pub type Extent = Int where 1 <= it <= 100
 
@@ -12,7 +12,8 @@ pub data Format {
   may_not_end: Set<Char>,
 }
 
-// A column's characters, from top to bottom. If it ends a paragraph, the last is the line break.
+// A column's characters, from top to bottom. If it ends a paragraph, its cells are followed by a
+// line break, a page break, or both in that order.
 pub type Column = List<Character>
 
 // A page's columns, from right to left.
@@ -86,6 +87,7 @@ fn Format.fill_page(self, text: [Character]) -> (Page, Int) {
     size = @column_size(text[done..])
     page.push(copy text[done..done + size])
     done += size
+    if is_page_break(text[done - 1]) { break }
   }
 
   (page, done)
@@ -97,8 +99,12 @@ fn Format.column_size(self, text: [Character]) -> Int {
   claim 1 <= result <= text.size and fits(text[..result], @rows)
   claim @ends_column(text, result)
 
-  // A line break takes no cell, so it still fits after a full column.
-  if text.first_items(@rows + 1).find_where(is_line_break) is some(at) { return at + 1 }
+  // A break takes no cell, so it still fits after a full column.
+  if text.first_items(@rows + 1).find_where(is_break) is some(at) {
+    has_both = is_line_break(text[at]) and text.get(at + 1) is some(next) and is_page_break(next)
+    return if has_both { at + 2 } else { at + 1 }
+  }
+
   if text.size <= @rows { return text.size }
   for size in reverse 1..@rows + 1 {
     if @may_break(text, size) { return size }
@@ -119,7 +125,7 @@ fn Format.may_break(self, text: [Character], at: Int) -> Bool {
 // it.
 pub fn Format.is_broken_by(self, column: [Character]) -> Bool {
   claim if column.size > 0 {
-    count = if ends_line(column[column.size - 1]) { column.size - 1 } else { column.size }
+    count = cell_count(column)
     result
       == (count > 0
         and (begins_with_any(column[0], @may_not_begin)
@@ -138,11 +144,10 @@ fn is_listed(character: Str, list: Set<Char>) -> Bool {
   character.bytes.decode_char(0) is some((base, _)) and list.has(base)
 }
 
-// The column without its line break.
+// The column without its breaks.
 pub fn cells_of(column: [Character]) -> [Character] {
-  if column.last() is some(last) and is_line_break(last) {
-    column[..column.size - 1]
-  } else {
-    column
-  }
+  var count = column.size
+  if count > 0 and is_page_break(column[count - 1]) { count -= 1 }
+  if count > 0 and is_line_break(column[count - 1]) { count -= 1 }
+  column[..count]
 }

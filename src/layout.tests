@@ -20,6 +20,18 @@ test "a line break ends a column, and takes no cell" {
   expect set("あ\n\nい") == ["あ\n|\n|い"]
 }
 
+test "a page break ends the column before it, and that column's page" {
+  expect set("あ\u{c}い\u{c}") == ["あ\u{c}", "い\u{c}"]
+  expect set("あいうえ\u{c}お", columns: 1) == ["あいうえ\u{c}", "お"]
+  expect set("あいうえ\n\u{c}お", columns: 1) == ["あいうえ\n\u{c}", "お"]
+  expect set("あ\n\n\u{c}\nい") == ["あ\n|\n\u{c}", "\n|い"]
+  expect set("あいうえ。\u{c}") == ["あいう|え。\u{c}"]
+}
+
+test "a page break makes a blank page only at the start, or after another" {
+  expect set("\u{c}あ\n\u{c}\u{c}") == ["\u{c}", "あ\n\u{c}", "\u{c}"]
+}
+
 test "a character that may not begin a column takes the one before it along" {
   expect set("あいうえ。お") == ["あいう|え。お"]
   expect set("あいうえ。」") == ["あいう|え。」"]
@@ -39,8 +51,10 @@ test "a column with nowhere to break is filled" {
 
 test "a column that begins or ends with a forbidden character is known" {
   format = format_of(4, 1)
-  expect format.is_broken_by(characters.split(each("」あ", "あ「", "あ「\n")))
-  expect not format.is_broken_by(characters.split(each("「あ」", "\n")))
+  expect format.is_broken_by(
+    characters.split(each("」あ", "あ「", "あ「\n", "あ「\u{c}", "あ「\n\u{c}"))
+  )
+  expect not format.is_broken_by(characters.split(each("「あ」", "\n", "\u{c}", "\n\u{c}")))
 }
 
 table Piece  | text: Str {
@@ -71,4 +85,11 @@ test "a text that can be set cleanly is" (pieces: List<Piece>, rows: Small, colu
       expect not column.starts_with("」") and not column.trim().ends_with("「")
     }
   }
+}
+
+type Chapters = List<List<Piece>> where it.size <= 4
+
+test "each chapter is set as it would be alone" (chapters: Chapters, rows: Small, columns: Small) {
+  texts = chapters.map(pieces => pieces.map(piece => piece.text).join("") + "\u{c}")
+  expect set(texts.join(""), rows, columns) == texts.flat_map(text => set(text, rows, columns))
 }

@@ -38,8 +38,16 @@ fn Model.letters(edit self, texts: [Text]) -> List<Letter> {
 fn Model.pages(self) -> List<List<List<Letter>>> {
   var columns = List<List<Letter>>(), column = List<Letter>()
   for letter in @text {
+    // A page break belongs to the column before it, unless it begins the text or follows another.
+    if letter.text == page_break
+        and column.is_empty()
+        and not columns.is_empty()
+        and not ends_page(columns[columns.size - 1]) {
+      column = columns.remove(columns.size - 1)
+    }
+
     column.push(letter)
-    if letter.text.ends_with("\n") {
+    if letter.text.ends_with("\n") or letter.text == page_break {
       columns.push(replace(edit column, []))
     } else if column.size > @rows {
       good = List
@@ -51,8 +59,19 @@ fn Model.pages(self) -> List<List<List<Letter>>> {
   }
 
   if not column.is_empty() { columns.push(column) }
-  columns.chunks(@columns).map(page => copy page)
+  var pages = List<List<List<Letter>>>(), page = List<List<Letter>>()
+  for letters in columns {
+    page.push(letters)
+    if page.size == @columns or ends_page(letters) { pages.push(replace(edit page, [])) }
+  }
+
+  if not page.is_empty() { pages.push(page) }
+  pages
 }
+
+const page_break = "\u{c}"
+
+fn ends_page(column: [Letter]) -> Bool { column.any(letter => letter.text == page_break) }
 
 fn texts_of(letters: [Letter]) -> List<Text> { letters.map(letter => letter.text) }
 
@@ -126,6 +145,7 @@ table Piece  | text: Str {
   line_break | "\n"
   crlf       | "\r\n"
   stop_form  | "。\u{fe00}"
+  new_page   | page_break
 }
 
 type Pieces = List<Piece> where it.size <= 8
@@ -267,10 +287,13 @@ fn Model.run(edit self, office: Office, step: Step) {
   }
 }
 
-data ShownColumn is Json { cells: List<Text>, line_break: Text? }
+data ShownColumn is Json { cells: List<Text>, line_break: Text?, page_break: Bool? }
 
 fn ShownColumn.characters(self) -> List<Text> {
-  if @line_break is some(ending) { @cells + [ending] } else { @cells }
+  var characters = copy @cells
+  if @line_break is some(ending) { characters.push(ending) }
+  if @page_break is not none { characters.push(page_break) }
+  characters
 }
 
 fn Model.compare(self, office: Office) {
@@ -281,7 +304,8 @@ fn Model.compare(self, office: Office) {
     shown = json.decode<List<ShownColumn>>(reply.json_at("columns"))
     expect shown.map(column => column.characters()) == page.map(texts_of)
     for column in shown {
-      expect column.cells.size <= @rows and not column.cells.any(cell => cell.has('\n'))
+      expect column.cells.size <= @rows and column.page_break != false
+      expect not column.cells.any(cell => cell.has('\n') or cell == page_break)
     }
   }
 
@@ -333,7 +357,7 @@ test "the server agrees with the model through a long, busy run" {
   var rng = random.new(seed), steps = List<Step>()
   for _ in 0..150 {
     (choice, reader) = (u8(rng.below(256)), Reader.all[rng.below(2)])
-    pieces = List.filled_by(rng.below(7), _ => Piece.all[max(0, rng.below(11) - 4)])
+    pieces = List.filled_by(rng.below(7), _ => Piece.all[max(0, rng.below(12) - 4)])
     steps.push(match rng.below(30) {
       0..=8 => :propose(choice, 1 + rng.below(4), pieces)
       9..=13 => :accept(choice)

@@ -30,10 +30,14 @@ pub spec fn Format.sets(self, text: [Character], pages: [Page]) -> Bool {
   }
 }
 
-// A page has all its columns, unless the text runs out, and each of them ends where it should.
+// A page has all its columns, unless the text runs out or a page break ends it. No column follows a
+// page break, and each ends where it should.
 spec fn Format.begins_with_page(self, text: [Character], page: [Column]) -> Bool {
   1 <= page.size <= @columns
-    and (page.size == @columns or reading_of_page(page).size == text.size)
+    and (page.size == @columns
+      or reading_of_page(page).size == text.size
+      or has_page_break(page[page.size - 1]))
+    and (every i in 0..page.size - 1 { not has_page_break(page[i]) })
     and every i in 0..page.size {
       start_of_column(page, i) <= text.size
         and @ends_column(text[start_of_column(page, i)..], page[i].size)
@@ -41,24 +45,42 @@ spec fn Format.begins_with_page(self, text: [Character], page: [Column]) -> Bool
 }
 
 // Whether the column that `text` begins with should have `size` characters. It takes the rest of
-// its paragraph if that fits. Otherwise it ends at the last break that's allowed, or is filled if
-// none is.
+// its paragraph if that fits, along with a page break that follows its line break. Otherwise it
+// ends at the last break that's allowed, or is filled if none is.
 spec fn Format.ends_column(self, text: [Character], size: Int) -> Bool {
   if not 1 <= size <= text.size or not fits(text[..size], @rows) { return false }
-  if size == text.size or ends_line(text[size - 1]) { return true }
+  if size == text.size or ends_page(text[size - 1]) { return true }
+  if ends_line(text[size - 1]) { return not ends_page(text[size]) }
   @rows < text.size
-    and (every i in 0..=@rows { not ends_line(text[i]) })
+    and (every i in 0..=@rows { takes_cell(text[i]) })
     and (every later in size + 1..=@rows { not @allows_break(text, later) })
     and (@allows_break(text, size)
       or (size == @rows and every earlier in 1..size { not @allows_break(text, earlier) }))
 }
 
-// A column has something in it, and no more than its cells and then a line break.
+// A column has something in it, and no more than its cells, a line break and then a page break.
 spec fn fits(column: [Character], rows: Int) -> Bool {
   column.size >= 1
-    and (column.size <= rows or (column.size == rows + 1 and ends_line(column[rows])))
-    and every i in 0..column.size - 1 { not ends_line(column[i]) }
+    and cell_count(column) <= rows
+    and every i in 0..cell_count(column) { takes_cell(column[i]) }
 }
+
+// How many characters come before the line break, the page break or the two that end a column.
+spec fn cell_count(column: [Character]) -> Int {
+  size = if has_page_break(column) { column.size - 1 } else { column.size }
+  if size > 0 and ends_line(column[size - 1]) { size - 1 } else { size }
+}
+
+spec fn has_page_break(column: [Character]) -> Bool {
+  column.size > 0 and ends_page(column[column.size - 1])
+}
+
+spec fn takes_cell(character: [u8]) -> Bool {
+  not ends_line(character) and not ends_page(character)
+}
+
+// A form feed.
+spec fn ends_page(character: [u8]) -> Bool { character == [12] }
 
 // LF, or CR LF.
 spec fn ends_line(character: [u8]) -> Bool { character == [10] or character == [13, 10] }

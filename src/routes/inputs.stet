@@ -27,7 +27,8 @@ pub fn refuse_unless_repeat(
 fn refusal_of(found: Unprintable) -> error.Error {
   digits = in_hex(found.code_point)
   rule: Literal = match found.fault {
-    :control_character => "Line breaks are the only control or invisible characters allowed."
+    :control_character =>
+      "The only control or invisible characters allowed are line and page breaks."
     :stray_mark => "A combining mark has to follow its letter."
     :too_long => "A character may have 1,000 code points."
   }

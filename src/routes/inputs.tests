@@ -2,10 +2,11 @@ import server/scenarios
 import ../main
 import ../scenes { book_json, fix, open_office }
 
-// The first and last of each run with Grapheme_Cluster_Break=Control, as Unicode lists them.
+// The first and last of each run with Grapheme_Cluster_Break=Control, as Unicode lists them, less
+// U+000C, which is a page break.
 const controls: [(Int, Int)] = [
   (0x0, 0x9),
-  (0xb, 0xc),
+  (0xb, 0xb),
   (0xe, 0x1f),
   (0x7f, 0x9f),
   (0xad, 0xad),
@@ -43,7 +44,7 @@ test "of all code points, just Unicode's controls are refused between two letter
   expect misjudged == []
 }
 
-// Each fills one cell, whichever others are beside it.
+// Each counts as one character of its line, whichever others are beside it.
 table Cell | text: Str {
   letter   | "猫"
   space    | "\u{3000}"
@@ -53,6 +54,8 @@ table Cell | text: Str {
   joining  | "あ\u{200d}"
   family   | "👩\u{200d}👧"
   flag     | "\u{1f1ef}\u{1f1f5}"
+  blank    | "\u{3164}"
+  new_page | "\u{c}"
 }
 
 type Cells = List<Cell> where it.size <= 5

@@ -3,6 +3,7 @@ import format { Flat }
 import json { Json }
 import server/http { Request, Response, SignedIn }
 import server/verbs { Verbs }
+import ../characters { is_line_break, is_page_break }
 import ../layout
 import ../state { database, PageStatus, PageSummary, State, Viewer }
 
@@ -15,20 +16,18 @@ pub fn add_routes(edit router: http.Router<Text>) {
   router.write("POST /books/:book/pages/:page/approval", approve)
 }
 
-// `line_break` is the one that follows the cells, if the column ends a paragraph.
-data ColumnView { cells: List<Text>, line_break: Text?, breaks_rule: Bool }
+// The breaks follow the cells. Each is left out of a column that doesn't have it.
+data ColumnView { cells: List<Text>, line_break: Text?, page_break: Bool?, breaks_rule: Bool }
 
 data PageView is Json { summary: Flat<PageSummary>, columns: List<ColumnView> }
 
 fn view_of(state: State, viewer: Viewer, number: Int, now: Moment) -> PageView {
   (book, page) = (state.book(viewer), state.page(viewer, number))
-  columns = page.columns.map(column => {
-    cells = layout.cells_of(column)
-    ColumnView {
-      cells,
-      line_break: column.get(cells.size),
-      breaks_rule: book.format.is_broken_by(column),
-    }
+  columns = page.columns.map(column => ColumnView {
+    cells: layout.cells_of(column),
+    line_break: column.first_where(is_line_break),
+    page_break: if column.any(is_page_break) { true } else { none },
+    breaks_rule: book.format.is_broken_by(column),
   })
 
   PageView { summary: Flat(state.overview(viewer, now)[number - 1]), columns }
