@@ -1,0 +1,46 @@
+// Pairs a book's old pages with its new ones, so that a page is known when its number changes.
+import ./layout { Page }
+
+// For each new page, the number of the old one that it's paired with, if there is one.
+pub fn partners(old_pages: [Page], new_pages: [Page]) -> List<Int?> {
+  claim result.size == new_pages.size
+  claim every index in 0..result.size { result[index] == partner(old_pages, new_pages, index + 1) }
+
+  (old_count, new_count) = (old_pages.size, new_pages.size)
+  most = min(old_count, new_count)
+  var front = 0, back = 0
+  while front < most and old_pages[front] == new_pages[front] { front += 1 }
+  while front + back < most and old_pages[old_count - 1 - back] == new_pages[new_count - 1 - back] {
+    back += 1
+  }
+
+  var found = List<Int?>()
+  for number in 1..most - back + 1 { found.push(number) }
+  found.grow_to(new_count - back, none)
+  for number in old_count - back + 1..old_count + 1 { found.push(number) }
+  found
+}
+
+// Pages are paired from the front for as long as they're alike, then the rest from the back for as
+// long as they're alike, and last those that are left and have the same number.
+pub spec fn partner(old_pages: [Page], new_pages: [Page], number: Int) -> Int? {
+  front = alike_in_front(old_pages, new_pages)
+  back = alike_at_back(old_pages[front..], new_pages[front..])
+  if number <= front { return number }
+  if number > new_pages.size - back { return number - new_pages.size + old_pages.size }
+  if number <= old_pages.size - back { number } else { none }
+}
+
+spec fn alike_in_front(a: [Page], b: [Page]) -> Int {
+  claim 0 <= result <= min(a.size, b.size)
+
+  if a.size == 0 or b.size == 0 or a[0] != b[0] { return 0 }
+  1 + alike_in_front(a[1..], b[1..])
+}
+
+spec fn alike_at_back(a: [Page], b: [Page]) -> Int {
+  claim 0 <= result <= min(a.size, b.size)
+
+  if a.size == 0 or b.size == 0 or a[a.size - 1] != b[b.size - 1] { return 0 }
+  1 + alike_at_back(a[..a.size - 1], b[..b.size - 1])
+}
