@@ -1,11 +1,15 @@
 // Accepting and rejecting corrections.
 part of state
 
+// A page that's as it was, apart from its number.
+pub data Move { from: Int, to: Int }
+
 // What accepting a correction did. `changed_pages` includes any new ones.
 pub data Reflow is Json {
   revision: Int,
   pages: Int,
   changed_pages: List<Int>,
+  moved_pages: List<Move>,
   conflicts: List<Text>,
 }
 
@@ -56,7 +60,8 @@ pub fn State.accept(edit self, tx: Tx, book: Str, id: Str) -> Reflow {
   wording = @corrections.get((book, id))?.wording else panic("a pending correction has its wording")
   accepted = Edit { span, replacement: characters.split(wording.replacement) }
 
-  text = layout.text_of(@all_pages(book))
+  old_pages = @all_pages(book)
+  text = layout.text_of(old_pages)
   prove if before.is_sound(book) { before.asks_for(book, id, accepted) }
 
   // The test below can only fail on a book that wasn't sound.
@@ -69,7 +74,7 @@ pub fn State.accept(edit self, tx: Tx, book: Str, id: Str) -> Reflow {
   revised.revision += 1
   pages = typeset(revised.format, accepted.apply(text)).pages
   @books.put(book, revised)
-  changed_pages = @replace_pages(book, pages, revised.revision)
+  (changed_pages, moved_pages) = @replace_pages(book, old_pages, pages, revised.revision)
   @settle(book, id, :accepted)
   conflicts = @move_pending(book, accepted)
   proof if before.is_sound(book) {
@@ -82,7 +87,7 @@ pub fn State.accept(edit self, tx: Tx, book: Str, id: Str) -> Reflow {
     }
   }
 
-  Reflow { revision: revised.revision, pages: pages.size, changed_pages, conflicts }
+  Reflow { revision: revised.revision, pages: pages.size, changed_pages, moved_pages, conflicts }
 }
 
 fn State.pending_span(self, viewer: Viewer, id: Str) -> Span {
@@ -100,8 +105,15 @@ fn State.settle(edit self, book: Str, id: Str, status: CorrectionStatus) {
   @corrections.put((book, id), correction)
 }
 
-// Saves the pages that differ from the book's old ones, and returns their numbers.
-fn State.replace_pages(edit self, book: Str, pages: [Page], version: Int) -> List<Int> {
+// Saves `pages` in place of `old_pages`. Returns the numbers of those that changed or are new, and
+// the moves of those that moved.
+fn State.replace_pages(
+  edit self,
+  book: Str,
+  old_pages: [Page],
+  pages: [Page],
+  version: Int,
+) -> (List<Int>, List<Move>) {
   claim every index in 0..pages.size { @pages.row((book, index + 1))?.columns == pages[index] }
   claim every number: Int {
     if number > pages.size { @pages.row((book, number)) is none }
@@ -111,38 +123,34 @@ fn State.replace_pages(edit self, book: Str, pages: [Page], version: Int) -> Lis
     if key.0 != book or key.1 < 1 { @pages.row(key) == old @pages.row(key) }
   }
 
-  claim every number: Int {
-    result.has(number)
-      == (1 <= number <= pages.size
-        and old @pages.row((book, number))?.columns != pages[number - 1])
-  }
+  // A page's old number may be written over before its new one is reached.
+  old_rows = copy @pages
+  var changed = List<Int>(), moved = List<Move>()
+  for index, partner in pairing.partners(old_pages, pages) {
+    number = index + 1
+    var review = Review.unread
+    if partner is some(from) and old_pages[from - 1] == pages[index] {
+      if from == number { continue }
+      review = old_rows.read((book, from), page => page.review) else panic("an old page is saved")
+      moved.push(Move { from, to: number })
+    } else {
+      // Whoever is reading the page keeps it, but has to read its new version.
+      if partner is some(from)
+          and old_rows.read((book, from), page => page.review) is some(:claimed(held)) {
+        review = :claimed(held)
+      }
 
-  var changed = List<Int>()
-  for index, columns in pages {
-    invariant every done in 0..index { @pages.row((book, done + 1))?.columns == pages[done] }
-    invariant every number: Int {
-      if number > index { @pages.row((book, number)) == old @pages.row((book, number)) }
+      changed.push(number)
     }
 
-    key = (book, index + 1)
-    if @pages.read(key, page => page.columns == columns) == true { continue }
-
-    // Whoever is reading the page keeps it, but has to read its new version.
-    review = @pages.read(key, page => page.review)
-    @pages.put(key, PageRow {
-      columns,
-      version,
-      review: if review is some(:claimed(held)) { :claimed(held) } else { :unread },
-    })
-
-    changed.push(index + 1)
+    @pages.put((book, number), PageRow { columns: pages[index], version, review })
   }
 
   for key in @pages.keys_in(:under(book)) {
     if key.1 > pages.size { @pages.remove(key) }
   }
 
-  changed
+  (changed, moved)
 }
 
 // Returns the ids of the corrections that conflict with `accepted`.

@@ -28,6 +28,7 @@ data Model {
   approved: Map<Int, List<Text>> = Map(),  // what was on each approved page, by its index
   held: Map<Int, Hold> = Map(),
   reflows_while_held: Int = 0,  // how often a page changed under its holder
+  reviews_moved: Int = 0,       // how often a page moved with its approval or its holder
 }
 
 fn Model.letters(edit self, texts: [Text]) -> List<Letter> {
@@ -98,9 +99,37 @@ fn Model.decide(edit self, path: Str, status: Str) {
   }
 }
 
-fn Model.accept(edit self, accepted: Mark) {
+// What's on each page, column by column.
+fn Model.looks(self) -> List<List<Text>> { @pages().map(page => page.map(joined)) }
+
+// Each paired page's old index, by its new one.
+fn pair(old_pages: [List<Text>], pages: [List<Text>]) -> Map<Int, Int> {
+  var old_left = List.filled_by(old_pages.size, index => index)
+  var left = List.filled_by(pages.size, index => index), pairs = Map<Int, Int>()
+  while old_left.first() is some(from)
+      and left.first() is some(to)
+      and old_pages[from] == pages[to] {
+    pairs[left.remove(0)] = old_left.remove(0)
+  }
+
+  while old_left.last() is some(from) and left.last() is some(to) and old_pages[from] == pages[to] {
+    pairs[to] = from
+    _ = old_left.pop()
+    _ = left.pop()
+  }
+
+  for index in left {
+    if old_left.has(index) { pairs[index] = index }
+  }
+
+  pairs
+}
+
+data Move is Json { from: Int, to: Int }
+
+fn Model.accept(edit self, accepted: Mark, reply: Reply) {
   var text = List<Letter>()
-  old_pages = @pages()
+  old_pages = @looks()
   added = @letters(accepted.replacement)
   for letter in @text {
     if letter.id == accepted.about[0] { text.extend(added) }
@@ -113,15 +142,34 @@ fn Model.accept(edit self, accepted: Mark) {
     if mark.about.any(id => accepted.about.has(id)) { @decide(mark.path, "conflict") }
   }
 
-  pages = @pages()
-  @approved.retain((index, seen) => pages.get(index) is some(page) and page.map(joined) == seen)
-  @held.retain((index, _) => index < pages.size)
-  for index in @held.keys() {
-    if pages[index].map(joined) != old_pages[index].map(joined) {
-      @held[index].has_changed = true
-      @reflows_while_held += 1
+  @turn_pages(old_pages, reply)
+}
+
+fn Model.turn_pages(edit self, old_pages: [List<Text>], reply: Reply) {
+  pages = @looks()
+  pairs = pair(old_pages, pages)
+  (approved, held) = (replace(edit @approved, Map()), replace(edit @held, Map()))
+  var changed = List<Int>(), moves = List<Move>()
+  for to, page in pages {
+    from = pairs.get(to) else {
+      changed.push(to + 1)
+      continue
     }
+
+    is_alike = old_pages[from] == page
+    if not is_alike { changed.push(to + 1) }
+    if from != to { moves.push(Move { from: from + 1, to: to + 1 }) }
+    if approved.get(from) == page { @approved[to] = page }
+    if held.get(from) is some(hold) {
+      @held[to] = Hold { ..hold, has_changed: hold.has_changed or not is_alike or from != to }
+      if not is_alike { @reflows_while_held += 1 }
+    }
+
+    if from != to and (approved.has(from) or held.has(from)) { @reviews_moved += 1 }
   }
+
+  expect reply.json_at("changed_pages") == json.encode(changed)
+  expect reply.json_at("moved_pages") == json.encode(moves)
 }
 
 fn Model.statuses(self) -> List<Text> {
@@ -259,8 +307,9 @@ fn Model.run(edit self, office: Office, step: Step) {
     :accept(choice) => if not pending.is_empty() {
       mark = pending[Int(choice) % pending.size]
       would_be_empty = mark.about.size == @text.size and mark.replacement.is_empty()
-      expect office.accept(mark.path).status() == if would_be_empty { 422 } else { 200 }
-      if not would_be_empty { @accept(mark) }
+      reply = office.accept(mark.path)
+      expect reply.status() == if would_be_empty { 422 } else { 200 }
+      if not would_be_empty { @accept(mark, reply) }
     }
     :reject(choice) => if not pending.is_empty() {
       mark = pending[Int(choice) % pending.size]
@@ -375,4 +424,5 @@ test "the server agrees with the model through a long, busy run" {
   model = run_both(rows, columns, steps)
   statuses = model.marks.map(mark => mark.status)
   expect statuses.has("accepted") and statuses.has("conflict") and model.reflows_while_held > 0
+  expect model.reviews_moved > 0
 }

@@ -10,6 +10,7 @@ import server/store
 import ./characters { Character }
 import ./edits { Edit, Span }
 import ./layout { Format, Page, reading_of, reading_of_page, start_of_page }
+import ./pairing
 import ./places { Place }
 
 pub type Title = Text where not it.is_blank() and it.char_count() <= 200
@@ -38,7 +39,7 @@ fn Claim.is_live(self, now: Moment) -> Bool { now < @until }
 
 pub type Review = unread | claimed(Claim) | approved(Text)
 
-// `version` is the book's revision when these columns were set.
+// `version` is the book's revision when these columns were set at this number.
 pub data PageRow { columns: Page, version: Int, review: Review = :unread }
 
 fn PageRow.holder(self) -> Str? {
@@ -107,11 +108,13 @@ pub State is saved_state.Stored {
       tx.keeps_rule("a book keeps its format, and the editor who supplied it", stays_as_supplied)
     proved require kept_as_supplied
 
-    approvals_earned = pages.all_changes(before.pages, (_, was, now) => {
+    approvals_earned = pages.all_changes(before.pages, ((book, number), was, now) => {
       if now is some(page) and page.review is :approved(reader) {
-        was is some(earlier)
+        is_earned_here = was is some(earlier)
+          and earlier.version == page.version
           and earlier.columns == page.columns
           and (earlier.review == page.review or (earlier.holder() == reader and reader == user))
+        is_earned_here or has_moved_to(before, after, book, number)
       } else {
         true
       }
@@ -121,10 +124,14 @@ pub State is saved_state.Stored {
       tx.keeps_rule("an approval is its holder's, and is of these very cells", approvals_earned)
     proved require kept_approvals_earned
 
-    undisturbed_kept = pages.all_changes(before.pages, (_, was, now) => {
+    // If one page moves and another that looks the same takes its number, that isn't one page.
+    undisturbed_kept = pages.all_changes(before.pages, ((book, number), was, now) => {
       if was is some(earlier) and now is some(page) and earlier.columns == page.columns {
-        earlier.version == page.version
+        is_as_it_was = earlier.version == page.version
           and (earlier.review is not :approved(_) or earlier.review == page.review)
+        is_as_it_was
+          or has_moved_to(before, after, book, number)
+          or has_moved_to(before, after, book, number + pages_gained(before, after, book))
       } else {
         true
       }
@@ -135,7 +142,7 @@ pub State is saved_state.Stored {
     proved require kept_undisturbed
 
     takes_new_revision = pages.all_changes(before.pages, ((book, _), was, now) => {
-      if now is some(page) and was?.columns != page.columns {
+      if now is some(page) and (was?.version != page.version or was?.columns != page.columns) {
         page.version == books.get(book)?.revision
           and if before.books.get(book) is some(earlier) {
             page.version > earlier.revision
@@ -159,12 +166,13 @@ pub State is saved_state.Stored {
     kept_versions_fresh = tx.keeps_rule("a page that changes gets a new version", versions_fresh)
     proved require kept_versions_fresh
 
-    claims_respected = pages.all_changes(before.pages, ((book, _), was, now) => {
+    claims_respected = pages.all_changes(before.pages, ((book, number), was, now) => {
       if now is some(page) and was?.review != page.review {
         is_anothers =
           was?.review is some(:claimed(held)) and tx.now < held.until and held.holder != user
         match page.review {
-          :claimed(next) => not is_anothers and next.holder == user and next.until == tx.now + 24h
+          :claimed(next) => (not is_anothers and next.holder == user and next.until == tx.now + 24h)
+            or has_moved_to(before, after, book, number)
           :unread | :approved(_) => not is_anothers or before.lets_edit(user, book)
         }
       } else {
@@ -247,6 +255,25 @@ pub State is saved_state.Stored {
 // Anyone may begin a new book.
 fn State.lets_edit(self, member: Str, book: Str) -> Bool {
   not @books.has(book) or @team.get((book, member))?.role == :editor
+}
+
+// It's negative if the book has lost pages.
+fn pages_gained(before: State, after: State, book: Str) -> Int {
+  after.pages.count_under(book) - before.pages.count_under(book)
+}
+
+// Whether this page came from another number with its cells and its review, and didn't stay there
+// too. A page that moves is as far from the book's end as it was.
+fn has_moved_to(before: State, after: State, book: Str, number: Int) -> Bool {
+  from = number - pages_gained(before, after, book)
+  from != number
+    and before.books.get(book) is some(earlier)
+    and before.pages.get((book, from)) is some(was)
+    and after.pages.get((book, number)) is some(page)
+    and page.columns == was.columns
+    and page.review == was.review
+    and page.version > earlier.revision
+    and after.pages.read((book, from), other => other.version > earlier.revision) != false
 }
 
 fn State.is_anchored(self, key: (Text, Text)) -> Bool {

@@ -135,6 +135,42 @@ test "a page that changes gets a new version" {
   }))
 }
 
+// Puts a new page first, so that the others move up by one.
+fn State.make_room(edit self) {
+  for number in reverse 1..4 {
+    page = @pages.get(("b", number)) else panic("it's in the sample")
+    @pages.put(("b", number + 1), PageRow { ..page, version: 2 })
+  }
+
+  @rewrite(1)
+}
+
+test "a page moves with its review, its cells and a new version, and only by the editor" {
+  user = each("ed", "ann", "bo")
+  expect is_allowed(user, state => state.make_room()) == (user == "ed")
+  expect not is_allowed(user, state => {
+    state.make_room()
+    match each(1..=6) {
+      1 => state.mark(4, :approved("ann"))
+      2 => state.mark(3, claimed_by("ann", 2h))
+      3 => state.mark(3, claimed_by("bo"))
+      4 => state.rewrite(4)
+      5 => _ = state.pages.update(("b", 4), page => { page.version = 1 })
+      else => _ = state.pages.update(("b", 4), page => { page.version = 3 })
+    }
+  })
+}
+
+test "an approval is never copied to a second page" {
+  version = each(1, 2)
+  expect not is_allowed("ed", state => {
+    page = state.pages.get(("b", 3)) else panic("it's in the sample")
+    state.rewrite(1)
+    state.pages.put(("b", 3), PageRow { ..page, version })
+    state.pages.put(("b", 4), PageRow { ..page, version: 2 })
+  })
+}
+
 fn State.reword(edit self, id: Str) {
   _ = @corrections.update(("b", id), correction => { correction.wording.replacement = "う" })
 }
