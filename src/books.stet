@@ -71,6 +71,12 @@ pub fn State.add_book(edit self, edit tx: Tx, title: Title, galleys: Galleys) ->
   @books.insert(id, book)
   @team.insert((id, tx.user_id), Teammate { name, role: :editor })
   for index, columns in galleys.pages {
+    // Each page is as it was, or is new and unread.
+    invariant every key: (Text, Int) {
+      @pages.row(key) == before.pages.row(key)
+        or (key.0 == id and before.pages.row(key) is none and @pages.row(key)?.review == :unread)
+    }
+
     @pages.insert((id, index + 1), PageRow { columns, version: book.revision })
   }
 

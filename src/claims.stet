@@ -51,6 +51,15 @@ pub fn State.release(edit self, tx: Tx, book: Str, number: Int) {
 
 fn State.release_all(edit self, book: Str, member: Str) {
   for key in @pages.keys_in(:under(book)) {
+    // Each page is as it was, or has only lost its claim.
+    invariant every other: (Text, Int) {
+      @pages.row(other) == old @pages.row(other)
+        or (other.0 == book
+          and old @pages.row(other) is some(was)
+          and was.review is :claimed(_)
+          and @pages.row(other) == PageRow { ..was, review: :unread })
+    }
+
     if @pages.read(key, page => page.holder() == member) == true {
       _ = @pages.update(key, page => { page.review = :unread })
     }

@@ -38,13 +38,12 @@ pub fn State.accept(edit self, tx: Tx, book: Str, id: Str) -> Reflow {
       }
   }
 
-  // The reply names just the pages that changed, and the corrections that now conflict.
+  // The reply names just the pages that changed or moved, and the corrections that now conflict.
   claim if succeeds and (old self).is_sound(book) {
-    result.pages == @pages_of(book).size and every number: Int {
-      result.changed_pages.has(number)
-        == (@pages.row((book, number)) is some(page)
-          and old @pages.row((book, number))?.columns != page.columns)
-    }
+    pages = @pages_of(book)
+    result.pages == pages.size
+      and are_changes((old self).pages_of(book), pages, pages.size, result.changed_pages)
+      and are_moves((old self).pages_of(book), pages, pages.size, result.moved_pages)
   }
 
   claim if succeeds {
@@ -79,6 +78,7 @@ pub fn State.accept(edit self, tx: Tx, book: Str, id: Str) -> Reflow {
   conflicts = @move_pending(book, accepted)
   proof if before.is_sound(book) {
     @reads_as(book, pages)
+    prove was_reflowed(before, self, book)
     prove was_accepted(before, self, book, id, accepted)
     prove every other: Text { @is_attached(book, other, @text_of(book)) } by {
       if other != id {
@@ -88,6 +88,30 @@ pub fn State.accept(edit self, tx: Tx, book: Str, id: Str) -> Reflow {
   }
 
   Reflow { revision: revised.revision, pages: pages.size, changed_pages, moved_pages, conflicts }
+}
+
+// Of the first `count` new pages, these are the ones that have no partner, or aren't like it.
+spec fn are_changes(old_pages: [Page], pages: [Page], count: Int, changed: [Int]) -> Bool {
+  every number: Int {
+    changed.has(number) == (1 <= number <= count and not is_like_partner(old_pages, pages, number))
+  }
+}
+
+// Of the first `count` new pages, these are the ones that are like a partner with another number,
+// in order.
+spec fn are_moves(old_pages: [Page], pages: [Page], count: Int, moved: [Move]) -> Bool {
+  (every i in 1..moved.size { moved[i - 1].to < moved[i].to }) and every move: Move {
+    moved.has(move)
+      == (1 <= move.to <= count
+        and move.from != move.to
+        and pairing.partner(old_pages, pages, move.to) == move.from
+        and is_like_partner(old_pages, pages, move.to))
+  }
+}
+
+spec fn is_like_partner(old_pages: [Page], pages: [Page], number: Int) -> Bool {
+  pairing.partner(old_pages, pages, number) is some(from)
+    and old_pages.get(from - 1) == pages.get(number - 1)
 }
 
 fn State.pending_span(self, viewer: Viewer, id: Str) -> Span {
@@ -114,19 +138,35 @@ fn State.replace_pages(
   pages: [Page],
   version: Int,
 ) -> (List<Int>, List<Move>) {
-  claim every index in 0..pages.size { @pages.row((book, index + 1))?.columns == pages[index] }
-  claim every number: Int {
-    if number > pages.size { @pages.row((book, number)) is none }
+  proved require @has_pages(book, old_pages)
+  claim @has_pages(book, pages)
+  spec counted = (old @pages).count_in(:under(book))
+  claim @pages.count_in(:under(book)) == counted + pages.size - old_pages.size
+  claim every key: (Text, Int) { key.0 == book or @pages.row(key) == old @pages.row(key) }
+  claim every number in 1..=pages.size {
+    carries_on(old self, self, book, pairing.partner(old_pages, pages, number), number, version)
   }
 
-  claim every key: (Text, Int) {
-    if key.0 != book or key.1 < 1 { @pages.row(key) == old @pages.row(key) }
-  }
+  claim are_changes(old_pages, pages, pages.size, result.0)
+  claim are_moves(old_pages, pages, pages.size, result.1)
 
   // A page's old number may be written over before its new one is reached.
   old_rows = copy @pages
   var changed = List<Int>(), moved = List<Move>()
   for index, partner in pairing.partners(old_pages, pages) {
+    invariant every done in 0..index { @pages.row((book, done + 1))?.columns == pages[done] }
+    invariant every done in 1..=index {
+      carries_on(old self, self, book, pairing.partner(old_pages, pages, done), done, version)
+    }
+
+    invariant every key: (Text, Int) {
+      (key.0 == book and 1 <= key.1 <= index) or @pages.row(key) == old @pages.row(key)
+    }
+
+    invariant @pages.count_in(:under(book)) == counted + max(index - old_pages.size, 0)
+    invariant are_changes(old_pages, pages, index, changed)
+    invariant are_moves(old_pages, pages, index, moved)
+
     number = index + 1
     var review = Review.unread
     if partner is some(from) and old_pages[from - 1] == pages[index] {
@@ -146,8 +186,19 @@ fn State.replace_pages(
     @pages.put((book, number), PageRow { columns: pages[index], version, review })
   }
 
-  for key in @pages.keys_in(:under(book)) {
-    if key.1 > pages.size { @pages.remove(key) }
+  spec written = self
+  for index in pages.size..max(pages.size, old_pages.size) {
+    invariant @pages.count_in(:under(book))
+      == written.pages.count_in(:under(book)) + pages.size - index
+    invariant every key: (Text, Int) {
+      if key.0 == book and pages.size < key.1 <= index {
+        @pages.row(key) is none
+      } else {
+        @pages.row(key) == written.pages.row(key)
+      }
+    }
+
+    @pages.remove((book, index + 1))
   }
 
   (changed, moved)

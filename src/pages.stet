@@ -17,15 +17,26 @@ pub fn State.page(self, viewer: Viewer, number: Int) -> PageRow {
 fn State.all_pages(self, book: Str) -> List<Page> {
   spec pages = @pages_of(book)
   claim if @is_in_order(book) { result == pages }
+  claim @has_pages(book, result)
 
   var found = List<Page>()
   for row in @pages.all().under(book) {
+    invariant every number: Int {
+      if 1 <= number <= found.size {
+        @pages.row((book, number))?.columns == found[number - 1]
+          and not _rest.rows_left().has((book, number))
+      } else {
+        _rest.rows_left().has((book, number)) == @pages.has((book, number))
+      }
+    }
+
     invariant if @is_in_order(book) {
       are_left(_rest.rows_left(), book, found.size, pages.size) and found == pages[..found.size]
     }
 
     prove if @is_in_order(book) { row.key().1 == found.size + 1 }
     prove if @is_in_order(book) { row.value().columns == pages[found.size] }
+    if row.key().1 != found.size + 1 { panic("a book's pages are numbered from 1") }
     found.push(row.value().columns)
   }
 

@@ -14,6 +14,8 @@ pub fn partners(old_pages: [Page], new_pages: [Page]) -> List<Int?> {
     back += 1
   }
 
+  prove front == alike_in_front(old_pages, new_pages)
+  prove back == alike_at_back(old_pages[front..], new_pages[front..])
   var found = List<Int?>()
   for number in 1..most - back + 1 { found.push(number) }
   found.grow_to(new_count - back, none)
@@ -33,6 +35,8 @@ pub spec fn partner(old_pages: [Page], new_pages: [Page], number: Int) -> Int? {
 
 spec fn alike_in_front(a: [Page], b: [Page]) -> Int {
   claim 0 <= result <= min(a.size, b.size)
+  claim every i in 0..result { a[i] == b[i] }
+  claim result == min(a.size, b.size) or a[result] != b[result]
 
   if a.size == 0 or b.size == 0 or a[0] != b[0] { return 0 }
   1 + alike_in_front(a[1..], b[1..])
@@ -40,7 +44,31 @@ spec fn alike_in_front(a: [Page], b: [Page]) -> Int {
 
 spec fn alike_at_back(a: [Page], b: [Page]) -> Int {
   claim 0 <= result <= min(a.size, b.size)
+  claim every i in a.size - result..a.size { a[i] == b[i - a.size + b.size] }
+  claim result == min(a.size, b.size) or a[a.size - 1 - result] != b[b.size - 1 - result]
 
   if a.size == 0 or b.size == 0 or a[a.size - 1] != b[b.size - 1] { return 0 }
   1 + alike_at_back(a[..a.size - 1], b[..b.size - 1])
+}
+
+// No old page has two partners, so no review is copied. Nor does a page that moves ever change.
+pub proof fn pairs_none_twice(old_pages: [Page], new_pages: [Page], a: Int, b: Int) {
+  require 1 <= a <= new_pages.size, 1 <= b <= new_pages.size
+  claim if partner(old_pages, new_pages, a) is some(from) {
+    1 <= from <= old_pages.size
+      and (from == a or old_pages[from - 1] == new_pages[a - 1])
+      and (a == b or partner(old_pages, new_pages, b) != from)
+  }
+}
+
+// If a book is as it was from some page to its end, that page is paired with one that's alike,
+// whatever happened before it. Only another old page that looks the same could take its place.
+pub proof fn keeps_later_pages(old_pages: [Page], new_pages: [Page], from: Int, to: Int) {
+  require 1 <= from <= old_pages.size, 1 <= to <= new_pages.size
+  require old_pages[from - 1..] == new_pages[to - 1..]
+  require every i in 0..old_pages.size { i == from - 1 or old_pages[i] != old_pages[from - 1] }
+  claim partner(old_pages, new_pages, to) == from
+    or (from <= new_pages.size
+      and partner(old_pages, new_pages, from) == from
+      and new_pages[from - 1] == old_pages[from - 1])
 }

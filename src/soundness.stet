@@ -102,15 +102,48 @@ spec fn State.asks_for(self, book: Str, id: Str, wanted: Edit) -> Bool {
     and wanted.span.end <= @text_of(book).size
 }
 
-// The correction `id` was accepted. The text is the old one with just that edit made, and the
-// book's other corrections have followed their characters.
+// The correction `id` was accepted. The text is the old one with just that edit made, reviews have
+// followed their pages, and the book's other corrections have followed their characters.
 spec fn was_accepted(before: State, after: State, book: Str, id: Str, accepted: Edit) -> Bool {
   before.asks_for(book, id, accepted)
     and after.text_of(book) == accepted.outcome(before.text_of(book))
+    and was_reflowed(before, after, book)
     and was_settled(before, after, (book, id), :accepted)
     and every other: Text {
       other == id or has_followed(before, after, (book, other), accepted)
     }
+}
+
+// The book has a later revision, and each of its pages has carried on from its partner.
+spec fn was_reflowed(before: State, after: State, book: Str) -> Bool {
+  (old_pages, pages) = (before.pages_of(book), after.pages_of(book))
+  before.books.row(book) is some(earlier)
+    and after.books.row(book) is some(revised)
+    and revised.revision > earlier.revision
+    and every number in 1..=pages.size {
+      from = pairing.partner(old_pages, pages, number)
+      carries_on(before, after, book, from, number, revised.revision)
+    }
+}
+
+// Page `to` has the review and the version that it should, if its partner was page `from`.
+spec fn carries_on(
+  before: State,
+  after: State,
+  book: Str,
+  from: Int?,
+  to: Int,
+  version: Int,
+) -> Bool {
+  page = after.pages.row((book, to)) else return false
+  number = from else return page.review == :unread and page.version == version
+  was = before.pages.row((book, number)) else return false
+  if was.columns == page.columns {
+    page.review == was.review and page.version == if number == to { was.version } else { version }
+  } else {
+    page.version == version
+      and if was.review is :claimed(_) { page.review == was.review } else { page.review == :unread }
+  }
 }
 
 // If this correction was pending, it has moved with its characters, or else is now a conflict.
