@@ -8,12 +8,19 @@ data Login is Json { name: Text, password: Text }
 data Joined is Json { token: Text }
 data NewBook is Json { title: Text, text: Text, rows: Int, columns: Int, may_not_begin: Text }
 data Book is Json { id: Text, pages: Int, pending_corrections: Int }
-data Page is Json { number: Int }
+data Page is Json { number: Int, status: Text }
 data Fix is Json { column: Int = 1, row: Int = 1, original: Text, replacement: Text }
 data Fixes is Json { version: Int = 1, corrections: List<Fix> }
 data Found is Json { corrections: List<json.RawJson> }
 data Receipt is Json { ids: List<Text> }
-data Reflow is Json { revision: Int, changed_pages: List<Int>, conflicts: List<Text> }
+data Move { from: Int, to: Int }
+
+data Reflow is Json {
+  revision: Int,
+  changed_pages: List<Int>,
+  moved_pages: List<Move>,
+  conflicts: List<Text>,
+}
 
 const sentence = "吾輩は猫である。名前"  // ten characters
 
@@ -69,6 +76,25 @@ fn use_up_corrections(api: web.Client) {
   _ = api.request("/books/{book}", web.Request { method: "DELETE" })
 }
 
+// Puts a blank page in front of 4,999 full ones that each end with a page break, and then tries to
+// add one too many. They all look the same, which gives the store's rules the most to check.
+fn move_every_page(api: web.Client) {
+  chapter = sentence.repeat(10).trim_suffix("前") + "\u{c}"
+  book = api.post_json<Book>("/books", book_json(chapter.repeat(4_999))).id
+  _ = api.post_json<Page>("/books/{book}/pages/4999/claim", "\{}")
+  id = correct(api, book, 1, [Fix { original: "吾", replacement: "\u{c}吾" }])
+  reflow = api.post_json<Reflow>("/books/{book}/corrections/{id}/accept", "\{}")
+  moves = List.filled_by(4_999, index => Move { from: index + 1, to: index + 2 })
+  if reflow.changed_pages != [1] or reflow.moved_pages != moves { panic("some pages didn't move") }
+  if api.get_json<Page>("/books/{book}/pages/5000").status != "claimed" {
+    panic("a claim was lost")
+  }
+
+  one_more = correct(api, book, 2, [Fix { original: "吾", replacement: "\u{c}" }], version: 2)
+  check_refused(api, "/books/{book}/corrections/{one_more}/accept", "\{}", 422)
+  _ = api.request("/books/{book}", web.Request { method: "DELETE" })
+}
+
 fn main() {
   url = settings.url("URL") else panic("URL isn't set")
   var api = web.Client { site: web.site(url) }, server = start()
@@ -104,6 +130,7 @@ fn main() {
   if api.get("/books/{book}/text").body != expected.bytes { panic("the text is wrong") }
 
   _ = api.request("/books/{book}", web.Request { method: "DELETE" })
+  move_every_page(api)
   use_up_corrections(api)
   if exec.stop(server, :term, 10s) is not :exited(0) { panic("the server didn't stop cleanly") }
 }
