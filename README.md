@@ -39,6 +39,32 @@ curl -s -H "$editor" $book/pages
 curl -s -H "$editor" $book/text
 ```
 
+## A book with chapters
+A form feed, `\f` in JSON, ends a page. With one between chapters, a correction disturbs no other chapter, even if its own gains or loses a page. Here the proofreader holds chapter 2, on page 2, when the editor makes chapter 1 a page longer:
+
+```sh
+book=$api/books/$(curl -s -H "$editor" $api/books --json '{
+  "title": "猫", "text": "一\n吾輩は猫。\f二\n名前は無い。", "rows": 7, "columns": 2}' | field "['id']")
+curl -s -H "$editor" $book/team --json '{"name":"kiyo"}'
+curl -s -H "$reader" -X POST $book/pages/2/claim
+
+fix=$(curl -s -H "$editor" $book/pages/1/corrections --json '{"version": 1, "corrections": [
+  {"column": 2, "row": 4, "original": "猫", "replacement": "猫である"}]}' | field "['ids'][0]")
+curl -s -H "$editor" -X POST $book/corrections/$fix/accept
+```
+
+The reply has `"changed_pages":[1,2]` and `"moved_pages":[{"from":2,"to":3}]`. A page that moves takes its approval or its claim along, and gets the book's new version. NOTES.md says how old pages are paired with new ones.
+
+**If a page that you hold has moved,** what you wrote for its old number is refused, with 409 `not_held` or `page_changed`, or with 404 if the book is now shorter than that. List the claimed pages, and look for those whose `reader` is your id, as it was in the reply to your claim. Then fetch the page at its new number, check that it's the one that you read, and return it with its new `version`:
+
+```sh
+curl -s -H "$reader" "$book/pages?status=claimed"
+curl -s -H "$reader" $book/pages/3
+curl -s -H "$reader" $book/pages/3/approval --json '{"version": 2}'
+```
+
+A claim that has lapsed moves too, but that list leaves it out, so look for the page by its text.
+
 ## Routes
 `POST /join` and `POST /login` take a `name` and a `password`, and return a bearer `token`, which `POST /logout` ends. `GET /healthz` needs none. Below, … stands for `/books/:book`.
 
@@ -61,28 +87,28 @@ curl -s -H "$editor" $book/text
 | `POST …/pages/:page/corrections` | Holder or editor | Returns that `version` with `corrections` |
 | `GET …/corrections?status=&author=&page=` | Team | Lists corrections, each of which is `pending`, `accepted`, `rejected` or `conflict` |
 | `GET …/corrections/:id` | Team | Shows one. While it's pending, `at` is where its characters are now |
-| `POST …/corrections/:id/accept` | Editor | Makes it, and returns the `changed_pages` and the ids of any `conflicts` |
+| `POST …/corrections/:id/accept` | Editor | Makes it, and returns the `changed_pages`, which include new ones, the `moved_pages` and the ids of any `conflicts` |
 | `POST …/corrections/:id/reject` | Editor | Rejects it |
 
-- Pages, columns and rows count from 1. A column that ends a paragraph has a `line_break`, which is in the row after its last cell.
+- Pages, columns and rows count from 1. A column that ends with a line break has a `line_break`, which is in the row after its last cell. One that ends with a page break has `"page_break": true`, and that's in the row after its last cell, or after its line break if it has one.
 - A correction gives a `column` and a `row`, quotes the `original` that begins there, and has a `replacement` and an optional `note`. To insert, quote a character beside the gap and repeat it in the replacement.
 - Two corrections that supply the same missing character from opposite sides of the gap don't conflict. The editor should accept only one.
 - A quote may run on to later pages. Its `later_versions` then lists the versions that were read of those, in order. Any that's left out is taken to be `version`.
 - The lists of books and corrections take a `limit`. If there's more, pass their `next` as `from`.
 - A refusal has a code, as in `{"error":"page_changed","message":"…"}`. A write that's repeated with the same `Idempotency-Key` header is done once.
-- A byte order mark that begins a book's `text` is dropped. Any other invisible character there, or in a `replacement`, gets 400 `unprintable`. Every `unprintable` message names the first character at fault by its first code point, as in `U+200B at line 2, character 5`. Lines and characters count from 1 within that `field`, and characters are counted as cells are.
+- A byte order mark that begins a book's `text` is dropped. Apart from line breaks and page breaks, any other invisible character there, or in a `replacement`, gets 400 `unprintable`. Every `unprintable` message names the first character at fault by its first code point, as in `U+200B at line 2, character 5`. Lines and characters count from 1 within that `field`, and characters are counted as cells are. A page break counts as a character, and doesn't end a line.
 
 ## What's proved, and what's only tested
 "For every route" means that `stet prove` fails if any route, even one that's added later, could save a change that breaks the rule. "In today's routes" means that it's proved of the methods that they call, and that a new route would need its own proof.
 
 | Rule | Proved | Only tested |
 |-|-|-|
-| The pages read as the text | Cutting text into characters loses nothing, and a new book's pages read as its characters. For every route: pages are numbered from 1 with no gap, and a book's text changes only when one pending correction is accepted. It's then the old text with just that edit made. The text that's read back is the pages in order | Where one character ends and the next begins, and the cells in a page's reply |
-| An approval is of these very cells | For every route: a page is approved only by its holder, and doesn't stay approved if it changes. A changed page gets a new version. In today's routes: an approval is taken exactly when its holder names the current version, and changes no other page | Whether a book is `finished` |
-| Only disturbed pages are reopened | For every route: a page whose cells and line breaks are unchanged keeps its approval. In today's routes: an acceptance lists exactly the pages that changed or are new, and gives the page count | Each page's status, and which pages the queue offers |
+| The pages read as the text | Cutting text into characters loses nothing, and a new book's pages read as its characters. For every route: pages are numbered from 1 with no gap, and a book's text changes only when one pending correction is accepted. It's then the old text with just that edit made. The text that's read back is the pages in order | Where one character ends and the next begins, and the cells and breaks in a page's reply |
+| An approval is of these very cells | For every route: a page is approved only by its holder, and doesn't stay approved if its cells or breaks change. An approval reaches another number only with its page, and is never copied to a second one. A page that changes or moves gets a new version. In today's routes: an approval is taken exactly when its holder names the current version, and changes no other page | Whether a book is `finished` |
+| Only disturbed pages are reopened | For every route: an acceptance pairs pages as NOTES.md says, none twice. A page that's like its partner keeps its approval, or its claim and the time when that lapses, whether or not it moves. One that isn't keeps only its claim, and one with no partner is unread and unheld. If the book is as it was from some page to its end, that page has a partner that's like it, unless another old page looked the same. In today's routes: an acceptance lists exactly the pages that changed or are new, lists exactly those that moved, in order, and gives the page count | That a chapter is set the same whatever comes before it, each page's status, and which pages the queue offers |
 | A pending correction stays attached, or conflicts | In today's routes: a correction is taken only if each page that it quotes has the version that it names. It's saved as it was sent, on the characters that begin at the cell that it names, and is shown at the cell where they now begin. An acceptance lists exactly its conflicts, and a rejection changes no other correction. For every route: a pending correction is on the characters that it quotes. It moves only with an accepted edit, to those very characters, and becomes a conflict exactly if that edit replaces one of them. It keeps its wording, goes only with its book, and is decided only once. Two edits that don't conflict give the same text in either order | Listing and filtering corrections |
-| Columns fit, and break well | For every route, of the saved pages: no column or page overflows, and only the last page has columns to spare. A column takes the rest of its paragraph if that fits. Otherwise it ends at the last break that the two lists allow, or is filled if they allow none. Those rules leave just one layout for a run of characters. The test behind `breaks_rule` is true exactly when a column begins or ends with a forbidden character | |
-| New text has no invisible character | | All of it: which characters are refused, where the refusal says they are, that a leading byte order mark is dropped, and that work saved with invisible characters can be carried on |
+| Columns fit, and break well | For every route, of the saved pages: no column or page overflows. A page break ends its page, and only such a page or the last has columns to spare. A column takes the rest of its paragraph if that fits, along with the line break, the page break or the two that end it. Otherwise it ends at the last break that the two lists allow, or is filled if they allow none. Those rules leave just one layout for a run of characters. The test behind `breaks_rule` is true exactly when a column begins or ends with a forbidden character | |
+| New text has no invisible character but its breaks | | All of it: which characters are refused, where the refusal says they are, that a leading byte order mark is dropped, and that work saved with invisible characters can be carried on |
 | A page has one holder | For every route: a member claims a page only for themselves, and for 24 hours. A live claim never passes to someone else, only its holder changes when it lapses, and only they or the editor end it. In today's routes: a teammate gets the page that they ask for unless it's approved or someone else's claim is live | That a removed proofreader loses their claims |
 | A book is its team's | For every route: only its team claims, approves or corrects a page, and only the editor changes the text or the team, or decides a correction. A book keeps its format and its editor | That outsiders can't read it, even by repeating a request, or tell from a reply that it exists |
 | Fair work isn't refused | In today's routes: well-formed corrections are refused only for who sent them, a missing page or an old version, a wrong quote or the limits on their number. The editor's acceptance of a pending one is refused only if the book would be empty or too large | That no cell is empty or too long to quote, that the limits are enforced, and that the other writes succeed |
@@ -90,6 +116,6 @@ curl -s -H "$editor" $book/text
 Where the proofs stop:
 - They're about the methods of `State` and the code that those call. Signing in, reading a request, passing its values on and writing the reply are only tested. So is the store's own work, since the proofs take its word for what its tables do.
 - They say nothing of a request that panics or runs out of time, which saves nothing.
-- The rules about a whole book's text, layout and quotes (src/soundness.stet) are proved to hold of an empty store, and to be kept by every change. Nothing checks them of data that was saved before they were written, except that each acceptance checks its own quote at run time. The other rules for every route are also checked at run time, on the rows that a change edits.
+- The rules about a whole book's text, layout, pairing and quotes (src/soundness.stet) are proved to hold of an empty store, and to be kept by every change. Nothing checks them of data that was saved before they were written, except that each acceptance checks its own quote and its book's page numbers at run time. The other rules for every route are also checked at run time, on the rows that a change edits.
 
-The tests also compare the server with a plain model at several page sizes, race its callers, crash it and fail its disk. They try every code point against Unicode's list of controls, and save old work with a stand-in for the earlier build (src/earlier_build.tests). A script takes the largest book, and a book with 50,000 corrections, through the built program.
+The tests also compare the server with a plain model at several page sizes, race its callers, crash it and fail its disk. They try every code point against Unicode's list of controls, and save old work with a stand-in for the earlier build (src/earlier_build.tests). A script takes the largest book, one in which 4,999 pages move, and a book with 50,000 corrections, through the built program.
