@@ -37,9 +37,7 @@ pub fn text_of(pages: [Page]) -> List<Character> {
 pub fn write_page(edit text: Text, page: [Column]) {
   claim text == old text + reading_of_page(page).join("")
 
-  for at, column in page {
-    invariant text == old text + reading_of_page(page[..at]).join("")
-
+  for column in page {
     spec earlier = text
     for done, character in column {
       invariant text == earlier + column[..done].join("")
