@@ -40,7 +40,7 @@ curl -s -H "$editor" $book/text
 ```
 
 ## A book with chapters
-A form feed, `\f` in JSON, ends a page. With one between chapters, a correction disturbs no other chapter, even if its own gains or loses a page. Here the proofreader holds chapter 2, on page 2, when the editor makes chapter 1 a page longer:
+A form feed, `\f` in JSON, ends a page. With one between chapters, a correction within a chapter reopens no other, even if its own gains or loses a page. Here the proofreader holds chapter 2, on page 2, when the editor makes chapter 1 a page longer:
 
 ```sh
 book=$api/books/$(curl -s -H "$editor" $api/books --json '{
