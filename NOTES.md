@@ -1,7 +1,7 @@
 # Notes
 
 ## Open questions
-- Pages are paired by how they look, and not by which characters they hold. So if a correction deletes the first of two neighboring pages that are alike, it's the second whose approval or claim is gone. And a page that a long quote repeats, between two pages that it changes, isn't seen to move, and is reread. Should rule 10 cover those? For now a page has moved only if the pairing says so.
+- A book that was saved before …… and ―― were kept together may have them parted. Setting all of it afresh at its next acceptance would reopen pages that the correction doesn't disturb, and could take it past 5,000 pages, against rules 3 and 9. Those rules win, so such a mark stays parted where mending it would cost an approval or a holder's reading. Should an editor be able to have them all mended, at that cost?
 
 ## Rules that must always hold
 1. Reading all the pages in order gives exactly the current text, page breaks included.
@@ -13,16 +13,19 @@
 7. Only a book's team can see it, and only its editor can change its text.
 8. No invisible character, apart from a line break or a page break, gets into a new book or a new replacement.
 9. Saved work opens as it was, and can be carried on.
-10. A page that only moves is never reopened, or taken from its holder.
+10. A page that only moves is never reopened, or taken from its holder. A page has moved only if the pairing, below, says so.
+11. A column never ends in the middle of …… or ―― if the two lists allow it a place to end that parts no such pair. The one exception is a mark that an earlier build parted, and that rule 3 or 9 keeps so.
 
 ## Other rules
 - A cell holds one character as a reader sees it, with any variation selector or combining mark. Latin letters and digits take a cell each. There's no ruby, and no digits set across a column.
 - The two lists match a character by its first code point. To obey them, characters are pushed to the next column, and never hung below the grid or squeezed.
+- Four characters are kept together: … U+2026, ‥ U+2025, ― U+2015 and — U+2014, each known by its first code point. A column whose paragraph runs on ends at the last place that the two lists allow and that isn't between two of the same of these. If there's none, it ends by the two lists alone. Each still takes a cell and can be quoted alone, and `breaks_rule` tells only of the two lists.
+- A book that was saved with such a mark parted opens as it was. An acceptance mends its marks, apart from those on approved or held pages that the correction doesn't disturb. If that would still reopen such a page, or pass 5,000 pages, it mends only those on the pages that the correction disturbs, and failing that, none. A correction that quotes either half of a mark always mends it.
 - A column that has nowhere that it may end, as in a long run of 」, is filled to the bottom and marked `breaks_rule`, and the book isn't refused. A column whose paragraph itself begins or ends with a forbidden character is marked too.
 - A line break or a page break takes no cell, but is part of its page. A page that gains or loses one is reread.
 - A form feed is a page break, which ends its paragraph, its column and its page. It stays in the text, counts toward the limits, and can be quoted, inserted and deleted. The two lists and `breaks_rule` treat it as any paragraph's end.
 - A page break belongs to the column before it, even one that's full or ends with a line break. Only at the start of the text, or directly after another, does it make a blank page, with one empty column. One that ends the text begins no further page.
-- When a correction is accepted, old pages are paired with new ones, none twice. Two are alike if they have the same columns, with the same cells and breaks. They're paired from the front for as long as they're alike, then the rest from the back for as long as they're alike, and last those that are left and have the same number.
+- When a correction is accepted, old pages are paired with new ones, none twice. Two are alike if they have the same columns, with the same cells and breaks. They're paired from the front for as long as they're alike, then the rest from the back for as long as they're alike, and last those that are left and have the same number. Pairing goes by looks alone, and never by which characters a page holds.
 - A pair that's alike is untouched if its numbers are the same, and has otherwise moved. A moved page takes its approval, or its claim and the time when that lapses, to its new number, and gets the new version. A pair that isn't alike has changed, and loses its approval.
 - A new page with no partner is unread and unheld. An old one with no partner is gone, with its approval or its claim.
 - Text is never normalized. LF and CR LF are line breaks, and a space takes a cell.
