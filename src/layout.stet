@@ -104,6 +104,20 @@ fn Format.column_size(self, text: [Character]) -> Int {
   }
 
   if text.size <= @rows { return text.size }
+  last = @size_by_lists(text)
+  if not parts_mark(text, last) { return last }
+  for size in reverse 1..last {
+    if @may_break(text, size) and not parts_mark(text, size) { return size }
+  }
+
+  last
+}
+
+// Where the two lists alone would end a column whose paragraph runs on.
+fn Format.size_by_lists(self, text: [Character]) -> Int {
+  require @rows < text.size
+  claim 1 <= result <= @rows and @ends_by_lists(text, result)
+
   for size in reverse 1..@rows + 1 {
     if @may_break(text, size) { return size }
   }
@@ -111,12 +125,23 @@ fn Format.column_size(self, text: [Character]) -> Int {
   @rows
 }
 
-// Whether one column may end, and the next begin, just before `text[at]`.
+// Whether the two lists let one column end, and the next begin, just before `text[at]`.
 fn Format.may_break(self, text: [Character], at: Int) -> Bool {
   require 0 < at < text.size
   claim result == @allows_break(text, at)
 
   not is_listed(text[at - 1], @may_not_end) and not is_listed(text[at], @may_not_begin)
+}
+
+// Whether `text[at]` and the character before it are halves of one mark, such as …… or ――.
+fn parts_mark(text: [Character], at: Int) -> Bool {
+  require 0 < at < text.size
+  claim result == is_inside_mark(text, at)
+
+  (half, _) = text[at].bytes.decode_char(0) else return false
+  half is '\u{2026}' | '\u{2025}' | '\u{2015}' | '\u{2014}'
+    and text[at - 1].bytes.decode_char(0) is some((other, _))
+    and other == half
 }
 
 // Whether the column begins or ends with a forbidden character, for want of any other way to set

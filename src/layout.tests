@@ -87,6 +87,37 @@ test "a text that can be set cleanly is" (pieces: List<Piece>, rows: Small, colu
   }
 }
 
+table Part | text: Str {
+  letter   | "あ"
+  opening  | "「"
+  closing  | "」"
+  leader   | "…"
+  rule     | "―"
+  ellipsis | "……"
+  dash     | "――"
+}
+
+fn is_mark(before: Char, after: Char) -> Bool { before == after and "…―".contains("{after}") }
+
+// This too looks for the harm. It tries every other place at which the column could have ended.
+test "a mark is parted only for want of another place" (parts: List<Part>, rows: Small) {
+  text = parts.map(part => part.text).join("")
+  columns = set(text, rows, columns: 1)
+  expect columns.join("") == text
+  var rest = text.char_list()
+  for column in columns {
+    size = column.char_count()
+    expect size <= rows
+    if size < rest.size and is_mark(rest[size - 1], rest[size]) {
+      for at in 1..=rows {
+        expect is_mark(rest[at - 1], rest[at]) or rest[at - 1] == '「' or rest[at] == '」'
+      }
+    }
+
+    rest = rest.split_off(size)
+  }
+}
+
 type Chapters = List<List<Piece>> where it.size <= 4
 
 test "each chapter is set as it would be alone" (chapters: Chapters, rows: Small, columns: Small) {

@@ -54,7 +54,8 @@ fn Model.pages(self) -> List<List<List<Letter>>> {
       good = List
         .filled_by(@rows, index => index + 1)
         .filter(at => column[at - 1].text != "「" and not column[at].text.starts_with("。"))
-      carried = column.split_off(good.last() else @rows)
+      whole = good.filter(at => not are_one_mark(column[at - 1], column[at]))
+      carried = column.split_off(whole.last() else good.last() else @rows)
       columns.push(replace(edit column, carried))
     }
   }
@@ -71,6 +72,10 @@ fn Model.pages(self) -> List<List<List<Letter>>> {
 }
 
 const page_break = "\u{c}"
+
+fn are_one_mark(a: Letter, b: Letter) -> Bool {
+  ["…", "‥", "―", "—"].any(half => a.text.starts_with(half) and b.text.starts_with(half))
+}
 
 fn ends_page(column: [Letter]) -> Bool { column.any(letter => letter.text == page_break) }
 
@@ -194,6 +199,9 @@ table Piece  | text: Str {
   crlf       | "\r\n"
   stop_form  | "。\u{fe00}"
   new_page   | page_break
+  dots       | "…"
+  dots_form  | "…\u{fe00}"
+  dash       | "―"
 }
 
 type Pieces = List<Piece> where it.size <= 8
@@ -375,7 +383,7 @@ with scenarios
 fn run_both(rows: Int, columns: Int, steps: [Step]) -> Model {
   var model = Model { rows, columns }
   scenarios.run(main.main, () => {
-    for character in "ああああ。あ「あああ\nああああああああ。\rあ".chars {
+    for character in "ああああ。あ「あああ\nああああああああ。\rあ……あ―――".chars {
       model.text += model.letters([if character == '\r' { "\r\n" } else { "{character}" }])
     }
 
@@ -406,7 +414,7 @@ test "the server agrees with the model through a long, busy run" {
   var rng = random.new(seed), steps = List<Step>()
   for _ in 0..150 {
     (choice, reader) = (u8(rng.below(256)), Reader.all[rng.below(2)])
-    pieces = List.filled_by(rng.below(7), _ => Piece.all[max(0, rng.below(12) - 4)])
+    pieces = List.filled_by(rng.below(7), _ => Piece.all[max(0, rng.below(15) - 4)])
     steps.push(match rng.below(30) {
       0..=8 => :propose(choice, 1 + rng.below(4), pieces)
       9..=13 => :accept(choice)

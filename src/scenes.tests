@@ -6,21 +6,34 @@ pub fn sign_up(name: Str) -> TestClient {
   as_user(name).with_login(anonymous().post("/join", "name={name}&password={name}+password", :form))
 }
 
-// A book whose columns may not begin with 。 or 」, or end with 「.
-pub fn book_json(text: Str, rows: Int = 3, columns: Int = 2, title: Str = "猫") -> Text {
+// A book whose columns may not end with 「.
+pub fn book_json(
+  text: Str,
+  rows: Int = 3,
+  columns: Int = 2,
+  title: Str = "猫",
+  may_not_begin: Str = "。」",
+) -> Text {
   json.object()
     .put("title", title)
     .put("text", text)
     .put("rows", rows)
     .put("columns", columns)
-    .put("may_not_begin", "。」")
+    .put("may_not_begin", may_not_begin)
     .put("may_not_end", "「")
     .finish()
 }
 
 // Returns the path of a new book.
-pub fn add_book(editor: TestClient, text: Str, rows: Int = 3, columns: Int = 2) -> Text {
-  "/books/{editor.post("/books", book_json(text, rows, columns)).text_at("id")}"
+pub fn add_book(
+  editor: TestClient,
+  text: Str,
+  rows: Int = 3,
+  columns: Int = 2,
+  may_not_begin: Str = "。」",
+) -> Text {
+  body = book_json(text, rows, columns, may_not_begin: may_not_begin)
+  "/books/{editor.post("/books", body).text_at("id")}"
 }
 
 // Such as "409 page_changed".
@@ -34,9 +47,14 @@ pub fn hire(editor: TestClient, book: Str, name: Str) -> Text {
 // A book, with its editor and its two proofreaders.
 pub data Office { book: Text, ed: TestClient, ann: TestClient, bo: TestClient, ann_id: Text }
 
-pub fn open_office(text: Str, rows: Int = 3, columns: Int = 2) -> Office {
+pub fn open_office(
+  text: Str,
+  rows: Int = 3,
+  columns: Int = 2,
+  may_not_begin: Str = "。」",
+) -> Office {
   (ed, ann, bo) = (sign_up("ed"), sign_up("ann"), sign_up("bo"))
-  book = add_book(ed, text, rows, columns)
+  book = add_book(ed, text, rows, columns, may_not_begin)
   _ = hire(ed, book, "bo")
   Office { book, ed, ann, bo, ann_id: hire(ed, book, "ann") }
 }

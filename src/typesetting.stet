@@ -46,14 +46,26 @@ spec fn Format.begins_with_page(self, text: [Character], page: [Column]) -> Bool
 
 // Whether the column that `text` begins with should have `size` characters. It takes the rest of
 // its paragraph if that fits, along with a page break that follows its line break. Otherwise it
-// ends at the last break that's allowed, or is filled if none is.
+// ends at the last clean break, or by the two lists alone if there's none.
 spec fn Format.ends_column(self, text: [Character], size: Int) -> Bool {
   if not 1 <= size <= text.size or not fits(text[..size], @rows) { return false }
   if size == text.size or ends_page(text[size - 1]) { return true }
   if ends_line(text[size - 1]) { return not ends_page(text[size]) }
   @rows < text.size
     and (every i in 0..=@rows { takes_cell(text[i]) })
-    and (every later in size + 1..=@rows { not @allows_break(text, later) })
+    and if any at in 1..=@rows { @is_clean_break(text, at) } {
+      @is_clean_break(text, size)
+        and every later in size + 1..=@rows { not @is_clean_break(text, later) }
+    } else {
+      @ends_by_lists(text, size)
+    }
+}
+
+// It ends at the last break that the two lists allow, or is filled if they allow none.
+spec fn Format.ends_by_lists(self, text: [Character], size: Int) -> Bool {
+  require 1 <= size <= @rows < text.size
+
+  (every later in size + 1..=@rows { not @allows_break(text, later) })
     and (@allows_break(text, size)
       or (size == @rows and every earlier in 1..size { not @allows_break(text, earlier) }))
 }
@@ -90,6 +102,22 @@ spec fn Format.allows_break(self, text: [Character], at: Int) -> Bool {
   require 0 < at < text.size
 
   not begins_with_any(text[at - 1], @may_not_end) and not begins_with_any(text[at], @may_not_begin)
+}
+
+// The two lists allow it, and it parts no mark.
+spec fn Format.is_clean_break(self, text: [Character], at: Int) -> Bool {
+  require 0 < at < text.size
+
+  @allows_break(text, at) and not is_inside_mark(text, at)
+}
+
+// Whether it's between two of the same of …, ‥, ― and —.
+spec fn is_inside_mark(text: [Character], at: Int) -> Bool {
+  require 0 < at < text.size
+
+  utf8_chars(text[at - 1]).first() is some(first)
+    and utf8_chars(text[at]).first() == first
+    and (first == 0x2026 or first == 0x2025 or first == 0x2015 or first == 0x2014)
 }
 
 spec fn begins_with_any(character: [u8], list: Set<Char>) -> Bool {
