@@ -19,16 +19,16 @@ pub fn too_large() -> error.Error {
 
 // A whole book's pages, before they're saved. The type carries what `typeset` proved into the
 // change that saves them.
-pub type Galleys { pub readonly format: Format, pub readonly pages: List<Page> }
-  claim @format.sets(reading_of(@pages), @pages) and 1 <= @pages.size <= max_pages
+pub type Galleys { pub readonly format: Format, pub readonly pages: List<Page>, partings: Partings }
+  claim @format.sets(reading_of(@pages), @pages, @partings) and 1 <= @pages.size <= max_pages
 
 // Lays out a book's whole text, or fails if the book would be empty or too large.
-pub fn typeset(format: Format, text: [Character]) -> Galleys {
+pub fn typeset(format: Format, text: [Character], partings: Partings = Set()) -> Galleys {
   claim if succeeds {
     identical(result.format, format) and reading_of(result.pages) == text
   }
 
-  claim if fails { is_out_of_bounds(format, text) }
+  claim if fails { is_out_of_bounds(format, text, partings) }
 
   if text.is_empty() {
     fail error.new(422, "A book can't be empty.", code: "book_empty")
@@ -38,15 +38,15 @@ pub fn typeset(format: Format, text: [Character]) -> Galleys {
     fail too_large()
   }
 
-  pages = format.lay_out(text)
+  pages = format.lay_out(text, partings)
   if pages.size > max_pages { fail too_large() }
-  Galleys { format, pages }
+  Galleys { format, pages, partings }
 }
 
-spec fn is_out_of_bounds(format: Format, text: [Character]) -> Bool {
+spec fn is_out_of_bounds(format: Format, text: [Character], partings: Partings) -> Bool {
   not 1 <= text.size <= 500_000
     or text.sum(character => character.size) > 2_000_000
-    or any pages: List<Page> { format.sets(text, pages) and pages.size > 5_000 }
+    or any pages: List<Page> { format.sets(text, pages, partings) and pages.size > 5_000 }
 }
 
 // Returns the new book's id. Whoever adds it is its editor.

@@ -34,7 +34,7 @@ pub fn State.accept(edit self, tx: Tx, book: Str, id: Str) -> Reflow {
       or any wanted: Edit {
         (old self).asks_for(book, id, wanted)
           and old @books.row(book) is some(saved)
-          and is_out_of_bounds(saved.format, wanted.outcome((old self).text_of(book)))
+          and is_out_of_bounds(saved.format, wanted.outcome((old self).text_of(book)), Set())
       }
   }
 
@@ -71,7 +71,8 @@ pub fn State.accept(edit self, tx: Tx, book: Str, id: Str) -> Reflow {
 
   var revised = @book(viewer)
   revised.revision += 1
-  pages = typeset(revised.format, accepted.apply(text)).pages
+  partings = partings_after(revised.format.partings_in(text, old_pages), text.size, accepted)
+  pages = typeset(revised.format, accepted.apply(text), partings).pages
   @books.put(book, revised)
   (changed_pages, moved_pages) = @replace_pages(book, old_pages, pages, revised.revision)
   @settle(book, id, :accepted)

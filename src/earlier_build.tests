@@ -1,5 +1,5 @@
-// A stand-in for the builds that let invisible characters into books and replacements. It saves
-// text as they did, by the same methods of `State`, but doesn't check it.
+// A stand-in for the builds that let invisible characters into books and replacements, and parted
+// marks. It saves text as they did, by the same methods of `State`, but doesn't check it.
 import json { Json }
 import server/http { Created, Reply, Request, Response, SignedIn }
 import server/members
@@ -72,7 +72,8 @@ fn create(caller: SignedIn<Text>, request: Request, new: NewBook) -> Response {
     may_not_end: Set.of(new.may_not_end.char_list()),
   }
 
-  galleys = typeset(format, characters.split(new.text))
+  text = characters.split(new.text)
+  galleys = typeset(format, text, partings: Set.of(List.filled_by(text.size, left => left)))
   database.write(request, caller, (state, tx) => {
     Created(Added { id: state.add_book(edit tx, new.title, galleys) }).respond()
   })

@@ -19,6 +19,10 @@ pub type Column = List<Character>
 // A page's columns, from right to left.
 pub type Page = List<Column>
 
+// Places inside marks at which a column may end all the same, because an earlier build ended one
+// there. Each is given by how many characters follow it, which is the same in any tail of the text.
+pub type Partings = Set<Int>
+
 pub fn text_of(pages: [Page]) -> List<Character> {
   claim result == reading_of(pages)
 
@@ -47,13 +51,13 @@ pub fn write_page(edit text: Text, page: [Column]) {
   }
 }
 
-pub fn Format.lay_out(self, text: [Character]) -> List<Page> {
+pub fn Format.lay_out(self, text: [Character], partings: Partings = Set()) -> List<Page> {
   claim reading_of(result) == text
   claim every page in result {
     1 <= page.size <= @columns and every column in page { fits(column, @rows) }
   }
 
-  claim @sets(text, result)
+  claim @sets(text, result, partings)
 
   var pages = List<Page>(), done = 0
   while done < text.size {
@@ -62,10 +66,10 @@ pub fn Format.lay_out(self, text: [Character]) -> List<Page> {
 
     // Each of them was set from the text that was left when it began.
     invariant every i in 0..pages.size {
-      @begins_with_page(text[start_of_page(pages, i)..], pages[i])
+      @begins_with_page(text[start_of_page(pages, i)..], pages[i], partings)
     }
 
-    (page, size) = @fill_page(text[done..])
+    (page, size) = @fill_page(text[done..], partings)
     pages.push(page)
     done += size
   }
@@ -74,15 +78,15 @@ pub fn Format.lay_out(self, text: [Character]) -> List<Page> {
 }
 
 // Returns the page that `text` begins with, and how many characters are on it.
-fn Format.fill_page(self, text: [Character]) -> (Page, Int) {
+fn Format.fill_page(self, text: [Character], partings: Partings) -> (Page, Int) {
   require not text.is_empty()
   claim 1 <= result.1 <= text.size and reading_of_page(result.0) == text[..result.1]
   claim 1 <= result.0.size <= @columns and every column in result.0 { fits(column, @rows) }
-  claim @begins_with_page(text, result.0)
+  claim @begins_with_page(text, result.0, partings)
 
   var page = List<Column>(), done = 0
   while done < text.size and page.size < @columns {
-    size = @column_size(text[done..])
+    size = @column_size(text[done..], partings)
     page.push(copy text[done..done + size])
     done += size
     if is_page_break(text[done - 1]) { break }
@@ -92,10 +96,10 @@ fn Format.fill_page(self, text: [Character]) -> (Page, Int) {
 }
 
 // Returns how many characters go in the column that `text` begins with.
-fn Format.column_size(self, text: [Character]) -> Int {
+fn Format.column_size(self, text: [Character], partings: Partings) -> Int {
   require not text.is_empty()
   claim 1 <= result <= text.size and fits(text[..result], @rows)
-  claim @ends_column(text, result)
+  claim @ends_column(text, result, partings)
 
   // A break takes no cell, so it still fits after a full column.
   if text.first_items(@rows + 1).find_where(is_break) is some(at) {
@@ -104,13 +108,12 @@ fn Format.column_size(self, text: [Character]) -> Int {
   }
 
   if text.size <= @rows { return text.size }
-  last = @size_by_lists(text)
-  if not parts_mark(text, last) { return last }
-  for size in reverse 1..last {
-    if @may_break(text, size) and not parts_mark(text, size) { return size }
+  for size in reverse 1..@rows + 1 {
+    if parts_mark(text, size) and not partings.has(text.size - size) { continue }
+    if @may_break(text, size) { return size }
   }
 
-  last
+  @size_by_lists(text)
 }
 
 // Where the two lists alone would end a column whose paragraph runs on.
@@ -142,6 +145,26 @@ fn parts_mark(text: [Character], at: Int) -> Bool {
   half is '\u{2026}' | '\u{2025}' | '\u{2015}' | '\u{2014}'
     and text[at - 1].bytes.decode_char(0) is some((other, _))
     and other == half
+}
+
+// Where these pages of `text` part a mark, though the column had another place to end.
+pub fn Format.partings_in(self, text: [Character], pages: [Page]) -> Partings {
+  var partings = Set<Int>(), done = 0
+  for page in pages {
+    for column in page {
+      if @parts_needlessly(text[done..], column.size) {
+        partings.add(text.size - done - column.size)
+      }
+
+      done += column.size
+    }
+  }
+
+  partings
+}
+
+fn Format.parts_needlessly(self, text: [Character], size: Int) -> Bool {
+  size < text.size and parts_mark(text, size) and @column_size(text, Set()) != size
 }
 
 // Whether the column begins or ends with a forbidden character, for want of any other way to set

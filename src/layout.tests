@@ -118,6 +118,14 @@ test "a mark is parted only for want of another place" (parts: List<Part>, rows:
   }
 }
 
+test "a book's own partings set it as it was" (parts: List<Part>, rows: Small, allowed: u64) {
+  (format, text) = (format_of(rows, 2), characters.split(parts.map(part => part.text).join("")))
+  places =
+    List.filled_by(text.size, left => left).filter(left => ((allowed >> (left % 64)) & 1) == 0)
+  pages = format.lay_out(text, Set.of(places))
+  expect format.lay_out(text, format.partings_in(text, pages)) == pages
+}
+
 type Chapters = List<List<Piece>> where it.size <= 4
 
 test "each chapter is set as it would be alone" (chapters: Chapters, rows: Small, columns: Small) {

@@ -1,6 +1,7 @@
 // An ellipsis or a dash fills two cells, and is kept in one column.
 import json { Json }
 import server/scenarios
+import ./earlier_build
 import ./main
 import ./scenes { Fix, Office, fix, open_office }
 
@@ -29,9 +30,17 @@ fn expect_set(text: Str, pages: [Text]) {
   with_book(text, office => expect office.pages() == pages)
 }
 
-// The editor sends a correction for page 1, whose path is the result.
-fn Office.propose(self, wanted: Fix) -> Text {
-  "{@book}/corrections/{@send(@ed, 1, [wanted]).text_at("ids.0")}"
+fn Office.approve_pages(self, pages: [Int]) {
+  for page in pages {
+    _ = @claim_page(@ann, page)
+    expect @approve(@ann, page).status() == 204
+  }
+}
+
+// The editor sends a correction, whose path is the result.
+fn Office.propose(self, wanted: Fix, page: Int = 1) -> Text {
+  version = @ed.get("{@book}/pages/{page}").int_at("version")
+  "{@book}/corrections/{@send(@ed, page, [wanted], version).text_at("ids.0")}"
 }
 
 test "a mark that would be parted goes to the next column" {
@@ -86,11 +95,7 @@ test "a mark that a correction completes is kept together" {
 
 test "half of a mark can be corrected alone, and its correction moves with it" {
   with_book("それ……夢\n春\n夏", office => {
-    for page in 1..=2 {
-      _ = office.claim_page(office.ann, page)
-      expect office.approve(office.ann, page).status() == 204
-    }
-
+    office.approve_pages([1, 2])
     (first, second) = (office.propose(fix(1, 2, "れ", "れは")), office.propose(fix(1, 4, "…", "")))
     expect office.accept(first).json_at("changed_pages") == "[1]"
     expect office.pages() == ["それは/……夢\n", "春\n/夏"]
@@ -99,5 +104,45 @@ test "half of a mark can be corrected alone, and its correction moves with it" {
     expect office.pages() == ["それは…/夢\n", "春\n/夏"]
     expect office.statuses() == ["queued", "approved"]
     expect office.ed.get("{office.book}/pages/2").int_at("version") == 1
+  })
+}
+
+// The book is supplied to a build that parts marks, and these pages are approved there.
+fn with_saved_book(text: Str, approved: [Int], scene: fn(Office)) {
+  earlier_build.run(() => {
+    office = open_office(text, rows: 4, columns: 2, may_not_begin: "、。」")
+    office.approve_pages(approved)
+    earlier_build.upgrade()
+    scene(office)
+  })
+}
+
+// Has a correction accepted, and returns its `changed_pages`.
+fn Office.change(self, wanted: Fix, page: Int = 1) -> Text {
+  @accept(@propose(wanted, page)).json_at("changed_pages")
+}
+
+test "a saved page that parts a mark isn't reopened by corrections before it or after it" {
+  with_saved_book("春\n夏\nそれは……夢\n秋", approved: [1, 2, 3], office => {
+    expect office.pages() == ["春\n/夏\n", "それは…/…夢\n", "秋"]
+    expect office.change(fix(1, 1, "春", "初春")) == "[1]"
+    expect office.change(fix(1, 1, "秋", "秋の日――"), page: 3) == "[3]"
+    expect office.pages() == ["初春\n/夏\n", "それは…/…夢\n", "秋の日/――"]
+    expect office.statuses() == ["queued", "approved", "queued"]
+  })
+}
+
+test "a saved page that parts a mark moves with its approval" {
+  with_saved_book("春\u{c}それは……夢", approved: [2], office => {
+    expect office.change(fix(1, 1, "春", "春\n夏\n秋")) == "[1,2]"
+    expect office.statuses() == ["queued", "queued", "approved"]
+  })
+}
+
+test "a correction that quotes either half of a parted mark mends it" {
+  with_saved_book("一二三四五六七――八", approved: [1, 2], office => {
+    (wanted, page) = each((fix(2, 3, "七―", "質―"), 1), (fix(1, 1, "―八", "―九"), 2))
+    expect office.change(wanted, page) == "[1,2]"
+    expect office.pages()[1].starts_with("――")
   })
 }

@@ -41,7 +41,7 @@ spec fn State.is_in_order(self, book: Str) -> Bool { @has_pages(book, @pages_of(
 spec fn State.is_sound(self, book: Str) -> Bool {
   @is_in_order(book)
     and (if @books.row(book) is some(saved) {
-      saved.format.sets(@text_of(book), @pages_of(book))
+      saved.format.sets(@text_of(book), @pages_of(book), Set())
     } else {
       @pages_of(book).size == 0
     })

@@ -1,6 +1,6 @@
 // The stored data, and the rules that every change to it has to follow. The tables are private, so
 // routes reach them only through the methods in this module's parts.
-part access, books, team, pages, claims, corrections, decisions, soundness
+part access, books, team, pages, claims, corrections, decisions, mending, soundness
 
 import error
 import json { Json }
@@ -9,7 +9,7 @@ import server/saved_state { Tx }
 import server/store
 import ./characters { Character }
 import ./edits { Edit, Span }
-import ./layout { Format, Page, reading_of, reading_of_page, start_of_page }
+import ./layout { Format, Page, Partings, reading_of, reading_of_page, start_of_page }
 import ./pairing
 import ./places { Place }
 

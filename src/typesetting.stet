@@ -23,16 +23,21 @@ pub spec fn start_of_column(page: [Column], index: Int) -> Int {
 }
 
 // Whether these pages are the text, set in this format.
-pub spec fn Format.sets(self, text: [Character], pages: [Page]) -> Bool {
+pub spec fn Format.sets(self, text: [Character], pages: [Page], partings: Partings) -> Bool {
   reading_of(pages) == text and every i in 0..pages.size {
     start_of_page(pages, i) <= text.size
-      and @begins_with_page(text[start_of_page(pages, i)..], pages[i])
+      and @begins_with_page(text[start_of_page(pages, i)..], pages[i], partings)
   }
 }
 
 // A page has all its columns, unless the text runs out or a page break ends it. No column follows a
 // page break, and each ends where it should.
-spec fn Format.begins_with_page(self, text: [Character], page: [Column]) -> Bool {
+spec fn Format.begins_with_page(
+  self,
+  text: [Character],
+  page: [Column],
+  partings: Partings,
+) -> Bool {
   1 <= page.size <= @columns
     and (page.size == @columns
       or reading_of_page(page).size == text.size
@@ -40,22 +45,22 @@ spec fn Format.begins_with_page(self, text: [Character], page: [Column]) -> Bool
     and (every i in 0..page.size - 1 { not has_page_break(page[i]) })
     and every i in 0..page.size {
       start_of_column(page, i) <= text.size
-        and @ends_column(text[start_of_column(page, i)..], page[i].size)
+        and @ends_column(text[start_of_column(page, i)..], page[i].size, partings)
     }
 }
 
 // Whether the column that `text` begins with should have `size` characters. It takes the rest of
 // its paragraph if that fits, along with a page break that follows its line break. Otherwise it
 // ends at the last clean break, or by the two lists alone if there's none.
-spec fn Format.ends_column(self, text: [Character], size: Int) -> Bool {
+spec fn Format.ends_column(self, text: [Character], size: Int, partings: Partings) -> Bool {
   if not 1 <= size <= text.size or not fits(text[..size], @rows) { return false }
   if size == text.size or ends_page(text[size - 1]) { return true }
   if ends_line(text[size - 1]) { return not ends_page(text[size]) }
   @rows < text.size
     and (every i in 0..=@rows { takes_cell(text[i]) })
-    and if any at in 1..=@rows { @is_clean_break(text, at) } {
-      @is_clean_break(text, size)
-        and every later in size + 1..=@rows { not @is_clean_break(text, later) }
+    and if any at in 1..=@rows { @is_clean_break(text, at, partings) } {
+      @is_clean_break(text, size, partings)
+        and every later in size + 1..=@rows { not @is_clean_break(text, later, partings) }
     } else {
       @ends_by_lists(text, size)
     }
@@ -104,11 +109,11 @@ spec fn Format.allows_break(self, text: [Character], at: Int) -> Bool {
   not begins_with_any(text[at - 1], @may_not_end) and not begins_with_any(text[at], @may_not_begin)
 }
 
-// The two lists allow it, and it parts no mark.
-spec fn Format.is_clean_break(self, text: [Character], at: Int) -> Bool {
+// The two lists allow it, and it parts no mark unless it's one of `partings`.
+spec fn Format.is_clean_break(self, text: [Character], at: Int, partings: Partings) -> Bool {
   require 0 < at < text.size
 
-  @allows_break(text, at) and not is_inside_mark(text, at)
+  @allows_break(text, at) and (not is_inside_mark(text, at) or partings.has(text.size - at))
 }
 
 // Whether it's between two of the same of …, ‥, ― and —.
@@ -125,42 +130,68 @@ spec fn begins_with_any(character: [u8], list: Set<Char>) -> Bool {
 }
 
 // `sets` leaves nothing open: there's only one way to set a run of characters.
-pub proof fn Format.has_one_layout(self, text: [Character], a: [Page], b: [Page]) {
-  require @sets(text, a), @sets(text, b)
+pub proof fn Format.has_one_layout(
+  self,
+  text: [Character],
+  a: [Page],
+  b: [Page],
+  partings: Partings,
+) {
+  require @sets(text, a, partings), @sets(text, b, partings)
   claim a == b
 
-  @pages_agree(text, a, b, min(a.size, b.size))
+  @pages_agree(text, a, b, min(a.size, b.size), partings)
 
   // If one had more pages, its next would have no text to hold.
   if a.size < b.size { prove start_of_page(b, a.size) == text.size }
   if b.size < a.size { prove start_of_page(a, b.size) == text.size }
 }
 
-proof fn Format.pages_agree(self, text: [Character], a: [Page], b: [Page], count: Int) {
-  require @sets(text, a), @sets(text, b), 0 <= count <= min(a.size, b.size)
+proof fn Format.pages_agree(
+  self,
+  text: [Character],
+  a: [Page],
+  b: [Page],
+  count: Int,
+  partings: Partings,
+) {
+  require @sets(text, a, partings), @sets(text, b, partings), 0 <= count <= min(a.size, b.size)
   claim a[..count] == b[..count]
   decreases count
 
   if count == 0 { return }
   last = count - 1
-  @pages_agree(text, a, b, last)
+  @pages_agree(text, a, b, last, partings)
   page_is_excerpt(a, last)
   page_is_excerpt(b, last)
-  @has_one_page(text[start_of_page(a, last)..], a[last], b[last])
+  @has_one_page(text[start_of_page(a, last)..], a[last], b[last], partings)
 }
 
-proof fn Format.has_one_page(self, text: [Character], a: [Column], b: [Column]) {
-  require @begins_with_page(text, a), @begins_with_page(text, b)
+proof fn Format.has_one_page(
+  self,
+  text: [Character],
+  a: [Column],
+  b: [Column],
+  partings: Partings,
+) {
+  require @begins_with_page(text, a, partings), @begins_with_page(text, b, partings)
   require reading_of_page(a).is_prefix_of(text), reading_of_page(b).is_prefix_of(text)
   claim a == b
 
-  @columns_agree(text, a, b, min(a.size, b.size))
+  @columns_agree(text, a, b, min(a.size, b.size), partings)
   if a.size < b.size { prove start_of_column(b, a.size) == text.size }
   if b.size < a.size { prove start_of_column(a, b.size) == text.size }
 }
 
-proof fn Format.columns_agree(self, text: [Character], a: [Column], b: [Column], count: Int) {
-  require @begins_with_page(text, a), @begins_with_page(text, b)
+proof fn Format.columns_agree(
+  self,
+  text: [Character],
+  a: [Column],
+  b: [Column],
+  count: Int,
+  partings: Partings,
+) {
+  require @begins_with_page(text, a, partings), @begins_with_page(text, b, partings)
   require reading_of_page(a).is_prefix_of(text), reading_of_page(b).is_prefix_of(text)
   require 0 <= count <= min(a.size, b.size)
   claim a[..count] == b[..count]
@@ -168,7 +199,7 @@ proof fn Format.columns_agree(self, text: [Character], a: [Column], b: [Column],
 
   if count == 0 { return }
   last = count - 1
-  @columns_agree(text, a, b, last)
+  @columns_agree(text, a, b, last, partings)
   column_is_excerpt(a, last)
 }
 
