@@ -72,7 +72,7 @@ pub fn State.accept(edit self, tx: Tx, book: Str, id: Str) -> Reflow {
   var revised = @book(viewer)
   revised.revision += 1
   partings = partings_after(revised.format.partings_in(text, old_pages), text.size, accepted)
-  pages = typeset(revised.format, accepted.apply(text), partings).pages
+  pages = @set_again(book, revised.format, old_pages, accepted.apply(text), partings).pages
   @books.put(book, revised)
   (changed_pages, moved_pages) = @replace_pages(book, old_pages, pages, revised.revision)
   @settle(book, id, :accepted)

@@ -146,3 +146,92 @@ test "a correction that quotes either half of a parted mark mends it" {
     expect office.pages()[1].starts_with("――")
   })
 }
+
+test "an acceptance mends saved marks, except on pages that stay approved or held" {
+  with_saved_book("それは……夢\n".repeat(4), approved: [1, 3], office => {
+    _ = office.claim_page(office.bo, 4)
+    expect office.change(fix(1, 1, "そ", "こ")) == "[1,2]"
+    expect office.pages() == ["これは/……夢\n", "それは/……夢\n", "それは…/…夢\n", "それは…/…夢\n"]
+    expect office.statuses() == ["queued", "queued", "approved", "claimed"]
+    expect office.approve(office.bo, 4).status() == 204
+  })
+}
+
+test "a mark between two pages stays parted while either keeps its approval" {
+  with_saved_book("一二三四五六七――八\u{c}それは……夢\n春", approved: [each(1, 2)], office => {
+    expect office.change(fix(1, 1, "春", "夏"), page: 4) == "[3,4]"
+    expect office.pages() == ["一二三四/五六七―", "―八", "それは/……夢\n", "夏"]
+  })
+}
+
+test "a mark stays parted if mending it would push characters onto an approved page" {
+  with_saved_book("それは……一二三四五\u{c}それは……夢", approved: [2], office => {
+    expect office.change(fix(1, 1, "そ", "こ"), page: 3) == "[3]"
+    expect office.change(fix(1, 1, "そ", "あ")) == "[1]"
+    expect office.pages() == ["あれは…/…一二三", "四五", "これは/……夢"]
+    expect office.statuses() == ["queued", "approved", "queued"]
+  })
+}
+
+test "a mark stays parted if mending it would hide that an approved page has only moved" {
+  with_saved_book("春\u{c}冬\u{c}それは……夢", approved: [2], office => {
+    expect office.change(fix(1, 1, "春", "春\n夏\n秋")) == "[1,2]"
+    expect office.statuses() == ["queued", "queued", "approved", "queued"]
+  })
+}
+
+test "a pending correction moves with a saved mark that's mended" {
+  with_saved_book("春\u{c}一二三四五六七――八", approved: [], office => {
+    pending = office.propose(fix(2, 4, "―", ""), page: 2)
+    expect office.change(fix(1, 1, "春", "夏")) == "[1,2,3]"
+    expect office.ed.get(pending).json_at("at") == `{"page":3,"column":1,"row":1}`
+  })
+}
+
+test "a saved book can be corrected, though mending it would give it too many pages" {
+  with_saved_book("春\u{c}".repeat(4_999) + "それは……一二三", approved: [], office => {
+    expect office.change(fix(1, 1, "春", "夏")) == "[1]"
+  })
+}
+
+table Part   | text: Str {
+  letter     | "あ"
+  ellipsis   | "……"
+  dash       | "――"
+  line_break | "\n"
+  page_break | "\u{c}"
+}
+
+type Parts = List<Part> where it.size <= 30
+
+// This looks for the harm. One letter in place of another disturbs no page but its own.
+test "a change of one letter in a saved book costs no other page its approval" (
+  before: Parts,
+  after: Parts,
+  unread: u64,
+) {
+  text = [before, after].map(parts => parts.map(part => part.text).join("")).join("犬")
+  with_saved_book(text, approved: [], office => {
+    pages = office.pages()
+    index = pages.find_where(page => page.contains("犬")) else panic("it's in the text")
+    columns = pages[index].cut_text("犬").0.split('/').list()
+    wanted = fix(columns.size, columns[columns.size - 1].char_count() + 1, "犬", "猫")
+    others = List
+      .filled_by(pages.size, at => at + 1)
+      .filter(page => page != index + 1 and ((unread >> page) & 1) == 0)
+    office.approve_pages(others)
+    _ = office.change(wanted, index + 1)
+    statuses = office.statuses()
+    expect statuses.count(status => status == "approved") == others.size
+    expect office.text() == text.replace("犬", "猫")
+  })
+}
+
+test "an acceptance sets a saved book that nobody has read as a new one is set" (parts: Parts) {
+  text = parts.map(part => part.text).join("")
+  with_saved_book("犬{text}", approved: [], office => {
+    _ = office.change(fix(1, 1, "犬", "猫"))
+    fresh = Office { ..office, book: scenes.add_book(office.ed, "猫{text}", rows: 4, columns: 2) }
+    expect office.pages() == fresh.pages()
+  })
+}

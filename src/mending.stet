@@ -2,6 +2,65 @@
 // all at once would reopen pages that no correction has disturbed.
 part of state
 
+// Sets a book's corrected text. It mends `partings` where that reopens no page that's approved or
+// held, and doesn't make the book too large.
+fn State.set_again(
+  self,
+  book: Str,
+  format: Format,
+  old_pages: [Page],
+  text: [Character],
+  partings: Partings,
+) -> Galleys {
+  if partings.is_empty() { return typeset(format, text) }
+
+  // This shows what the correction disturbs by itself.
+  unmended = typeset(format, text, partings)
+  undisturbed = survivors(old_pages, unmended.pages)
+  reviewed = undisturbed.filter((from, _) => {
+    @pages.read((book, from), page => page.review != :unread) else panic("an old page is saved")
+  })
+
+  // Mending one page can push characters onto the next, or change how pages are paired. So if the
+  // first try costs a review, the second keeps to the pages that change anyway.
+  for spared in [Set.of(reviewed.values()), Set.of(undisturbed.values())] {
+    left = partings_on(unmended.pages, spared, partings)
+    if left.size == partings.size { break }
+    mended = typeset(format, text, left) catch _ { continue }  // It would have too many pages.
+    kept = survivors(old_pages, mended.pages)
+    if reviewed.all((from, _) => kept.has(from)) { return mended }
+  }
+
+  unmended
+}
+
+// The new number of each old page that's like its partner, by its old number.
+fn survivors(old_pages: [Page], pages: [Page]) -> Map<Int, Int> {
+  var found = Map<Int, Int>()
+  for index, partner in pairing.partners(old_pages, pages) {
+    if partner is some(from) and old_pages[from - 1] == pages[index] { found[from] = index + 1 }
+  }
+
+  found
+}
+
+// Those of `partings` that are within the pages with these numbers, or at either end of one.
+fn partings_on(pages: [Page], numbers: Set<Int>, partings: Partings) -> Partings {
+  var found = Set<Int>(), left = 0
+  for index, page in reverse pages {
+    is_wanted = numbers.has(index + 1)
+    for column in reverse page {
+      for edge in [left, left + column.size] {
+        if is_wanted and partings.has(edge) { found.add(edge) }
+      }
+
+      left += column.size
+    }
+  }
+
+  found
+}
+
 // Where the partings of a text of `size` characters are once `accepted` has been made. One is left
 // out if the edit replaces the character on either side of it.
 fn partings_after(partings: Partings, size: Int, accepted: Edit) -> Partings {
