@@ -4,7 +4,8 @@ part of state
 const max_books_per_editor = 100
 
 // Accepting a correction lays the whole book out in one change, which the store stops after about
-// a second. These keep the slowest book to about half of that.
+// a second. These keep the slowest book to about half of that, or three quarters if an earlier
+// build parted its marks.
 pub const max_characters = 500_000
 const max_text_bytes = 2_000_000
 const max_pages = 5_000
@@ -19,13 +20,23 @@ pub fn too_large() -> error.Error {
 
 // A whole book's pages, before they're saved. The type carries what `typeset` proved into the
 // change that saves them.
-pub type Galleys { pub readonly format: Format, pub readonly pages: List<Page>, partings: Partings }
-  claim @format.sets(reading_of(@pages), @pages, @partings) and 1 <= @pages.size <= max_pages
+pub type Galleys { pub readonly format: Format, pub readonly pages: List<Page> }
+  claim @format.sets(reading_of(@pages), @pages, Set()) and 1 <= @pages.size <= max_pages
 
-// Lays out a book's whole text, or fails if the book would be empty or too large.
-pub fn typeset(format: Format, text: [Character], partings: Partings = Set()) -> Galleys {
+pub fn typeset(format: Format, text: [Character]) -> Galleys {
   claim if succeeds {
     identical(result.format, format) and reading_of(result.pages) == text
+  }
+
+  claim if fails { is_out_of_bounds(format, text, Set()) }
+
+  Galleys { format, pages: set_pages(format, text, Set()) }
+}
+
+// Lays out a book's whole text, or fails if the book would be empty or too large.
+fn set_pages(format: Format, text: [Character], partings: Partings) -> List<Page> {
+  claim if succeeds {
+    format.sets(text, result, partings) and 1 <= result.size <= max_pages
   }
 
   claim if fails { is_out_of_bounds(format, text, partings) }
@@ -40,7 +51,7 @@ pub fn typeset(format: Format, text: [Character], partings: Partings = Set()) ->
 
   pages = format.lay_out(text, partings)
   if pages.size > max_pages { fail too_large() }
-  Galleys { format, pages, partings }
+  pages
 }
 
 spec fn is_out_of_bounds(format: Format, text: [Character], partings: Partings) -> Bool {

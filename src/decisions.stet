@@ -34,7 +34,11 @@ pub fn State.accept(edit self, tx: Tx, book: Str, id: Str) -> Reflow {
       or any wanted: Edit {
         (old self).asks_for(book, id, wanted)
           and old @books.row(book) is some(saved)
-          and is_out_of_bounds(saved.format, wanted.outcome((old self).text_of(book)), Set())
+          and cannot_be_set(
+            saved.format,
+            wanted.outcome((old self).text_of(book)),
+            (old self).keeps_marks(book),
+          )
       }
   }
 
@@ -71,14 +75,14 @@ pub fn State.accept(edit self, tx: Tx, book: Str, id: Str) -> Reflow {
 
   var revised = @book(viewer)
   revised.revision += 1
-  partings = partings_after(revised.format.partings_in(text, old_pages), text.size, accepted)
-  pages = @set_again(book, revised.format, old_pages, accepted.apply(text), partings).pages
+  pages = @set_again(book, revised.format, old_pages, text, accepted)
   @books.put(book, revised)
   (changed_pages, moved_pages) = @replace_pages(book, old_pages, pages, revised.revision)
   @settle(book, id, :accepted)
   conflicts = @move_pending(book, accepted)
   proof if before.is_sound(book) {
     @reads_as(book, pages)
+    prove if before.keeps_marks(book) { @keeps_marks(book) }
     prove was_reflowed(before, self, book)
     prove was_accepted(before, self, book, id, accepted)
     prove every other: Text { @is_attached(book, other, @text_of(book)) } by {

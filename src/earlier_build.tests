@@ -13,7 +13,7 @@ import ./routes/accounts
 import ./routes/pages
 import ./routes/team
 import ./scenes { Fix }
-import ./state { database, Proposal, typeset }
+import ./state { database, Proposal, typeset_by_lists }
 
 // The scene begins on the earlier build, and calls `upgrade` to go on with the real server.
 pub fn run(scene: fn()) {
@@ -72,8 +72,7 @@ fn create(caller: SignedIn<Text>, request: Request, new: NewBook) -> Response {
     may_not_end: Set.of(new.may_not_end.char_list()),
   }
 
-  text = characters.split(new.text)
-  galleys = typeset(format, text, partings: Set.of(List.filled_by(text.size, left => left)))
+  galleys = typeset_by_lists(format, characters.split(new.text))
   database.write(request, caller, (state, tx) => {
     Created(Added { id: state.add_book(edit tx, new.title, galleys) }).respond()
   })

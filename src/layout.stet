@@ -149,9 +149,18 @@ fn parts_mark(text: [Character], at: Int) -> Bool {
 
 // Where these pages of `text` part a mark, though the column had another place to end.
 pub fn Format.partings_in(self, text: [Character], pages: [Page]) -> Partings {
+  claim if @sets(text, pages, Set()) { result.is_empty() }
+
   var partings = Set<Int>(), done = 0
-  for page in pages {
-    for column in page {
+  for index, page in pages {
+    invariant done == start_of_page(pages, index)
+    invariant if @sets(text, pages, Set()) { partings.is_empty() }
+
+    for at, column in page {
+      invariant done == start_of_page(pages, index) + start_of_column(page, at)
+      invariant if @sets(text, pages, Set()) { partings.is_empty() }
+
+      prove if @sets(text, pages, Set()) { @ends_column(text[done..], column.size, Set()) }
       if @parts_needlessly(text[done..], column.size) {
         partings.add(text.size - done - column.size)
       }
@@ -164,6 +173,8 @@ pub fn Format.partings_in(self, text: [Character], pages: [Page]) -> Partings {
 }
 
 fn Format.parts_needlessly(self, text: [Character], size: Int) -> Bool {
+  claim if @ends_column(text, size, Set()) { not result }
+
   size < text.size and parts_mark(text, size) and @column_size(text, Set()) != size
 }
 

@@ -2,21 +2,35 @@
 // all at once would reopen pages that no correction has disturbed.
 part of state
 
-// Sets a book's corrected text. It mends `partings` where that reopens no page that's approved or
+// Sets a book's corrected text. It mends parted marks where that reopens no page that's approved or
 // held, and doesn't make the book too large.
 fn State.set_again(
   self,
   book: Str,
   format: Format,
   old_pages: [Page],
-  text: [Character],
-  partings: Partings,
-) -> Galleys {
-  if partings.is_empty() { return typeset(format, text) }
+  take old_text: List<Character>,
+  accepted: Edit,
+) -> List<Page> {
+  require accepted.span.end <= old_text.size
+  spec corrected = accepted.outcome(old old_text)
+  spec kept_marks = format.sets(old old_text, old_pages, Set())
+  claim if succeeds {
+    reading_of(result) == corrected
+      and format.sets_but_for_marks(corrected, result)
+      and 1 <= result.size <= max_pages
+  }
+
+  claim if succeeds and kept_marks { format.sets(corrected, result, Set()) }
+  claim if fails { cannot_be_set(format, corrected, kept_marks) }
+
+  partings = partings_after(format.partings_in(old_text, old_pages), old_text.size, accepted)
+  text = accepted.apply(old_text)
+  if partings.is_empty() { return set_pages(format, text, Set()) }
 
   // This shows what the correction disturbs by itself.
-  unmended = typeset(format, text, partings)
-  undisturbed = survivors(old_pages, unmended.pages)
+  unmended = set_pages(format, text, partings)
+  undisturbed = survivors(old_pages, unmended)
   reviewed = undisturbed.filter((from, _) => {
     @pages.read((book, from), page => page.review != :unread) else panic("an old page is saved")
   })
@@ -24,14 +38,22 @@ fn State.set_again(
   // Mending one page can push characters onto the next, or change how pages are paired. So if the
   // first try costs a review, the second keeps to the pages that change anyway.
   for spared in [Set.of(reviewed.values()), Set.of(undisturbed.values())] {
-    left = partings_on(unmended.pages, spared, partings)
+    left = partings_on(unmended, spared, partings)
     if left.size == partings.size { break }
-    mended = typeset(format, text, left) catch _ { continue }  // It would have too many pages.
-    kept = survivors(old_pages, mended.pages)
+    mended = set_pages(format, text, left) catch _ { continue }  // It would have too many pages.
+    kept = survivors(old_pages, mended)
     if reviewed.all((from, _) => kept.has(from)) { return mended }
   }
 
   unmended
+}
+
+// The book would be empty or too large, with any marks that are left parted in it.
+spec fn cannot_be_set(format: Format, text: [Character], keeps_marks: Bool) -> Bool {
+  opaque
+
+  is_out_of_bounds(format, text, Set())
+    or (not keeps_marks and any partings: Partings { is_out_of_bounds(format, text, partings) })
 }
 
 // The new number of each old page that's like its partner, by its old number.
@@ -64,6 +86,8 @@ fn partings_on(pages: [Page], numbers: Set<Int>, partings: Partings) -> Partings
 // Where the partings of a text of `size` characters are once `accepted` has been made. One is left
 // out if the edit replaces the character on either side of it.
 fn partings_after(partings: Partings, size: Int, accepted: Edit) -> Partings {
+  claim if partings.is_empty() { result.is_empty() }
+
   new_size = size + accepted.replacement.size - (accepted.span.end - accepted.span.start)
   var moved = Set<Int>()
   for left in partings {

@@ -41,11 +41,19 @@ spec fn State.is_in_order(self, book: Str) -> Bool { @has_pages(book, @pages_of(
 spec fn State.is_sound(self, book: Str) -> Bool {
   @is_in_order(book)
     and (if @books.row(book) is some(saved) {
-      saved.format.sets(@text_of(book), @pages_of(book), Set())
+      saved.format.sets_but_for_marks(@text_of(book), @pages_of(book))
     } else {
       @pages_of(book).size == 0
     })
     and every id: Text { @is_attached(book, id, @text_of(book)) }
+}
+
+// No column parts a mark if it has another place to end. This isn't part of being sound, so that
+// what's proved of sound books still covers those that an earlier build saved.
+spec fn State.keeps_marks(self, book: Str) -> Bool {
+  opaque
+
+  @books.row(book) is some(saved) and saved.format.sets(@text_of(book), @pages_of(book), Set())
 }
 
 spec fn State.is_attached(self, book: Str, id: Str, text: [Character]) -> Bool {
@@ -59,7 +67,7 @@ spec fn State.is_attached(self, book: Str, id: Str, text: [Character]) -> Bool {
 spec fn is_proper_change(before: State, after: State, book: Str) -> Bool {
   keeps_text(before, after, book)
     or after.has_nothing_of(book)
-    or (after.is_sound(book) and before.books.row(book) is none)
+    or (after.is_sound(book) and after.keeps_marks(book) and before.books.row(book) is none)
     or (after.is_sound(book) and any id: Text {
       any accepted: Edit { was_accepted(before, after, book, id, accepted) }
     })
@@ -103,10 +111,12 @@ spec fn State.asks_for(self, book: Str, id: Str, wanted: Edit) -> Bool {
 }
 
 // The correction `id` was accepted. The text is the old one with just that edit made, reviews have
-// followed their pages, and the book's other corrections have followed their characters.
+// followed their pages, and the book's other corrections have followed their characters. A book
+// that kept its marks together still does.
 spec fn was_accepted(before: State, after: State, book: Str, id: Str, accepted: Edit) -> Bool {
   before.asks_for(book, id, accepted)
     and after.text_of(book) == accepted.outcome(before.text_of(book))
+    and (after.keeps_marks(book) or not before.keeps_marks(book))
     and was_reflowed(before, after, book)
     and was_settled(before, after, (book, id), :accepted)
     and every other: Text {

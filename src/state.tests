@@ -226,3 +226,12 @@ test "a book has at most 50,000 corrections, and a batch that would pass that is
   expect state.propose(edit tx, "b", 1, 1, [one]) fails error.Error { status: 409, .. }
   expect state.corrections.count_under("b") == 50_000
 }
+
+// For the stand-in for earlier builds, which ended a column inside any mark. Only a test can make
+// such galleys.
+pub fn typeset_by_lists(wanted: Format, text: [Character]) -> Galleys {
+  Galleys {
+    format: wanted,
+    pages: wanted.lay_out(text, Set.of(List.filled_by(text.size, left => left))),
+  }
+}

@@ -30,6 +30,13 @@ pub spec fn Format.sets(self, text: [Character], pages: [Page], partings: Partin
   }
 }
 
+// The same, except that any mark may be parted, as it is in some books that earlier builds saved.
+pub spec fn Format.sets_but_for_marks(self, text: [Character], pages: [Page]) -> Bool {
+  opaque
+
+  any partings: Partings { @sets(text, pages, partings) }
+}
+
 // A page has all its columns, unless the text runs out or a page break ends it. No column follows a
 // page break, and each ends where it should.
 spec fn Format.begins_with_page(
@@ -129,6 +136,14 @@ spec fn begins_with_any(character: [u8], list: Set<Char>) -> Bool {
   utf8_chars(character).first() is some(first) and any listed in list { Int(listed) == first }
 }
 
+// A column ends in the middle of …… or ―― only if each place that the lists allow is inside a mark.
+pub proof fn Format.parts_only_if_forced(self, text: [Character], size: Int, other: Int) {
+  require 0 < size < text.size, @ends_column(text, size, Set())
+  require text[size - 1] == text[size], text[size] == "…" or text[size] == "―"
+  require 1 <= other <= @rows
+  claim other < text.size and (is_inside_mark(text, other) or not @allows_break(text, other))
+}
+
 // `sets` leaves nothing open: there's only one way to set a run of characters.
 pub proof fn Format.has_one_layout(
   self,
@@ -201,6 +216,14 @@ proof fn Format.columns_agree(
   last = count - 1
   @columns_agree(text, a, b, last, partings)
   column_is_excerpt(a, last)
+  column_is_excerpt(b, last)
+  @has_one_end(text[start_of_column(a, last)..], a[last].size, b[last].size, partings)
+  prove a[last] == b[last]
+}
+
+proof fn Format.has_one_end(self, text: [Character], a: Int, b: Int, partings: Partings) {
+  require @ends_column(text, a, partings), @ends_column(text, b, partings)
+  claim a == b
 }
 
 // A page has the run of the text that begins at its start, and so has a column.
