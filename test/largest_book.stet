@@ -95,6 +95,17 @@ fn move_every_page(api: web.Client) {
   _ = api.request("/books/{book}", web.Request { method: "DELETE" })
 }
 
+// Sets the longest run of … that a book can have, so that each column tries every place. A letter
+// in front then has a column to itself, and the run flows again.
+fn set_one_long_mark(api: web.Client) {
+  Book { id: book, pages, .. } = api.post_json<Book>("/books", book_json("…".repeat(499_980)))
+  if pages != 5_000 { panic("the run has {pages} pages") }
+  id = correct(api, book, 1, [Fix { original: "…", replacement: "あ…" }])
+  reflow = api.post_json<Reflow>("/books/{book}/corrections/{id}/accept", "\{}")
+  if reflow.changed_pages != [1, 5_000] { panic("the run didn't begin a column") }
+  _ = api.request("/books/{book}", web.Request { method: "DELETE" })
+}
+
 fn main() {
   url = settings.url("URL") else panic("URL isn't set")
   var api = web.Client { site: web.site(url) }, server = start()
@@ -131,6 +142,7 @@ fn main() {
 
   _ = api.request("/books/{book}", web.Request { method: "DELETE" })
   move_every_page(api)
+  set_one_long_mark(api)
   use_up_corrections(api)
   if exec.stop(server, :term, 10s) is not :exited(0) { panic("the server didn't stop cleanly") }
 }
