@@ -1,7 +1,7 @@
 # Notes
 
 ## Open questions
-- A book that was saved before …… and ―― were kept together may have them parted. Setting all of it afresh at its next acceptance would reopen pages that the correction doesn't disturb, and could take it past 5,000 pages, against rules 3 and 9. Those rules win, so such a mark stays parted where mending it would cost an approval or a holder's reading. Should an editor be able to have them all mended, at that cost?
+- A book that was saved before …… and ―― were kept together may have them parted. Setting all of it afresh at its next acceptance would reopen pages that the correction doesn't disturb, and could take it past 5,000 pages, against rules 3 and 9. Those rules win, so such a mark stays parted where mending it would cost an approval or a holder's reading, or pass that limit. Should an editor be able to have them all mended, at that cost?
 
 ## Rules that must always hold
 1. Reading all the pages in order gives exactly the current text, page breaks included.
@@ -19,8 +19,7 @@
 ## Other rules
 - A cell holds one character as a reader sees it, with any variation selector or combining mark. Latin letters and digits take a cell each. There's no ruby, and no digits set across a column.
 - The two lists match a character by its first code point. To obey them, characters are pushed to the next column, and never hung below the grid or squeezed.
-- Four characters are kept together: … U+2026, ‥ U+2025, ― U+2015 and — U+2014, each known by its first code point. A column whose paragraph runs on ends at the last place that the two lists allow and that isn't between two of the same of these. If there's none, it ends by the two lists alone. Each still takes a cell and can be quoted alone, and `breaks_rule` tells only of the two lists.
-- A book that was saved with such a mark parted opens as it was. An acceptance mends its marks, apart from those on approved or held pages that the correction doesn't disturb. If that would still reopen such a page, or pass 5,000 pages, it mends only those on the pages that the correction disturbs, and failing that, none. A correction that quotes either half of a mark always mends it.
+- A book that was saved with such a mark parted opens as it was. An acceptance mends its marks, apart from those on approved or held pages that the correction doesn't disturb. If that would still reopen such a page, or pass 5,000 pages, it mends only those on the pages that the correction disturbs, and failing that, none. A correction that quotes either half of a mark always has it set afresh.
 - A column that has nowhere that it may end, as in a long run of 」, is filled to the bottom and marked `breaks_rule`, and the book isn't refused. A column whose paragraph itself begins or ends with a forbidden character is marked too.
 - A line break or a page break takes no cell, but is part of its page. A page that gains or loses one is reread.
 - A form feed is a page break, which ends its paragraph, its column and its page. It stays in the text, counts toward the limits, and can be quoted, inserted and deleted. The two lists and `breaks_rule` treat it as any paragraph's end.

@@ -65,12 +65,16 @@ curl -s -H "$reader" $book/pages/3/approval --json '{"version": 2}'
 
 A claim that has lapsed moves too, but that list leaves it out, so look for the page by its text.
 
+**A limit:** pages are paired by how they look, and not by which characters they hold, and a page has moved only if the pairing says so. That has two corners:
+- If a correction deletes the first of two neighboring pages that are alike, it's the second whose approval or claim is gone.
+- A page that a long quote repeats, between two pages that it changes, isn't seen to move, and is reread.
+
 ## Routes
 `POST /join` and `POST /login` take a `name` and a `password`, and return a bearer `token`, which `POST /logout` ends. `GET /healthz` needs none. Below, … stands for `/books/:book`.
 
 | Route | Who | What it does |
 |-|-|-|
-| `POST /books` | Any member | Lays out `text` with a `title`, `rows` cells to a column and `columns` to a page. `may_not_begin` and `may_not_end` are strings of characters |
+| `POST /books` | Any member | Lays out `text` with a `title`, `rows` cells to a column and `columns` to a page. `may_not_begin` and `may_not_end` are strings of characters. Whatever they list, …… and ―― are kept in one column, as below |
 | `GET /books` | Any member | Lists their books |
 | `GET …` | Team | Shows its settings, its progress and whether it's `finished` |
 | `GET …/text` | Team | Returns the current text |
@@ -90,6 +94,8 @@ A claim that has lapsed moves too, but that list leaves it out, so look for the 
 | `POST …/corrections/:id/accept` | Editor | Makes it, and returns the `changed_pages`, which include new ones, the `moved_pages` and the ids of any `conflicts` |
 | `POST …/corrections/:id/reject` | Editor | Rejects it |
 
+- A column whose paragraph runs on ends at the last place that the two lists allow and that isn't between two of the same of … U+2026, ‥ U+2025, ― U+2015 or — U+2014. If there's none, it ends by the two lists alone. There's no setting for this, and `breaks_rule` tells only of the lists. Each half of a mark takes a cell, and can be corrected alone.
+- A book that an earlier build saved with such marks parted opens as it was. Accepting a correction mends them, but never at the cost of reopening an approved or held page that the correction doesn't disturb, so some may stay (NOTES.md). A correction that quotes either half of a mark always has it set by the rule above.
 - Pages, columns and rows count from 1. A column that ends with a line break has a `line_break`, which is in the row after its last cell. One that ends with a page break has `"page_break": true`, and that's in the row after its last cell, or after its line break if it has one.
 - A correction gives a `column` and a `row`, quotes the `original` that begins there, and has a `replacement` and an optional `note`. To insert, quote a character beside the gap and repeat it in the replacement.
 - Two corrections that supply the same missing character from opposite sides of the gap don't conflict. The editor should accept only one.
@@ -105,9 +111,9 @@ A claim that has lapsed moves too, but that list leaves it out, so look for the 
 |-|-|-|
 | The pages read as the text | Cutting text into characters loses nothing, and a new book's pages read as its characters. For every route: pages are numbered from 1 with no gap, and a book's text changes only when one pending correction is accepted. It's then the old text with just that edit made. The text that's read back is the pages in order | Where one character ends and the next begins, and the cells and breaks in a page's reply |
 | An approval is of these very cells | For every route: a page is approved only by its holder, and doesn't stay approved if its cells or breaks change. An approval reaches another number only with its page, and is never copied to a second one. A page that changes or moves gets a new version. In today's routes: an approval is taken exactly when its holder names the current version, and changes no other page | Whether a book is `finished` |
-| Only disturbed pages are reopened | For every route: an acceptance pairs pages as NOTES.md says, none twice. A page that's like its partner keeps its approval, or its claim and the time when that lapses, whether or not it moves. One that isn't keeps only its claim, and one with no partner is unread and unheld. If the book is as it was from some page to its end, that page has a partner that's like it, unless another old page looked the same. In today's routes: an acceptance lists exactly the pages that changed or are new, lists exactly those that moved, in order, and gives the page count | That a chapter is set the same whatever comes before it, each page's status, and which pages the queue offers |
+| Only disturbed pages are reopened | For every route: an acceptance pairs pages as NOTES.md says, none twice. A page that's like its partner keeps its approval, or its claim and the time when that lapses, whether or not it moves. One that isn't keeps only its claim, and one with no partner is unread and unheld. If the book is as it was from some page to its end, that page has a partner that's like it, unless another old page looked the same. In today's routes: an acceptance lists exactly the pages that changed or are new, lists exactly those that moved, in order, and gives the page count | That a chapter is set the same whatever comes before it, that mending an earlier build's parted marks reopens no other approved or held page (each acceptance also checks that), each page's status, and which pages the queue offers |
 | A pending correction stays attached, or conflicts | In today's routes: a correction is taken only if each page that it quotes has the version that it names. It's saved as it was sent, on the characters that begin at the cell that it names, and is shown at the cell where they now begin. An acceptance lists exactly its conflicts, and a rejection changes no other correction. For every route: a pending correction is on the characters that it quotes. It moves only with an accepted edit, to those very characters, and becomes a conflict exactly if that edit replaces one of them. It keeps its wording, goes only with its book, and is decided only once. Two edits that don't conflict give the same text in either order | Listing and filtering corrections |
-| Columns fit, and break well | For every route, of the saved pages: no column or page overflows. A page break ends its page, and only such a page or the last has columns to spare. A column takes the rest of its paragraph if that fits, along with the line break, the page break or the two that end it. Otherwise it ends at the last break that the two lists allow, or is filled if they allow none. Those rules leave just one layout for a run of characters. The test behind `breaks_rule` is true exactly when a column begins or ends with a forbidden character | |
+| Columns fit, and break well | For every route, of the saved pages: no column or page overflows. A page break ends its page, and only such a page or the last has columns to spare. A column takes the rest of its paragraph if that fits, along with the line break, the page break or the two that end it. Otherwise it ends at the last break that the two lists allow and that parts no mark, or else at the last that they allow, or is filled if they allow none. Those rules leave just one layout for a run of characters, and it parts …… or ―― only if every break that the lists allow parts a mark. In a book that still has a mark that an earlier build parted, a break inside a mark may count as any other. The test behind `breaks_rule` is true exactly when a column begins or ends with a forbidden character | In such a book, which marks are mended, and that no new one is parted |
 | New text has no invisible character but its breaks | | All of it: which characters are refused, where the refusal says they are, that a leading byte order mark is dropped, and that work saved with invisible characters can be carried on |
 | A page has one holder | For every route: a member claims a page only for themselves, and for 24 hours. A live claim never passes to someone else, only its holder changes when it lapses, and only they or the editor end it. In today's routes: a teammate gets the page that they ask for unless it's approved or someone else's claim is live | That a removed proofreader loses their claims |
 | A book is its team's | For every route: only its team claims, approves or corrects a page, and only the editor changes the text or the team, or decides a correction. A book keeps its format and its editor | That outsiders can't read it, even by repeating a request, or tell from a reply that it exists |
@@ -118,4 +124,4 @@ Where the proofs stop:
 - They say nothing of a request that panics or runs out of time, which saves nothing.
 - The rules about a whole book's text, layout, pairing and quotes (src/soundness.stet) are proved to hold of an empty store, and to be kept by every change. Nothing checks them of data that was saved before they were written, except that each acceptance checks its own quote and its book's page numbers at run time. The other rules for every route are also checked at run time, on the rows that a change edits.
 
-The tests also compare the server with a plain model at several page sizes, race its callers, crash it and fail its disk. They try every code point against Unicode's list of controls, and save old work with a stand-in for the earlier build (src/earlier_build.tests). A script takes the largest book, one in which 4,999 pages move, and a book with 50,000 corrections, through the built program.
+The tests also compare the server with a plain model at several page sizes, race its callers, crash it and fail its disk. They try every code point against Unicode's list of controls, and save old work with a stand-in for the earlier build (src/earlier_build.tests). A script takes the largest book, one in which 4,999 pages move, one that's a single run of …, and a book with 50,000 corrections, through the built program.
