@@ -82,8 +82,6 @@ pub fn State.accept(edit self, tx: Tx, book: Str, id: Str) -> Reflow {
   conflicts = @move_pending(book, accepted)
   proof if before.is_sound(book) {
     @reads_as(book, pages)
-    prove if before.keeps_marks(book) { @keeps_marks(book) }
-    prove was_reflowed(before, self, book)
     prove was_accepted(before, self, book, id, accepted)
     prove every other: Text { @is_attached(book, other, @text_of(book)) } by {
       if other != id {

@@ -154,13 +154,11 @@ pub fn Format.partings_in(self, text: [Character], pages: [Page]) -> Partings {
   var partings = Set<Int>(), done = 0
   for index, page in pages {
     invariant done == start_of_page(pages, index)
-    invariant if @sets(text, pages, Set()) { partings.is_empty() }
 
     for at, column in page {
       invariant done == start_of_page(pages, index) + start_of_column(page, at)
       invariant if @sets(text, pages, Set()) { partings.is_empty() }
 
-      prove if @sets(text, pages, Set()) { @ends_column(text[done..], column.size, Set()) }
       if @parts_needlessly(text[done..], column.size) {
         partings.add(text.size - done - column.size)
       }

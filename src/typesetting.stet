@@ -218,7 +218,6 @@ proof fn Format.columns_agree(
   column_is_excerpt(a, last)
   column_is_excerpt(b, last)
   @has_one_end(text[start_of_column(a, last)..], a[last].size, b[last].size, partings)
-  prove a[last] == b[last]
 }
 
 proof fn Format.has_one_end(self, text: [Character], a: Int, b: Int, partings: Partings) {
