@@ -117,7 +117,7 @@ A claim that has lapsed moves too, but that list leaves it out, so look for the 
 | New text has no invisible character but its breaks | | All of it: which characters are refused, where the refusal says they are, that a leading byte order mark is dropped, and that work saved with invisible characters can be carried on |
 | A page has one holder | For every route: a member claims a page only for themselves, and for 24 hours. A live claim never passes to someone else, only its holder changes when it lapses, and only they or the editor end it. In today's routes: a teammate gets the page that they ask for unless it's approved or someone else's claim is live | That a removed proofreader loses their claims |
 | A book is its team's | For every route: only its team claims, approves or corrects a page, and only the editor changes the text or the team, or decides a correction. A book keeps its format and its editor | That outsiders can't read it, even by repeating a request, or tell from a reply that it exists |
-| Fair work isn't refused | In today's routes: well-formed corrections are refused only for who sent them, a missing page or an old version, a wrong quote or the limits on their number. The editor's acceptance of a pending one is refused only if the book would be empty or too large | That no cell is empty or too long to quote, that the limits are enforced, and that the other writes succeed |
+| Fair work isn't refused | In today's routes: well-formed corrections are refused only for who sent them, a missing page or an old version, a wrong quote or the limits on their number. The editor's acceptance of a pending one is refused only if the book would be empty or too large. If it has marks that an earlier build parted, the proof leaves open which are mended when its pages are counted | That no cell is empty or too long to quote, that the limits are enforced, and that the other writes succeed |
 
 Where the proofs stop:
 - They're about the methods of `State` and the code that those call. Signing in, reading a request, passing its values on and writing the reply are only tested. So is the store's own work, since the proofs take its word for what its tables do.
