@@ -107,21 +107,50 @@ A claim that has lapsed moves too, but that list leaves it out, so look for the 
 ## What's proved, and what's only tested
 "For every route" means that `stet prove` fails if any route, even one that's added later, could save a change that breaks the rule. "In today's routes" means that it's proved of the methods that they call, and that a new route would need its own proof.
 
-| Rule | Proved | Only tested |
-|-|-|-|
-| The pages read as the text | Cutting text into characters loses nothing, and a new book's pages read as its characters. For every route: pages are numbered from 1 with no gap, and a book's text changes only when one pending correction is accepted. It's then the old text with just that edit made. The text that's read back is the pages in order | Where one character ends and the next begins, and the cells and breaks in a page's reply |
-| An approval is of these very cells | For every route: a page is approved only by its holder, and doesn't stay approved if its cells or breaks change. An approval reaches another number only with its page, and is never copied to a second one. A page that changes or moves gets a new version. In today's routes: an approval is taken exactly when its holder names the current version, and changes no other page | Whether a book is `finished` |
-| Only disturbed pages are reopened | For every route: an acceptance pairs pages as NOTES.md says, none twice. A page that's like its partner keeps its approval, or its claim and the time when that lapses, whether or not it moves. One that isn't keeps only its claim, and one with no partner is unread and unheld. If the book is as it was from some page to its end, that page has a partner that's like it, unless another old page looked the same. In today's routes: an acceptance lists exactly the pages that changed or are new, lists exactly those that moved, in order, and gives the page count | That a chapter is set the same whatever comes before it, that mending an earlier build's parted marks reopens no other approved or held page (each acceptance also checks that), each page's status, and which pages the queue offers |
-| A pending correction stays attached, or conflicts | In today's routes: a correction is taken only if each page that it quotes has the version that it names. It's saved as it was sent, on the characters that begin at the cell that it names, and is shown at the cell where they now begin. An acceptance lists exactly its conflicts, and a rejection changes no other correction. For every route: a pending correction is on the characters that it quotes. It moves only with an accepted edit, to those very characters, and becomes a conflict exactly if that edit replaces one of them. It keeps its wording, goes only with its book, and is decided only once. Two edits that don't conflict give the same text in either order | Listing and filtering corrections |
-| Columns fit, and break well | For every route, of the saved pages: no column or page overflows. A page break ends its page, and only such a page or the last has columns to spare. A column takes the rest of its paragraph if that fits, along with the line break, the page break or the two that end it. Otherwise it ends at the last break that the two lists allow and that parts no mark, or else at the last that they allow, or is filled if they allow none. Those rules leave just one layout for a run of characters, and it parts …… or ―― only if every break that the lists allow parts a mark. In a book that still has a mark that an earlier build parted, a break inside a mark may count as any other. The test behind `breaks_rule` is true exactly when a column begins or ends with a forbidden character | In such a book, which marks are mended, and that no new one is parted |
-| New text has no invisible character but its breaks | | All of it: which characters are refused, where the refusal says they are, that a leading byte order mark is dropped, and that work saved with invisible characters can be carried on |
-| A page has one holder | For every route: a member claims a page only for themselves, and for 24 hours. A live claim never passes to someone else, only its holder changes when it lapses, and only they or the editor end it. In today's routes: a teammate gets the page that they ask for unless it's approved or someone else's claim is live | That a removed proofreader loses their claims |
-| A book is its team's | For every route: only its team claims, approves or corrects a page, and only the editor changes the text or the team, or decides a correction. A book keeps its format and its editor | That outsiders can't read it, even by repeating a request, or tell from a reply that it exists |
-| Fair work isn't refused | In today's routes: well-formed corrections are refused only for who sent them, a missing page or an old version, a wrong quote or the limits on their number. The editor's acceptance of a pending one is refused only if the book would be empty or too large. If it has marks that an earlier build parted, the proof leaves open which are mended when its pages are counted | That no cell is empty or too long to quote, that the limits are enforced, and that the other writes succeed |
+**The pages read as the text.**
+- For every route: pages are numbered from 1 with no gap. A book's text changes only when one pending correction is accepted, and is then the old text with just that edit made.
+- In today's routes: cutting text into characters loses nothing, a new book's pages read as its characters, and the text that's read back is the pages in order.
+- Only tested: where one character ends and the next begins, and the cells and breaks in a page's reply.
 
-Where the proofs stop:
-- They're about the methods of `State` and the code that those call. Signing in, reading a request, passing its values on and writing the reply are only tested. So is the store's own work, since the proofs take its word for what its tables do.
+**An approval is of these very cells.**
+- For every route: a page is approved only by its holder, and doesn't stay approved if its cells or breaks change. An approval reaches another number only with its page, and is never copied to a second one. A page that changes or moves gets a new version.
+- In today's routes: an approval is taken exactly when the page's holder names its current version, and changes no other page.
+- Only tested: whether a book is `finished`.
+
+**Only disturbed pages are reopened.** Less is proved of old books, as below.
+- For every route: an acceptance pairs old pages with new ones as NOTES.md says, none twice. A page that's like its partner keeps its approval, or its claim and the time when that lapses, whether or not it moves. A page that's unlike its partner keeps only its claim, and one with no partner is unread and unheld. If the book is unchanged from some page to its end, that page keeps its approval or its claim, unless another old page looked the same.
+- In today's routes: an acceptance gives the page count, lists exactly the pages that changed or are new, and lists exactly those that moved, in order.
+- Only tested: that a chapter is set the same whatever comes before it, each page's status, and which pages the queue offers.
+
+**A pending correction stays attached, or conflicts.**
+- For every route: a pending correction is on the characters that it quotes. It follows those very characters when another is accepted, and becomes a conflict exactly if that one replaces any of them. It keeps its wording, is decided only once, and is deleted only with its book. Two corrections that don't conflict give the same text in either order.
+- In today's routes: a correction is taken only if each page that it quotes has the version that it names. It's saved as it was sent, on the characters that begin at the cell that it names, and is shown at the cell where they now begin. An acceptance lists exactly its conflicts, and a rejection changes no other correction.
+- Only tested: listing and filtering corrections.
+
+**Columns fit, and end in the right place.** Less is proved of old books, as below.
+- For every route: no column or page overflows. A page break ends its page, and only such a page or the last has columns to spare. A column takes the rest of its paragraph if that fits, along with the line break, the page break or the two that end it. Otherwise it ends at the last place that the two lists allow and that parts no mark, such as …… or ――. Failing that, it ends at the last place that they allow, or is filled if they allow none. Those rules leave just one way to set a book's characters.
+- In today's routes: `breaks_rule` is worked out to be true exactly when a column begins or ends with a forbidden character.
+
+**New text has no invisible character but its breaks.**
+- None of this is proved. Tests cover which characters are refused, where the refusal says they are, that a leading byte order mark is dropped, and that work saved with invisible characters can be carried on.
+
+**A page has one holder.**
+- For every route: a member claims a page only for themselves, and for 24 hours. Until then the claim never passes to someone else, only its holder can renew it, and only they or the editor can end it.
+- In today's routes: a teammate gets the page that they ask for, unless it's approved or someone else has a claim on it that hasn't lapsed.
+- Only tested: that a removed proofreader loses their claims.
+
+**A book is its team's.**
+- For every route: only its team claims, approves or corrects a page, and only the editor changes the text or the team, or decides a correction. A book keeps its page size, its two lists and its editor.
+- Only tested: that outsiders can't read it, even by repeating a request, or tell from a reply that it exists.
+
+**Fair work isn't refused.** Less is proved of old books, as below.
+- In today's routes: well-formed corrections are refused only for who sent them, a missing page or an old version, a wrong quote or the limits on their number. The editor's acceptance of a pending one is refused only if the book would be empty or too large.
+- Only tested: that no cell is empty or too long to quote, that the limits are enforced, and that the other writes succeed.
+
+### Where the proofs stop
+- The proofs are about the methods of `State` and the code that those call. Signing in, reading a request, passing its values on and writing the reply are only tested. So is the store's own work, since the proofs take its word for what its tables do.
 - They say nothing of a request that panics or runs out of time, which saves nothing.
 - The rules about a whole book's text, layout, pairing and quotes (src/soundness.stet) are proved to hold of an empty store, and to be kept by every change. Nothing checks them of data that was saved before they were written, except that each acceptance checks its own quote and its book's page numbers at run time. The other rules for every route are also checked at run time, on the rows that a change edits.
+- An old book is one that still has a mark that an earlier build parted. In such a book, the proofs let an acceptance part or mend any mark. So these are only tested: which marks are mended, that no new one is parted, that mending reopens no approved or held page that the correction doesn't disturb, and that an acceptance is refused for its page count only if it needs over 5,000 pages. The last two can fail if the book has a run of one mark that's longer than a column (REVIEWS.md).
 
 The tests also compare the server with a plain model at several page sizes, race its callers, crash it and fail its disk. They try every code point against Unicode's list of controls, and save old work with a stand-in for the earlier build (src/earlier_build.tests). A script takes the largest book, one in which 4,999 pages move, one that's a single run of …, and a book with 50,000 corrections, through the built program.
