@@ -32,3 +32,30 @@ All of it was on the built server.
 - **Storage:** three kills during acceptances lost nothing that was acknowledged, and made none twice. It refuses to start on data that's in use, or on a journal that's cut short.
 - **Size:** the largest books in ten shapes, an old one of 4,997 pages that's full of parted marks, and 50,000 corrections with quotes, replacements and notes of 1,000 characters. No request that I timed took 0.4 s.
 - **Not tried:** waiting for a claim to lapse, and a full disk.
+
+## 2027-01-07, a second review, at 1cf0404
+This one looked where the first didn't, and found one bug. The code is unchanged, so the two above are still open.
+
+### Bugs
+**1. A member whose name is an email address can never be added to a team.**
+- Input: `POST /join` with `{"name":"kiyo@example.com","password":"a long password"}`, which gets 200. A book's editor then sends `{"name":"kiyo@example.com"}` to `POST /books/:book/team`.
+- Right answer: 201. NOTES.md says that an editor may add any member, and README.md that this route adds the member with that name.
+- What it did: 422 `unknown_member`, "Nobody has that name.", before and after a restart. Yet that member can log in and supply books, and signing up with the name again gets 409 `taken`. They can't proofread anyone else's book, and no route changes their name.
+- It's the same for `田中@校正部`, `kiyo@office` and `kiyo@`. `@kiyo` is added, and so is `田中＠校正部`, with U+FF20.
+
+### For the owner to decide
+The books here have 4 rows and 2 columns.
+- **A quote can be taken on a later page that its sender hasn't reread.** Ann holds page 1 of `一二三四五六吾輩は猫ある`, and reads on to page 2. The editor accepts あ to であ on page 2, and then the deletion of 一, which gives both pages version 3. Ann's 吾輩は猫 to 吾輩は猫で gets `page_changed`, so she rereads page 1 alone, and sends it at column 2, row 2, with version 3 and no `later_versions`. It's taken, and accepting it gives 猫でである. README.md gives that default, but rule 2 of NOTES.md forbids the result. Should `later_versions` be required of such a quote?
+- **A conflict can't always be sent again, and the book can be `finished` without it.** In `我輩は犬である`, Ann sends は犬 to は猫. The editor accepts 我輩は to 吾輩は, so hers conflicts, and Bo approves the page. The book is `finished`, with 犬 in it. NOTES.md says that Ann may send hers again, but her claim gets 409 `page_approved`, and her correction 409 `not_held`. Only the editor can send it.
+- **An approval can't be taken back,** by its reader or by the editor, even by removing the reader. So a page that's approved by mistake returns to the queue only if its text changes.
+- **No route changes or resets a password,** and a book keeps its editor. If an editor forgets theirs, nobody can accept that book's corrections once their token ends, which is after 30 days.
+- **An `Idempotency-Key` lasts a day, which neither README.md nor NOTES.md says.** A repeated `POST /books` got its first reply after 23 hours, and made a second book after 25. Nor does a repeated `POST /join` get its first reply: it gets 409 `taken`.
+
+### What was tried
+Time and the full disk were simulated, in scenes that aren't committed. The rest was on the built server.
+- **Accounts:** about 40 names, with variant kanji, widths, case and spaces. One with U+3000 or a variation selector is refused at sign-up. Logging out, a sign-up that asks for a role, and a key that's used again for another request.
+- **Lists and the queue:** 8,000 random steps in 80 books agreed with my own checks of filters, paging, page status, the next claim, who may return a page, removals and `finished`. Cursors from other books showed nothing of them. Misspelled and doubled fields, Shift JIS and half a surrogate pair are refused.
+- **Lapsed claims:** with a renewal, a restart, a move, a pending correction, another taker, the clock set back, and a holder who's removed and added again.
+- **Storage:** a full disk gets 507, saves nothing, and the work goes on once there's room. Full memory, a power cut, and a data folder that's a link or is replaced while in use lost nothing that I checked. I found no book text, password or token in the log.
+- **Load:** 199 proofreaders claiming and correcting at once in the largest books, and 199 acceptances at once, all succeeded, the last after 12 s. Of 110 books sent at once, just 100 were taken. A book of 500,000 characters takes about 21 MB of memory. 2,000 acceptances that each reopened a whole novel kept the text right, with the data at about 28 MB.
+- **Not tried:** books from earlier builds, which the first review covered, and backups.
