@@ -34,6 +34,61 @@ test "a quote may take in a line break, and run over several pages" {
   })
 }
 
+// Sends one correction for column 2 of page 1. With none, the request has no `later_versions`.
+fn Office.quote(
+  self,
+  sender: scenarios.TestClient,
+  row: Int,
+  original: Str,
+  later_versions: List<Int>?,
+  version: Int = 1,
+) -> scenarios.Reply {
+  quoted = Quoted { row, original, replacement: "{original}で", later_versions }
+  body = json.object().put("version", version).put("corrections", [quoted]).finish()
+  sender.post("{@book}/pages/1/corrections", body)
+}
+
+data Quoted is json.Json {
+  column: Int = 2,
+  row: Int,
+  original: Text,
+  replacement: Text,
+  later_versions: List<Int>?,
+}
+
+test "a quote isn't taken on a later page that its sender hasn't reread" {
+  scenarios.run(main.main, () => {
+    office = open_office("一二三四五六吾輩は猫ある", rows: 4)
+    Office { book, ed, ann, .. } = office
+    _ = office.claim_page(ann, 1)
+    for (page, wanted) in [(2, fix(1, 3, "あ", "であ")), (1, fix(1, 1, "一", ""))] {
+      _ = office.accept("{book}/corrections/{office.send(ed, page, [wanted]).text_at("ids.0")}")
+    }
+
+    for page in 1..=2 { expect ann.get("{book}/pages/{page}").int_at("version") == 3 }
+    unread: List<Int>? = each(none, some([]), some([1]))
+    reply = office.quote(ann, 2, "吾輩は猫", unread, version: 3)
+    expect refusal(reply) == "409 page_changed"
+    expect reply.text_at("field") == "corrections[0].later_versions"
+    expect ed.get(book).int_at("pending_corrections") == 0 and office.statuses()[0] == "claimed"
+    expect office.quote(ann, 2, "吾輩は猫", [3], version: 3).status() == 201
+  })
+}
+
+test "a quote needs a version for each later page that it reaches, and for no other" {
+  scenarios.run(main.main, () => {
+    office = open_office("一二三四五六七八九十百千万億兆京春夏", rows: 4)
+    (ed, long) = (office.ed, "八九十百千万億兆京春")
+    expect refusal(office.quote(ed, 4, "八九", none)) == "409 page_changed"
+    expect office.quote(ed, 4, "八九", [1]).status() == 201
+    expect refusal(office.quote(ed, 4, long, [1])) == "409 page_changed"
+    expect office.quote(ed, 4, long, [1, 1]).status() == 201
+    expect office.quote(ed, 3, "七八", none).status() == 201
+    expect office.quote(ed, 3, "七八", [9]).status() == 201
+    expect refusal(office.quote(ed, 4, "八十", none)) == "422 misquoted"
+  })
+}
+
 test "one bad correction refuses them all, and the claim is kept" {
   with_three_pages(office => {
     _ = office.claim_page(office.ann, 3)
