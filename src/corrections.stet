@@ -47,7 +47,7 @@ pub fn State.propose(
     not (old self).may_return(book, tx.user_id, number, version)
       or old @pending.count_in(:under(book)) + proposals.size > 2_000
       or old @corrections.count_in(:under(book)) + proposals.size > 50_000
-      or any proposal in proposals { not (old self).can_place(book, number, version, proposal) }
+      or any proposal in proposals { not (old self).can_place(book, number, proposal) }
   }
 
   claim if succeeds { (old self).may_return(book, tx.user_id, number, version) }
@@ -56,7 +56,7 @@ pub fn State.propose(
   claim if succeeds and (old self).is_sound(book) {
     every i in 0..result.size {
       @pending.row((book, result[i])) is some(span)
-        and (old self).is_as_read(book, number, version, proposals[i], span.end)
+        and (old self).is_as_read(book, number, proposals[i], span.end)
     }
   }
 
@@ -131,10 +131,10 @@ fn State.span_of(
   spec is_known = @is_in_order(viewer.book) and are_starts_of(pages, starts)
   claim if is_known and succeeds {
     proposal.quotes(number, pages, result.start, result.end)
-      and @is_as_read(viewer.book, number, version, proposal, result.end)
+      and @is_as_read(viewer.book, number, proposal, result.end)
   }
 
-  claim if is_known and fails { not @can_place(viewer.book, number, version, proposal) }
+  claim if is_known and fails { not @can_place(viewer.book, number, proposal) }
 
   offset = @pages.read((viewer.book, number), page => {
     places.offset_in(page.columns, proposal.column, proposal.row)
@@ -173,28 +173,21 @@ spec fn State.may_return(self, book: Str, member: Str, number: Int, version: Int
 
 // Its quote is right, and is of pages that are as its sender read them. Each character that it
 // quotes has a code point or more.
-spec fn State.can_place(self, book: Str, number: Int, version: Int, proposal: Proposal) -> Bool {
+spec fn State.can_place(self, book: Str, number: Int, proposal: Proposal) -> Bool {
   place = Place { page: number, column: proposal.column, row: proposal.row }
   start = place.offset(@pages_of(book)) else return false
   any count in 1..=proposal.original.char_count() {
     proposal.quotes(number, @pages_of(book), start, start + count)
-      and @is_as_read(book, number, version, proposal, start + count)
+      and @is_as_read(book, number, proposal, start + count)
   }
 }
 
-// Each page after `number`, as far as the offset `end`, has the version that the sender read.
-spec fn State.is_as_read(
-  self,
-  book: Str,
-  number: Int,
-  version: Int,
-  proposal: Proposal,
-  end: Int,
-) -> Bool {
+// The sender named the present version of each page after `number`, as far as the offset `end`.
+spec fn State.is_as_read(self, book: Str, number: Int, proposal: Proposal, end: Int) -> Bool {
   every index in max(number, 0)..@pages_of(book).size {
     if start_of_page(@pages_of(book), index) < end {
-      @pages.row((book, index + 1))?.version
-        == (proposal.later_versions.get(index - number) else version)
+      proposal.later_versions.get(index - number) is some(named)
+        and @pages.row((book, index + 1))?.version == named
     }
   }
 }

@@ -233,7 +233,11 @@ fn Model.propose(edit self, office: Office, at: Int, length: Int, pieces: [Piece
   })
 
   var wanted = fix(column, row, joined(quoted), replacement.join(""))
-  wanted.later_versions = versions[1..]
+  for version in versions[1..] {
+    expect refusal(office.send(office.ed, page, [wanted], versions[0])) == "409 page_changed"
+    wanted.later_versions.push(version)
+  }
+
   reply = office.send(office.ed, page, [wanted], versions[0])
   path = "{office.book}/corrections/{reply.text_at("ids.0")}"
   @marks.push(Mark { path, about: quoted.map(letter => letter.id), replacement })
