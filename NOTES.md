@@ -5,7 +5,7 @@
 
 ## Rules that must always hold
 1. Reading all the pages in order gives exactly the current text, page breaks included.
-2. An approval is only ever on the very cells and breaks that its reader approved, and is never copied to a second page. Nobody approves or corrects a page that changed or moved after they read it.
+2. An approval is only ever on the very cells and breaks that its reader approved, and is never copied to a second page. Nobody approves or corrects a page that changed or moved after they read it, wherever their quote begins.
 3. A correction reopens only the pages that it disturbs.
 4. A pending correction stays attached to the characters it was written about, or is returned as a conflict. None is lost, or applied twice.
 5. No column overflows, and none is broken at a forbidden character if there's another place to break it.

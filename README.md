@@ -99,7 +99,7 @@ A claim that has lapsed moves too, but that list leaves it out, so look for the 
 - Pages, columns and rows count from 1. A column that ends with a line break has a `line_break`, which is in the row after its last cell. One that ends with a page break has `"page_break": true`, and that's in the row after its last cell, or after its line break if it has one.
 - A correction gives a `column` and a `row`, quotes the `original` that begins there, and has a `replacement` and an optional `note`. To insert, quote a character beside the gap and repeat it in the replacement.
 - Two corrections that supply the same missing character from opposite sides of the gap don't conflict. The editor should accept only one.
-- A quote may run on to later pages. Its `later_versions` then lists the versions that were read of those, in order. Any that's left out is taken to be `version`.
+- A quote may run on to later pages. Its `later_versions` then has to list the version that was read of each page that it reaches, in order. One that's missing or wrong gets 409 `page_changed`, and any extra ones are ignored.
 - The lists of books and corrections take a `limit`. If there's more, pass their `next` as `from`.
 - A refusal has a code, as in `{"error":"page_changed","message":"…"}`. A write that's repeated with the same `Idempotency-Key` header is done once.
 - A byte order mark that begins a book's `text` is dropped. Apart from line breaks and page breaks, any other invisible character there, or in a `replacement`, gets 400 `unprintable`. Every `unprintable` message names the first character at fault by its first code point, as in `U+200B at line 2, character 5`. Lines and characters count from 1 within that `field`, and characters are counted as cells are. A page break counts as a character, and doesn't end a line.
@@ -124,7 +124,7 @@ A claim that has lapsed moves too, but that list leaves it out, so look for the 
 
 **A pending correction stays attached, or conflicts.**
 - For every route: a pending correction is on the characters that it quotes. It follows those very characters when another is accepted, and becomes a conflict exactly if that one replaces any of them. It keeps its wording, is decided only once, and is deleted only with its book. Two corrections that don't conflict give the same text in either order.
-- In today's routes: a correction is taken only if each page that it quotes has the version that it names. It's saved as it was sent, on the characters that begin at the cell that it names, and is shown at the cell where they now begin. An acceptance lists exactly its conflicts, and a rejection changes no other correction.
+- In today's routes: a correction is taken only if it names the present version of each page that it quotes. It's saved as it was sent, on the characters that begin at the cell that it names, and is shown at the cell where they now begin. An acceptance lists exactly its conflicts, and a rejection changes no other correction.
 - Only tested: listing and filtering corrections.
 
 **Columns fit, and end in the right place.** Less is proved of old books, as below.
@@ -144,7 +144,7 @@ A claim that has lapsed moves too, but that list leaves it out, so look for the 
 - Only tested: that outsiders can't read it, even by repeating a request, or tell from a reply that it exists.
 
 **Fair work isn't refused.** Less is proved of old books, as below.
-- In today's routes: well-formed corrections are refused only for who sent them, a missing page or an old version, a wrong quote or the limits on their number. The editor's acceptance of a pending one is refused only if the book would be empty or too large.
+- In today's routes: well-formed corrections are refused only for who sent them, a missing page, a version that's old or left out, a wrong quote or the limits on their number. The editor's acceptance of a pending one is refused only if the book would be empty or too large.
 - Only tested: that no cell is empty or too long to quote, that the limits are enforced, and that the other writes succeed.
 
 ### Where the proofs stop

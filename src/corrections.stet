@@ -6,7 +6,7 @@ const max_corrections_per_book = 50_000
 
 // A correction as it's sent. It quotes `original`, which begins at this column and row, and may run
 // on to later pages. `later_versions` are those that its sender read of the pages that follow, in
-// order. One that's left out is the same as the first page's.
+// order, and there has to be one for each that the quote reaches.
 pub data Proposal {
   column: Int,
   row: Int,
@@ -91,7 +91,7 @@ pub fn State.propose(
     }
 
     proof if before.is_sound(book) { same_pages(before, self, book) }
-    span = @span_of(viewer, starts, number, version, proposal) catch e { fail e.refusal(index) }
+    span = @span_of(viewer, starts, number, proposal) catch e { fail e.refusal(index) }
     Proposal { column, row, original, replacement, note, later_versions: _ } = proposal
     id = tx.new_id()
     @pending.insert((book, id), span)
@@ -118,14 +118,7 @@ pub fn State.propose(
 type Mismatch = misquoted | later_page_changed
 
 // The characters that a proposal for page `number` is about.
-fn State.span_of(
-  self,
-  viewer: Viewer,
-  starts: [Int],
-  number: Int,
-  version: Int,
-  proposal: Proposal,
-) -> Span {
+fn State.span_of(self, viewer: Viewer, starts: [Int], number: Int, proposal: Proposal) -> Span {
   require number >= 1
   spec pages = @pages_of(viewer.book)
   spec is_known = @is_in_order(viewer.book) and are_starts_of(pages, starts)
@@ -154,7 +147,7 @@ fn State.span_of(
   }
 
   for index in number..starts.size - 1 {
-    seen = proposal.later_versions.get(index - number) else version
+    seen = proposal.later_versions.get(index - number)
     if starts[index] < end and @pages.read((viewer.book, index + 1), page => page.version) != seen {
       fail Mismatch.later_page_changed
     }
@@ -228,7 +221,7 @@ fn Mismatch.refusal(self, index: Int) -> error.Error {
     )
     :later_page_changed => error.with_field(
       error.conflict(
-        "The quote runs on to a page that has another version. Read it, and name that version.",
+        "The quote runs on to a page whose version it doesn't name. Read it, and name that version.",
         code: "page_changed",
       ),
       "corrections[{index}].later_versions",

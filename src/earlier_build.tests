@@ -94,6 +94,7 @@ fn propose(
     original: wanted.original,
     replacement: characters.split(wanted.replacement),
     note: "",
+    later_versions: List.filled(wanted.original.size, sent.version),  // as those builds took them
   })
 
   database.write(request, caller, (state, tx) => {

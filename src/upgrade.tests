@@ -1,4 +1,4 @@
-// Work that was saved with invisible characters in it opens as it was, and can be carried on.
+// Work that was saved under looser rules opens as it was, and can be carried on.
 import server/scenarios
 import ./earlier_build { upgrade }
 import ./scenes { Office, book_json, fix, open_office, refusal }
@@ -31,6 +31,15 @@ test "a saved replacement keeps a byte order mark that it begins with" {
     pending = office.correct(1, fix(1, 1, "猫", "\u{feff}犬"))
     upgrade()
     expect office.accept(pending).status() == 200 and office.cells_on(1) == ["\u{feff}", "犬"]
+  })
+}
+
+test "a pending correction stands, though it ran on to a page whose version it didn't name" {
+  earlier_build.run(() => {
+    office = open_office("吾輩は犬である", rows: 4, columns: 1)
+    pending = office.correct(1, fix(1, 4, "犬で", "猫で"))
+    upgrade()
+    expect office.accept(pending).status() == 200 and office.text() == "吾輩は猫である"
   })
 }
 

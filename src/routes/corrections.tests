@@ -29,7 +29,7 @@ test "a page that's returned with corrections waits for the editor" {
 
 test "a quote may take in a line break, and run over several pages" {
   with_three_pages(office => {
-    path = office.correct(1, fix(2, 2, "\nかきくけこさし", ""))
+    path = office.correct(1, Fix { ..fix(2, 2, "\nかきくけこさし", ""), later_versions: [1, 1] })
     expect office.ed.get(path).json_at("at") == `{"page":1,"column":2,"row":2}`
   })
 }
@@ -169,7 +169,8 @@ test "a batch, a quote, a replacement and a note are taken up to their limits" {
     (extra, status) = each((0, 201), (1, 400))
     long = "あ".repeat(1_000 + extra)
     expect send_noted(office, 200 + extra, "亜", "").status() == status
-    expect office.send(office.ed, 1, [fix(1, 1, long, "")]).status() == status
+    over_five_pages = Fix { ..fix(1, 1, long, ""), later_versions: [1, 1, 1, 1] }
+    expect office.send(office.ed, 1, [over_five_pages]).status() == status
     expect send_noted(office, 1, long, "").status() == status
     expect send_noted(office, 1, "亜", long).status() == status
   })

@@ -3,7 +3,7 @@ import tasks
 import server/scenarios { wait }
 import ../earlier_build
 import ../main
-import ../scenes { Office, fix, open_office, refusal }
+import ../scenes { Fix, Office, fix, open_office, refusal }
 
 with scenarios
 
@@ -68,7 +68,7 @@ test "a pending correction moves with its characters, or is returned as a confli
   with_three_pages(office => {
     later = office.correct(3, fix(1, 1, "さ", "差"))
     clashing = office.correct(2, fix(1, 1, "きく", "菊"))
-    reflow = mend(office, 1, fix(2, 1, "えおかき", ""))
+    reflow = mend(office, 1, Fix { ..fix(2, 1, "えおかき", ""), later_versions: [1] })
     expect clashing.ends_with(reflow.text_at("conflicts.0"))
       and reflow.int_at("conflicts.size") == 1
     expect office.ann.get(clashing).text_at("status") == "conflict"
@@ -151,7 +151,7 @@ test "a mark that's left in a cell of its own can be corrected" {
 
 test "a rejected correction changes nothing, and its page is queued again" {
   with_three_pages(office => {
-    path = office.correct(1, fix(1, 1, text, ""))
+    path = office.correct(1, Fix { ..fix(1, 1, text, ""), later_versions: [1, 1] })
     for verb in ["accept", "reject"] {
       expect refusal(office.ann.post("{path}/{verb}", "")) == "403 not_editor"
     }
