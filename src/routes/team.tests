@@ -1,4 +1,6 @@
+import json
 import server/scenarios
+import ../earlier_build
 import ../main
 import ../scenes { add_book, hire, open_office, refusal, sign_up }
 
@@ -29,6 +31,29 @@ test "only the editor chooses the team, and they stay in it" {
     expect refusal(ed.post("{book}/team", `{"name":"cy"}`)) == "422 unknown_member"
     expect refusal(ed.post("{book}/team", `{"name":"ed"}`)) == "409 already_in_team"
     expect refusal(ed.delete("{book}/team/{editor}")) == "409 is_editor"
+  })
+}
+
+fn invite(ed: scenarios.TestClient, book: Str, name: Str) -> scenarios.Reply {
+  ed.post("{book}/team", json.object().put("name", name).finish())
+}
+
+test "an email address is a name like any other, whenever its member signed up" {
+  earlier_build.run(() => {
+    signs_up_first = each(true, false)
+    if not signs_up_first { earlier_build.upgrade() }
+    names = ["kiyo@example.com", "田中@校正部", "kiyo@"]
+    (ed, readers) = (sign_up("ed"), names.map(name => sign_up(name)))
+    if signs_up_first { earlier_build.upgrade() }
+
+    book = add_book(ed, "あ\u{c}い\u{c}う")
+    for index, name in names {
+      expect invite(ed, book, name).status() == 201
+      expect readers[index].post("{book}/claims", "").int_at("number") == index + 1
+    }
+
+    expect refusal(invite(ed, book, "KIYO@Example.com")) == "409 already_in_team"
+    expect refusal(invite(ed, book, "nobody@example.com")) == "422 unknown_member"
   })
 }
 
