@@ -9,6 +9,8 @@ It listens on http://127.0.0.1:8080, and keeps its data in data/. `HOST`, `PORT`
 
 Sign-up is open, and an editor adds people to a team without asking them. Anyone who can reach the service can join and fill its memory, so it belongs on the publisher's own network.
 
+**Editors, ask each proofreader which name they took before you add them.** An email address is a name like any other here, and nobody checks whose it is. Whoever signed up as `kiyo@example.com` may not be Kiyo, and adding them shows them your book.
+
 ## A first book
 An editor signs up, supplies a book and adds a proofreader:
 

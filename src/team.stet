@@ -11,7 +11,9 @@ pub fn State.teammates(self, viewer: Viewer) -> List<(Text, Teammate)> {
 // Returns the new proofreader, and their id.
 pub fn State.add_proofreader(edit self, tx: Tx, book: Str, name: Str) -> (Text, Teammate) {
   _ = @editor(tx, book)
-  member = tx.members.by_name(name)
+
+  // An email address is a name like any other, and nobody checks whose it is.
+  member = tx.members.any_by_name(name)
     else fail error.new(422, "Nobody has that name.", code: "unknown_member")
   if @team.has((book, member.id)) {
     fail error.conflict("They're already in the team.", code: "already_in_team")
