@@ -67,6 +67,10 @@ pub fn Office.approve(self, reader: TestClient, page: Int, version: Int = 1) -> 
   reader.post("{@book}/pages/{page}/approval", json.object().put("version", version).finish())
 }
 
+pub fn Office.take_back(self, caller: TestClient, page: Int, version: Int = 1) -> Reply {
+  caller.delete("{@book}/pages/{page}/approval?version={version}")
+}
+
 // Each page's status, in order.
 pub fn Office.statuses(self) -> List<Text> {
   listed = @ed.get("{@book}/pages")

@@ -1,7 +1,7 @@
 import tasks
-import server/scenarios { wait }
+import server/scenarios { kill, start, wait }
 import ../main
-import ../scenes { Office, open_office, refusal }
+import ../scenes { Office, fix, open_office, refusal, sign_up }
 
 with scenarios
 
@@ -32,6 +32,71 @@ test "only its holder approves a page, and only the version that it has" {
     expect office.statuses() == ["approved", "queued", "queued"]
     expect office.bo.get("{office.book}/pages/1").text_at("reader") == office.ann_id
     expect refusal(office.claim_page(office.bo, 1)) == "409 page_approved"
+  })
+}
+
+test "a mistaken approval is taken back, and a conflict can then be sent again" {
+  scenarios.run(main.main, () => {
+    office = open_office("我輩は犬である", rows: 4)
+    Office { book, ed, ann, bo, .. } = office
+    hers = office.correct(1, fix(1, 3, "は犬", "は猫"))
+    id = office.send(ed, 1, [fix(1, 1, "我輩は", "吾輩は")]).text_at("ids.0")
+    _ = office.accept("{book}/corrections/{id}")
+    _ = office.claim_page(bo, 1)
+    _ = office.approve(bo, 1, version: 2)
+    expect ann.get(hers).text_at("status") == "conflict"
+    expect ed.get(book).json_at("finished") == "true"
+
+    expect office.take_back(sign_up("sam"), 1, version: 2).status() == 404
+    expect refusal(office.take_back(ann, 1, version: each(1, 2))) == "403 not_approver"
+    expect office.take_back(bo, 1, version: 2).status() == 204
+    if each(true, false) {
+      kill()
+      start([])
+    }
+
+    expect ed.get("{book}/pages").json_at("pages") == `[{"number":1,"version":2,"status":"queued"}]`
+    expect ed.get(book).json_at("finished") == "false"
+    expect refusal(office.take_back(bo, 1, version: 2)) == "409 not_approved"
+    _ = office.accept(office.correct(1, fix(1, 3, "は犬", "は猫")))
+    expect office.text() == "吾輩は猫である"
+  })
+}
+
+test "an approval that has moved is taken back by its new number and version" {
+  scenarios.run(main.main, () => {
+    office = open_office("一\u{c}二", rows: 4)
+    Office { book, ed, bo, .. } = office
+    _ = office.claim_page(bo, 2)
+    _ = office.approve(bo, 2)
+    _ = office.accept(office.correct(1, fix(1, 1, "一", "序\u{c}一")))
+    id = office.send(ed, 3, [fix(1, 1, "二", "三")], version: 2).text_at("ids.0")
+    pending = ed.get("{book}/corrections/{id}").body
+
+    expect refusal(office.take_back(bo, 2)) == "409 not_approved"
+    expect refusal(office.take_back(bo, 3)) == "409 page_changed"
+    expect bo.delete("{book}/pages/3/approval").status() == 400
+    expect office.take_back(bo, 4, version: 2).status() == 404
+    expect office.take_back(ed, 3, version: 2).status() == 204
+    expect office.statuses() == ["queued", "queued", "corrected"]
+    expect ed.get("{book}/corrections/{id}").body == pending
+  })
+}
+
+test "of two who take an approval back at once, one does, and no claim is lost to the other" {
+  with_three_pages(office => {
+    _ = office.claim_page(office.bo, 1)
+    _ = office.approve(office.bo, 1)
+    replies = simulate(only: [], () => {
+      tasks.map_index(3, index => match index {
+        0 => office.take_back(office.bo, 1)
+        1 => office.claim_page(office.ann, 1)
+        else => office.take_back(office.ed, 1)
+      })
+    })
+
+    expect [replies[0].status(), replies[2].status()].sorted() == [204, 409]
+    expect office.statuses()[0] == if replies[1].status() == 200 { "claimed" } else { "queued" }
   })
 }
 
