@@ -19,15 +19,18 @@ fn Reader.client(self, office: Office) -> TestClient {
 // The version is the one that the reader was shown, and the model only passes it back.
 data Hold { reader: Reader, version: Int, has_changed: Bool = false, has_lapsed: Bool = false }
 
+data Approval { reader: Reader, looks: List<Text> }
+
 data Model {
   rows: Int,
   columns: Int,
   text: List<Letter> = [],
   next_id: Int = 0,
   marks: List<Mark> = [],
-  approved: Map<Int, List<Text>> = Map(),  // what was on each approved page, by its index
+  approved: Map<Int, Approval> = Map(),  // by the page's index
   held: Map<Int, Hold> = Map(),
   reflows_while_held: Int = 0,  // how often a page changed under its holder
+  taken_back: Int = 0,          // how often an approval was
   reviews_moved: Int = 0,       // how often a page moved with its approval or its holder
 }
 
@@ -164,7 +167,7 @@ fn Model.turn_pages(edit self, old_pages: [List<Text>], reply: Reply) {
     is_alike = old_pages[from] == page
     if not is_alike { changed.push(to + 1) }
     if from != to { moves.push(Move { from: from + 1, to: to + 1 }) }
-    if approved.get(from) == page { @approved[to] = page }
+    if approved.get(from) is some(approval) and approval.looks == page { @approved[to] = approval }
     if held.get(from) is some(hold) {
       @held[to] = Hold { ..hold, has_changed: hold.has_changed or not is_alike or from != to }
       if not is_alike { @reflows_while_held += 1 }
@@ -213,6 +216,7 @@ type Step =
   | accept(u8)
   | reject(u8)
   | approve(u8)
+  | take_back(Reader?, u8)  // by the editor, if by no reader
   | hold(Reader, u8)
   | hold_next(Reader)
   | approve_held(Reader, u8)
@@ -293,11 +297,36 @@ fn Model.hand_back(edit self, reader: Reader, index: Int, reply: Reply) -> Bool 
 
 fn Model.approve_held(edit self, office: Office, reader: Reader, index: Int) {
   reply = office.approve(reader.client(office), index + 1, @held[index].version)
-  if @hand_back(reader, index, reply) { @approved[index] = @pages()[index].map(joined) }
+  if @hand_back(reader, index, reply) {
+    @approved[index] = Approval { reader, looks: @looks()[index] }
+  }
 }
 
 fn Model.approve(edit self, office: Office, index: Int) {
   if @hold(office, :ann, index) { @approve_held(office, :ann, index) }
+}
+
+// It's tried with an old version first, which never works.
+fn Model.take_back(edit self, office: Office, reader: Reader?, index: Int) {
+  caller = reader.map(who => who.client(office)) else office.ed
+  version = office.ed.get("{office.book}/pages/{index + 1}").int_at("version")
+  for named in [version - 1, version] {
+    expected = if not @approved.has(index) {
+      "409 not_approved"
+    } else if reader is not none and reader != @approved[index].reader {
+      "403 not_approver"
+    } else if named != version {
+      "409 page_changed"
+    } else {
+      "done"
+    }
+
+    expect outcome(office.take_back(caller, index + 1, named)) == expected
+    if expected == "done" {
+      _ = @approved.swap_remove(index)
+      @taken_back += 1
+    }
+  }
 }
 
 // The reader corrects the page's last character, whose offset depends on all that's before it.
@@ -329,6 +358,7 @@ fn Model.run(edit self, office: Office, step: Step) {
       @decide(mark.path, "rejected")
     }
     :approve(choice) => @approve(office, Int(choice) % @pages().size)
+    :take_back(reader, choice) => @take_back(office, reader, Int(choice) % @pages().size)
     :hold(reader, choice) => _ = @hold(office, reader, Int(choice) % @pages().size)
     :hold_next(reader) => @hold_next(office, reader)
     :approve_held(reader, choice) => if not held.is_empty() {
@@ -416,7 +446,7 @@ test "the server agrees with the model through a long, busy run" {
   set_time_limit(120s)
   (seed, rows, columns) = each((1, 3, 2), (2, 3, 2), (3, 3, 2), (4, 1, 3), (5, 2, 1), (6, 5, 3))
   var rng = random.new(seed), steps = List<Step>()
-  for _ in 0..150 {
+  for index in 0..150 {
     (choice, reader) = (u8(rng.below(256)), Reader.all[rng.below(2)])
     pieces = List.filled_by(rng.below(7), _ => Piece.all[max(0, rng.below(15) - 4)])
     steps.push(match rng.below(30) {
@@ -431,10 +461,14 @@ test "the server agrees with the model through a long, busy run" {
       27..=28 => :correct_held(reader, choice)
       else => :next_day
     })
+
+    if index % 10 == 1 {
+      steps.push(:take_back(if index % 30 == 1 { none } else { reader }, choice))
+    }
   }
 
   model = run_both(rows, columns, steps)
   statuses = model.marks.map(mark => mark.status)
   expect statuses.has("accepted") and statuses.has("conflict") and model.reflows_while_held > 0
-  expect model.reviews_moved > 0
+  expect model.reviews_moved > 0 and model.taken_back > 0
 }
