@@ -15,6 +15,7 @@
 9. Saved work opens as it was, and can be carried on.
 10. A page that only moves is never reopened, or taken from its holder. A page has moved only if the pairing, below, says so.
 11. A column never ends in the middle of …… or ―― if the two lists allow it a place to end that parts no such pair. The one exception is a mark that an earlier build parted, and that rule 3 or 9 keeps so.
+12. An approval ends only when a correction disturbs its page, when its approver or the editor takes it back, or with its book.
 
 ## Other rules
 - A cell holds one character as a reader sees it, with any variation selector or combining mark. Latin letters and digits take a cell each. There's no ruby, and no digits set across a column.
@@ -41,9 +42,9 @@
 - A claim lasts 24 hours, and then the page is queued again. Its holder may still return it until someone else claims it. One person may hold several pages.
 - If a page changes or moves while it's held, its holder keeps it, but has to read the new version before returning it.
 - A page on which a pending correction begins is `corrected`, unless it's held or approved. The queue passes over it until those corrections are decided or move away, but it can be claimed by number.
-- An approved page can't be claimed. The editor can send a correction for any page without a claim, and an approval stands until a correction that changes its page is accepted.
+- An approved page can't be claimed until its approval is taken back, which changes no text, version, correction or other page. The editor can send a correction for any page without a claim, and sending one ends no approval.
 - A page's corrections are taken all together or not at all. One that changes nothing is refused.
-- A conflict is final. Its author finds it by listing their corrections, and may send it again against the new text.
+- A conflict is final. Its author finds it by listing their corrections, and may send it again against the new text. If that page has since been approved, its approver or the editor has to take the approval back first.
 - A book is finished when every page is approved and no correction is pending.
 - A proofreader who is removed loses their claims, and their approvals and corrections stand.
 - Once someone is removed from a book or it's deleted, a claim that they repeat with the same `Idempotency-Key` gets 404, and not the page. Any other repeat gets its first reply, which has none of the book's text, even if what it sent would now be `unprintable`.

@@ -90,6 +90,7 @@ A claim that has lapsed moves too, but that list leaves it out, so look for the 
 | `POST …/pages/:page/claim` | Team | Claims this page, or renews the claim |
 | `DELETE …/pages/:page/claim` | Holder or editor | Gives it back |
 | `POST …/pages/:page/approval` | Holder | Approves the `version` that they read |
+| `DELETE …/pages/:page/approval?version=` | Approver or editor | Takes back the approval of that `version`, which leaves the page unread and unheld |
 | `POST …/pages/:page/corrections` | Holder or editor | Returns that `version` with `corrections` |
 | `GET …/corrections?status=&author=&page=` | Team | Lists corrections, each of which is `pending`, `accepted`, `rejected` or `conflict` |
 | `GET …/corrections/:id` | Team | Shows one. While it's pending, `at` is where its characters are now |
@@ -102,6 +103,7 @@ A claim that has lapsed moves too, but that list leaves it out, so look for the 
 - A correction gives a `column` and a `row`, quotes the `original` that begins there, and has a `replacement` and an optional `note`. To insert, quote a character beside the gap and repeat it in the replacement.
 - Two corrections that supply the same missing character from opposite sides of the gap don't conflict. The editor should accept only one.
 - A quote may run on to later pages. Its `later_versions` then has to list the version that was read of each page that it reaches, in order. One that's missing or wrong gets 409 `page_changed`, and any extra ones are ignored.
+- Taking an approval back without a `version` gets 400. Its other refusals come in this order: 404, 409 `not_approved`, 403 `not_approver` and 409 `page_changed`.
 - The lists of books and corrections take a `limit`. If there's more, pass their `next` as `from`.
 - A refusal has a code, as in `{"error":"page_changed","message":"…"}`. A write that's repeated with the same `Idempotency-Key` header is done once.
 - A byte order mark that begins a book's `text` is dropped. Apart from line breaks and page breaks, any other invisible character there, or in a `replacement`, gets 400 `unprintable`. Every `unprintable` message names the first character at fault by its first code point, as in `U+200B at line 2, character 5`. Lines and characters count from 1 within that `field`, and characters are counted as cells are. A page break counts as a character, and doesn't end a line.
@@ -116,8 +118,9 @@ A claim that has lapsed moves too, but that list leaves it out, so look for the 
 
 **An approval is of these very cells.**
 - For every route: a page is approved only by its holder, and doesn't stay approved if its cells or breaks change. An approval reaches another number only with its page, and is never copied to a second one. A page that changes or moves gets a new version.
-- In today's routes: an approval is taken exactly when the page's holder names its current version, and changes no other page.
-- Only tested: whether a book is `finished`.
+- For every route: an approval ends only when an acceptance changes its page or leaves it no partner, when its approver or the editor takes it back, or with its book. Taking it back leaves the page unread and unheld, and changes nothing else.
+- In today's routes: an approval is given exactly when the page's holder names its current version, and changes no other page. It's taken back exactly when the editor, or its approver while they're in the team, names that version.
+- Only tested: whether a book is `finished`, and which refusal is given.
 
 **Only disturbed pages are reopened.** Less is proved of old books, as below.
 - For every route: an acceptance pairs old pages with new ones as NOTES.md says, none twice. A page that's like its partner keeps its approval, or its claim and the time when that lapses, whether or not it moves. A page that's unlike its partner keeps only its claim, and one with no partner is unread and unheld. If the book is unchanged from some page to its end, that page keeps its approval or its claim, unless another old page looked the same.

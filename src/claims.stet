@@ -1,4 +1,4 @@
-// The queue of pages: claiming them, giving them back and approving them.
+// The queue of pages: claiming them, giving them back, approving them and taking that back.
 part of state
 
 const claim_duration = 24h
@@ -41,6 +41,8 @@ pub fn State.claim_page(edit self, tx: Tx, book: Str, number: Int) {
 
 // Puts a page back in the queue. The editor may do that for anyone.
 pub fn State.release(edit self, tx: Tx, book: Str, number: Int) {
+  claim if succeeds { old @pages.row((book, number))?.review is some(:claimed(_)) }
+
   viewer = @admit(tx.user_id, book)
   var page = @page(viewer, number)
   holder = page.holder() else fail not_held()
@@ -85,6 +87,29 @@ pub fn State.approve(edit self, tx: Tx, book: Str, number: Int, version: Int) {
   if page.holder() != tx.user_id { fail not_held() }
   page.check_version(version)
   page.review = :approved(tx.user_id)
+  @pages.put((book, number), page)
+}
+
+// Makes an approved page unread. The editor may do that for anyone.
+pub fn State.take_back(edit self, tx: Tx, book: Str, number: Int, version: Int) {
+  claim succeeds
+    == (old @team.row((book, tx.user_id)) is some(teammate)
+      and old @pages.row((book, number)) is some(seen)
+      and seen.review is :approved(approver)
+      and (approver == tx.user_id or teammate.role == :editor)
+      and seen.version == version)
+  claim if succeeds { @pages.row((book, number))?.review == :unread }
+
+  viewer = @admit(tx.user_id, book)
+  var page = @page(viewer, number)
+  :approved(reader) =
+    page.review else fail error.conflict("That page isn't approved.", code: "not_approved")
+  if reader != viewer.member and viewer.role != :editor {
+    fail error.forbidden("Only its approver or the editor can do that.", code: "not_approver")
+  }
+
+  page.check_version(version)
+  page.review = :unread
   @pages.put((book, number), page)
 }
 

@@ -16,6 +16,9 @@ fn set_up_customer(name: Str) -> Customer {
   spare_id = hire(editor, book, "{name}-spare")
   _ = proofreader.post("{book}/claims", "")
   _ = proofreader.post("{book}/pages/1/approval", `{"version":1}`)
+  _ = proofreader.delete("{book}/pages/1/approval?version=1")
+  _ = proofreader.post("{book}/claims", "")
+  _ = proofreader.post("{book}/pages/1/approval", `{"version":1}`)
   _ = proofreader.post("{book}/claims", "")
   _ = proofreader.post(
     "{book}/pages/2/corrections",
@@ -64,6 +67,9 @@ test "nobody outside its team can tell that a book exists, or what's done to it"
       office = Office { book, ed, ann, bo: ed, ann_id: hire(ed, book, "ann") }
       _ = office.accept(office.correct(1, fix(1, 1, "あ", "亜")))
       _ = office.correct(2, fix(1, 1, "き", "木"))
+      _ = office.claim_page(ann, 1)
+      _ = office.approve(ann, 1, version: 2)
+      _ = office.take_back(ann, 1, version: 2)
       _ = office.claim_page(ann, 1)
       _ = ed.delete("{book}/team/{hire(ed, book, "sam")}")
       created

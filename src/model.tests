@@ -446,7 +446,7 @@ test "the server agrees with the model through a long, busy run" {
   set_time_limit(120s)
   (seed, rows, columns) = each((1, 3, 2), (2, 3, 2), (3, 3, 2), (4, 1, 3), (5, 2, 1), (6, 5, 3))
   var rng = random.new(seed), steps = List<Step>()
-  for index in 0..150 {
+  for index in 0..170 {
     (choice, reader) = (u8(rng.below(256)), Reader.all[rng.below(2)])
     pieces = List.filled_by(rng.below(7), _ => Piece.all[max(0, rng.below(15) - 4)])
     steps.push(match rng.below(30) {
@@ -462,8 +462,9 @@ test "the server agrees with the model through a long, busy run" {
       else => :next_day
     })
 
-    if index % 10 == 1 {
-      steps.push(:take_back(if index % 30 == 1 { none } else { reader }, choice))
+    // These come late, so that there are approvals to move until then.
+    if index >= 150 {
+      steps.push(:take_back(if index % 3 == 0 { none } else { reader }, choice))
     }
   }
 

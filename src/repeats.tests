@@ -5,8 +5,8 @@ import ./scenes { Office, add_book, fix, hire, open_office, sign_up }
 
 with scenarios
 
-// Every write that a proofreader can make. Ann holds page 1 beforehand.
-type Write = claim_next | claim_page | release | approve | correct
+// Every write that a proofreader can make. Ann holds page 1 beforehand, and has approved page 3.
+type Write = claim_next | claim_page | release | approve | take_back | correct
 
 fn Write.send(self, office: Office, ann: TestClient) -> Reply {
   match self {
@@ -14,6 +14,7 @@ fn Write.send(self, office: Office, ann: TestClient) -> Reply {
     :claim_page => office.claim_page(ann, 2)
     :release => ann.delete("{office.book}/pages/1/claim")
     :approve => office.approve(ann, 1)
+    :take_back => office.take_back(ann, 3)
     :correct => office.send(ann, 1, [fix(1, 1, "あ", "亜")])
   }
 }
@@ -27,8 +28,9 @@ fn Parting.happen(self, editor: TestClient, book: Str, member: Str) {
 
 // Returns Ann's first reply, and the one that she gets after `meanwhile`.
 fn repeat(write: Write, meanwhile: fn(Office)) -> (Reply, Reply) {
-  office = open_office("あああああああ")
-  _ = office.claim_page(office.ann, 1)
+  office = open_office("あ".repeat(13))
+  for page in [1, 3] { _ = office.claim_page(office.ann, page) }
+  _ = office.approve(office.ann, 3)
   ann = office.ann.with_header("idempotency-key", "k")
   first = write.send(office, ann)
   expect first.status() < 300

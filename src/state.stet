@@ -128,7 +128,9 @@ pub State is saved_state.Stored {
     undisturbed_kept = pages.all_changes(before.pages, ((book, number), was, now) => {
       if was is some(earlier) and now is some(page) and earlier.columns == page.columns {
         is_as_it_was = earlier.version == page.version
-          and (earlier.review is not :approved(_) or earlier.review == page.review)
+          and (earlier.review is not :approved(_)
+            or earlier.review == page.review
+            or only_takes_back(before, after, user, (book, number)))
         is_as_it_was
           or has_moved_to(before, after, book, number)
           or has_moved_to(before, after, book, number + pages_gained(before, after, book))
@@ -137,8 +139,10 @@ pub State is saved_state.Stored {
       }
     })
 
-    kept_undisturbed =
-      tx.keeps_rule("an unchanged page keeps its version and its approval", undisturbed_kept)
+    kept_undisturbed = tx.keeps_rule(
+      "an unchanged page keeps its version, and its approval until that's taken back",
+      undisturbed_kept,
+    )
     proved require kept_undisturbed
 
     takes_new_revision = pages.all_changes(before.pages, ((book, _), was, now) => {
@@ -255,6 +259,20 @@ pub State is saved_state.Stored {
 // Anyone may begin a new book.
 fn State.lets_edit(self, member: Str, book: Str) -> Bool {
   not @books.has(book) or @team.get((book, member))?.role == :editor
+}
+
+// Whether its approver or the editor made this page unread, and changed no other row. So an
+// approval can't end as a side effect of the editor's other work.
+fn only_takes_back(before: State, after: State, member: Str, key: (Text, Int)) -> Bool {
+  State { books, team, pages, corrections, pending } = after
+  before.pages.get(key)?.review is some(:approved(reader))
+    and (reader == member or before.lets_edit(member, key.0))
+    and pages.get(key)?.review == :unread
+    and pages.all_changes(before.pages, (other, _, _) => other == key)
+    and books.all_changes(before.books, (_, _, _) => false)
+    and team.all_changes(before.team, (_, _, _) => false)
+    and corrections.all_changes(before.corrections, (_, _, _) => false)
+    and pending.all_changes(before.pending, (_, _, _) => false)
 }
 
 // It's negative if the book has lost pages.

@@ -111,8 +111,22 @@ test "a correction has a place in the text exactly while it's pending" {
   })
 }
 
-test "an unchanged page keeps its version and its approval" {
-  expect not is_allowed("ed", state => state.mark(3, :unread))
+test "only its approver or the editor takes an approval back, and nothing else changes with it" {
+  user = each("ed", "ann", "bo", "sam")
+  expect is_allowed(user, state => state.mark(3, :unread)) == (user == "ed" or user == "bo")
+  expect not is_allowed(user, state => state.mark(3, claimed_by(user, 24h)))
+  expect not is_allowed(user, state => {
+    state.mark(3, :unread)
+    match each(1..=4) {
+      1 => state.rewrite(1)
+      2 => state.mark(2, :unread)
+      3 => state.team.remove(("b", "bo"))
+      else => state.settle("b", "c", :rejected)
+    }
+  })
+}
+
+test "an unchanged page keeps its version" {
   expect not is_allowed("ed", state => {
     _ = state.pages.update(("b", 1), page => { page.version = 2 })
   })

@@ -14,6 +14,7 @@ pub fn add_routes(edit router: http.Router<Text>) {
   router.write("POST /books/:book/pages/:page/claim", claim_page)
   router.write("DELETE /books/:book/pages/:page/claim", release)
   router.write("POST /books/:book/pages/:page/approval", approve)
+  router.write("DELETE /books/:book/pages/:page/approval", take_back)
 }
 
 // The breaks follow the cells. Each is left out of a column that doesn't have it.
@@ -87,6 +88,21 @@ fn approve(
 ) -> Response {
   database.write(request, caller, (state, tx) => {
     state.approve(tx, book, page, approval.version)
+    http.empty(204)
+  })
+}
+
+data Seen is http.Query { version: Int }
+
+fn take_back(
+  caller: SignedIn<Text>,
+  request: Request,
+  book: Str,
+  page: Int,
+  seen: Seen,
+) -> Response {
+  database.write(request, caller, (state, tx) => {
+    state.take_back(tx, book, page, seen.version)
     http.empty(204)
   })
 }
