@@ -3,7 +3,7 @@ import json { Json }
 import server/scenarios
 import ./earlier_build
 import ./main
-import ./scenes { Fix, Office, fix, open_office }
+import ./scenes { Fix, Office, fix, open_office, refusal }
 
 with scenarios
 
@@ -191,6 +191,59 @@ test "a pending correction moves with a saved mark that's mended" {
 test "a saved book can be corrected, though mending it would give it too many pages" {
   with_saved_book("春\u{c}".repeat(4_999) + "それは……一二三", approved: [], office => {
     expect office.change(fix(1, 1, "春", "夏")) == "[1]"
+  })
+}
+
+test "a line break before a saved long dash reopens only the pages that it disturbs" {
+  with_saved_book("あい―――――うえ\n春\nそれは……夢\n", approved: [1, 2, 3], office => {
+    expect office.pages() == ["あい――/―――う", "え\n/春\n", "それは…/…夢\n"]
+    expect office.change(fix(1, 2, "い", "い\n")) == "[1,2]"
+    expect office.pages() == ["あい\n/――――", "―うえ\n/春\n", "それは…/…夢\n"]
+    expect office.statuses() == ["queued", "queued", "approved"]
+    expect office.ed.get("{office.book}/pages/3").int_at("version") == 1
+  })
+}
+
+test "a line break before a saved long dash reopens just one of twelve full-sized pages" {
+  line = "う".repeat(39) + "……" + "え".repeat(39) + "\n"
+  text = "あ".repeat(20) + "―".repeat(41) + "い".repeat(24) + "\n" + line.repeat(100)
+  earlier_build.run(() => {
+    office = open_office(text, rows: 40, columns: 17, may_not_begin: "、。」")
+    office.approve_pages(List.filled_by(12, index => index + 1))
+    earlier_build.upgrade()
+    reflow = office.accept(office.propose(fix(1, 20, "あ", "あ\n")))
+    expect reflow.int_at("pages") == 12 and reflow.json_at("changed_pages") == "[1]"
+    expect office.ed.get(office.book).int_at("approved_pages") == 11
+  })
+}
+
+test "a line break before a saved long dash is accepted if the book then fits" {
+  with_saved_book("あい―――――うえ\n春\n" + "夏\n".repeat(9_996), approved: [], office => {
+    reflow = office.accept(office.propose(fix(1, 2, "い", "い\n")))
+    expect reflow.int_at("pages") == 5_000 and reflow.json_at("changed_pages") == "[1,2]"
+    too_much = office.propose(fix(2, 1, "夏", "夏\n秋"), page: 5_000)
+    expect refusal(office.accept(too_much)) == "422 book_too_large"
+    expect office.ed.get(too_much).text_at("status") == "pending"
+  })
+}
+
+test "a long dash keeps an old break for as long as that keeps approvals" {
+  with_saved_book("あい―――――うえ\n春\nそれは……夢\n", approved: [1, 2, 3], office => {
+    expect office.change(fix(1, 1, "あい", "")) == "[1]"
+    expect office.pages() == ["――/―――う", "え\n/春\n", "それは…/…夢\n"]
+    expect office.change(fix(2, 1, "春", "夏"), page: 2) == "[2]"
+    expect office.change(fix(1, 1, "―", "あい\n―")) == "[1,2]"
+    expect office.pages() == ["あい\n/――――", "―うえ\n/夏\n", "それは…/…夢\n"]
+  })
+}
+
+test "an old break that a long dash has kept stays, when another long dash is set again" {
+  chapter = "あい―――――うえ\n春\nそれは……夢\u{c}"
+  with_saved_book(chapter.repeat(2), approved: [2, 3, 4, 5, 6], office => {
+    expect office.change(fix(1, 1, "あい", "")) == "[1]"
+    expect office.change(fix(1, 2, "い", "い\n"), page: 4) == "[4,5]"
+    expect office.pages()[0] == "――/―――う"
+    expect office.statuses() == ["queued", "approved", "approved", "queued", "queued", "approved"]
   })
 }
 
