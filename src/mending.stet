@@ -24,6 +24,9 @@ fn State.set_again(
   claim if succeeds and kept_marks { format.sets(corrected, result, Set()) }
   claim if fails { cannot_be_set(format, corrected, kept_marks) }
 
+  // With no review to keep, it takes any text that would be taken as a new book.
+  claim if fails and @is_unread(book) { is_out_of_bounds(format, corrected, Set()) }
+
   partings = partings_after(format.partings_in(old_text, old_pages), old_text.size, accepted)
   text = accepted.apply(old_text)
   if partings.is_empty() { return set_pages(format, text, Set()) }
@@ -54,6 +57,12 @@ spec fn cannot_be_set(format: Format, text: [Character], keeps_marks: Bool) -> B
 
   is_out_of_bounds(format, text, Set())
     or (not keeps_marks and any partings: Partings { is_out_of_bounds(format, text, partings) })
+}
+
+spec fn State.is_unread(self, book: Str) -> Bool {
+  every number: Int {
+    @pages.row((book, number)) is none or @pages.row((book, number))?.review == :unread
+  }
 }
 
 // The new number of each old page that's like its partner, by its old number.
