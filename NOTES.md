@@ -21,6 +21,7 @@
 - A cell holds one character as a reader sees it, with any variation selector or combining mark. Latin letters and digits take a cell each. There's no ruby, and no digits set across a column.
 - The two lists match a character by its first code point. To obey them, characters are pushed to the next column, and never hung below the grid or squeezed.
 - A book that was saved with such a mark parted opens as it was. An acceptance mends its marks, apart from those on approved or held pages that the correction doesn't disturb. If that would still reopen such a page, or pass 5,000 pages, it mends only those on the pages that the correction disturbs, and failing that, none. A correction that quotes either half of a mark always has it set afresh.
+- What a correction disturbs in such a book is judged with its old marks left parted. If it moves a dash that's longer than a column to the top of one, that column may be filled, or end short at the dash's old break. It's filled if only that way fits in 5,000 pages, or else if that keeps more approved or held pages, or as many and more unread ones. All such columns of one acceptance go the same way.
 - A column that has nowhere that it may end, as in a long run of 」, is filled to the bottom and marked `breaks_rule`, and the book isn't refused. A column whose paragraph itself begins or ends with a forbidden character is marked too.
 - A line break or a page break takes no cell, but is part of its page. A page that gains or loses one is reread.
 - A form feed is a page break, which ends its paragraph, its column and its page. It stays in the text, counts toward the limits, and can be quoted, inserted and deleted. The two lists and `breaks_rule` treat it as any paragraph's end.

@@ -156,6 +156,6 @@ A claim that has lapsed moves too, but that list leaves it out, so look for the 
 - The proofs are about the methods of `State` and the code that those call. Signing in, reading a request, passing its values on and writing the reply are only tested. So is the store's own work, since the proofs take its word for what its tables do.
 - They say nothing of a request that panics or runs out of time, which saves nothing.
 - The rules about a whole book's text, layout, pairing and quotes (src/soundness.stet) are proved to hold of an empty store, and to be kept by every change. Nothing checks them of data that was saved before they were written, except that each acceptance checks its own quote and its book's page numbers at run time. The other rules for every route are also checked at run time, on the rows that a change edits.
-- An old book is one that still has a mark that an earlier build parted. In such a book, the proofs let an acceptance part or mend any mark. So these are only tested: which marks are mended, that no new one is parted, that mending reopens no approved or held page that the correction doesn't disturb, and that an acceptance is refused for its page count only if it needs over 5,000 pages. The last two can fail if the book has a run of one mark that's longer than a column (REVIEWS.md).
+- An old book is one that still has a mark that an earlier build parted. In such a book, the proofs let an acceptance part or mend any mark. So these are only tested: which marks are mended, that no new one is parted, that mending reopens no approved or held page that the correction doesn't disturb, and that an acceptance is refused for its page count only if it needs over 5,000 pages.
 
 The tests also compare the server with a plain model at several page sizes, race its callers, crash it and fail its disk. They try every code point against Unicode's list of controls, and save old work with a stand-in for the earlier build (src/earlier_build.tests). A script takes the largest book, one in which 4,999 pages move, one that's a single run of …, and a book with 50,000 corrections, through the built program.

@@ -30,17 +30,24 @@ pub fn typeset(format: Format, text: [Character]) -> Galleys {
 
   claim if fails { is_out_of_bounds(format, text, Set()) }
 
-  Galleys { format, pages: set_pages(format, text, Set()) }
+  Galleys { format, pages: set_pages(format, text) }
 }
 
 // Lays out a book's whole text, or fails if the book would be empty or too large.
-fn set_pages(format: Format, text: [Character], partings: Partings) -> List<Page> {
+fn set_pages(format: Format, text: [Character]) -> List<Page> {
   claim if succeeds {
-    format.sets(text, result, partings) and 1 <= result.size <= max_pages
+    format.sets(text, result, Set()) and 1 <= result.size <= max_pages
   }
 
-  claim if fails { is_out_of_bounds(format, text, partings) }
+  claim if fails { is_out_of_bounds(format, text, Set()) }
 
+  check_length(text)
+  pages = format.lay_out(text)
+  if pages.size > max_pages { fail too_large() }
+  pages
+}
+
+fn check_length(text: [Character]) {
   if text.is_empty() {
     fail error.new(422, "A book can't be empty.", code: "book_empty")
   }
@@ -48,10 +55,6 @@ fn set_pages(format: Format, text: [Character], partings: Partings) -> List<Page
   if text.size > max_characters or text.sum(character => character.size) > max_text_bytes {
     fail too_large()
   }
-
-  pages = format.lay_out(text, partings)
-  if pages.size > max_pages { fail too_large() }
-  pages
 }
 
 spec fn is_out_of_bounds(format: Format, text: [Character], partings: Partings) -> Bool {

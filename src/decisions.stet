@@ -42,6 +42,17 @@ pub fn State.accept(edit self, tx: Tx, book: Str, id: Str) -> Reflow {
       }
   }
 
+  // If nobody has approved or claimed a page, that's only if a new book of that text would be.
+  claim if fails and (old self).is_sound(book) and (old self).is_unread(book) {
+    old @team.row((book, tx.user_id))?.role != :editor
+      or old @pending.row((book, id)) is none
+      or any wanted: Edit {
+        (old self).asks_for(book, id, wanted)
+          and old @books.row(book) is some(saved)
+          and is_out_of_bounds(saved.format, wanted.outcome((old self).text_of(book)), Set())
+      }
+  }
+
   // The reply names just the pages that changed or moved, and the corrections that now conflict.
   claim if succeeds and (old self).is_sound(book) {
     pages = @pages_of(book)

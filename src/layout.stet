@@ -2,6 +2,7 @@
 part typesetting
 
 import ./characters { Character, is_break, is_line_break, is_page_break }
+import ./edits { Span }
 
 pub type Extent = Int where 1 <= it <= 100
 
@@ -174,6 +175,29 @@ fn Format.parts_needlessly(self, text: [Character], size: Int) -> Bool {
   claim if @ends_column(text, size, Set()) { not result }
 
   size < text.size and parts_mark(text, size) and @column_size(text, Set()) != size
+}
+
+// Leaves out each of `partings` that would make a column shorter than a new book's, as one does in
+// a run of one mark that's longer than a column. A column that's one of `spared` may stay short.
+pub fn Format.partings_if_filled(
+  self,
+  text: [Character],
+  take partings: Partings,
+  spared: Set<Span>,
+) -> Partings {
+  var start = 0
+  while start < text.size {
+    end = start + @column_size(text[start..], partings)
+    if partings.has(text.size - end)
+        and end - start < @column_size(text[start..], Set())
+        and not spared.has(Span { start, end }) {
+      _ = partings.swap_remove(text.size - end)
+    } else {
+      start = end
+    }
+  }
+
+  partings
 }
 
 // Whether the column begins or ends with a forbidden character, for want of any other way to set

@@ -27,28 +27,84 @@ fn State.set_again(
   // With no review to keep, it takes any text that would be taken as a new book.
   claim if fails and @is_unread(book) { is_out_of_bounds(format, corrected, Set()) }
 
-  partings = partings_after(format.partings_in(old_text, old_pages), old_text.size, accepted)
+  old_partings = format.partings_in(old_text, old_pages)
+  partings = partings_after(old_partings, old_text.size, accepted)
+  left_alone = columns_left_alone(old_pages, old_partings, old_text.size, accepted)
   text = accepted.apply(old_text)
-  if partings.is_empty() { return set_pages(format, text, Set()) }
+  if partings.is_empty() { return set_pages(format, text) }
+  check_length(text)
 
-  // This shows what the correction disturbs by itself.
-  unmended = set_pages(format, text, partings)
-  undisturbed = survivors(old_pages, unmended)
+  // This shows what the correction disturbs by itself. If it moves a long dash to the top of a
+  // column, that column may end at the dash's old break or be filled, and either may disturb less.
+  var unmended = @draft(book, format, old_pages, text, partings)
+  if_filled = format.partings_if_filled(text, partings, left_alone)
+  if if_filled.size < partings.size {
+    filled = @draft(book, format, old_pages, text, if_filled)
+    if filled.merit() > unmended.merit() { unmended = filled }
+  }
+
+  if unmended.mend(format, old_pages, text) is some(mended) { return mended }
+  prove if unmended.partings.is_empty() { format.sets(text, unmended.pages, Set()) }
+  if unmended.pages.size > max_pages { fail too_large() }
+  unmended.pages
+}
+
+// One way to set a corrected text. Each map gives new page numbers by old ones.
+data Draft {
+  partings: Partings,
+  pages: List<Page>,
+  undisturbed: Map<Int, Int>,
+  reviewed: Map<Int, Int>,  // those of them that are approved or held
+}
+
+fn State.draft(
+  self,
+  book: Str,
+  format: Format,
+  old_pages: [Page],
+  text: [Character],
+  partings: Partings,
+) -> Draft {
+  claim identical(result.partings, partings) and format.sets(text, result.pages, partings)
+  claim if @is_unread(book) { result.reviewed.is_empty() }
+
+  pages = format.lay_out(text, partings)
+  undisturbed = survivors(old_pages, pages)
   reviewed = undisturbed.filter((from, _) => {
     @pages.read((book, from), page => page.review != :unread) else panic("an old page is saved")
   })
 
-  // Mending one page can push characters onto the next, or change how pages are paired. So if the
-  // first try costs a review, the second keeps to the pages that change anyway.
-  for spared in [Set.of(reviewed.values()), Set.of(undisturbed.values())] {
-    left = partings_on(unmended, spared, partings)
-    if left.size == partings.size { break }
-    mended = set_pages(format, text, left) catch _ { continue }  // It would have too many pages.
-    kept = survivors(old_pages, mended)
-    if reviewed.all((from, _) => kept.has(from)) { return mended }
+  Draft { partings, pages, undisturbed, reviewed }
+}
+
+// The better of two drafts is one that fits, then one that keeps more reviews, and then more pages.
+fn Draft.merit(self) -> (Bool, Int, Int) {
+  (@pages.size <= max_pages, @reviewed.size, @undisturbed.size)
+}
+
+// The pages with some of this draft's marks mended, if they fit and keep all of its reviews.
+fn Draft.mend(self, format: Format, old_pages: [Page], text: [Character]) -> List<Page>? {
+  claim if result is some(pages) {
+    pages.size <= max_pages and any left: Partings { format.sets(text, pages, left) }
   }
 
-  unmended
+  claim if result is none and @reviewed.is_empty() and not @partings.is_empty() {
+    is_out_of_bounds(format, text, Set())
+  }
+
+  // Mending one page can push characters onto the next, or change how pages are paired. So if the
+  // first try costs a review, the second keeps to the pages that change anyway.
+  for tries, spared in [Set.of(@reviewed.values()), Set.of(@undisturbed.values())] {
+    invariant if tries > 0 and @reviewed.is_empty() { is_out_of_bounds(format, text, Set()) }
+
+    left = partings_on(@pages, spared, @partings)
+    if left.size == @partings.size { break }
+    mended = format.lay_out(text, left)
+    kept = survivors(old_pages, mended)
+    if mended.size <= max_pages and @reviewed.all((from, _) => kept.has(from)) { return mended }
+  }
+
+  none
 }
 
 // The book would be empty or too large, with any marks that are left parted in it.
@@ -77,6 +133,8 @@ fn survivors(old_pages: [Page], pages: [Page]) -> Map<Int, Int> {
 
 // Those of `partings` that are within the pages with these numbers, or at either end of one.
 fn partings_on(pages: [Page], numbers: Set<Int>, partings: Partings) -> Partings {
+  claim if numbers.is_empty() { result.is_empty() }
+
   var found = Set<Int>(), left = 0
   for index, page in reverse pages {
     is_wanted = numbers.has(index + 1)
@@ -105,4 +163,27 @@ fn partings_after(partings: Partings, size: Int, accepted: Edit) -> Partings {
   }
 
   moved
+}
+
+// The columns that end at one of `partings` and that the edit doesn't touch, as they lie once it's
+// been made. `size` is that of the old text.
+fn columns_left_alone(
+  old_pages: [Page],
+  partings: Partings,
+  size: Int,
+  accepted: Edit,
+) -> Set<Span> {
+  var found = Set<Span>(), start = 0
+  for page in old_pages {
+    for column in page {
+      end = start + column.size
+      if partings.has(size - end) and Span { start, end }.after(accepted) is some(span) {
+        found.add(span)
+      }
+
+      start = end
+    }
+  }
+
+  found
 }
