@@ -132,8 +132,9 @@ A claim that has lapsed moves too, but that list leaves it out, so look for the 
 - In today's routes: a correction is taken only if it names the present version of each page that it quotes. It's saved as it was sent, on the characters that begin at the cell that it names, and is shown at the cell where they now begin. An acceptance lists exactly its conflicts, and a rejection changes no other correction.
 - Only tested: listing and filtering corrections.
 
-**Columns fit, and end in the right place.** Less is proved of old books, as below.
+**Columns fit, and end in the right place.**
 - For every route: no column or page overflows. A page break ends its page, and only such a page or the last has columns to spare. A column takes the rest of its paragraph if that fits, along with the line break, the page break or the two that end it. Otherwise it ends at the last place that the two lists allow and that parts no mark, such as …… or ――. Failing that, it ends at the last place that they allow, or is filled if they allow none. Those rules leave just one way to set a book's characters.
+- For every route: an old book is set by the same rules, except that a column may still end between two halves of a mark that were already parted, if the correction quotes neither. So an acceptance parts no new mark that it needn't.
 - In today's routes: `breaks_rule` is worked out to be true exactly when a column begins or ends with a forbidden character.
 
 **New text has no invisible character but its breaks.**
@@ -149,13 +150,13 @@ A claim that has lapsed moves too, but that list leaves it out, so look for the 
 - Only tested: that outsiders can't read it, even by repeating a request, or tell from a reply that it exists.
 
 **Fair work isn't refused.** Less is proved of old books, as below.
-- In today's routes: well-formed corrections are refused only for who sent them, a missing page, a version that's old or left out, a wrong quote or the limits on their number. The editor's acceptance of a pending one is refused only if the book would be empty or too large.
+- In today's routes: well-formed corrections are refused only for who sent them, a missing page, a version that's old or left out, a wrong quote or the limits on their number. The editor's acceptance of a pending one is refused only if the book would be empty or too large, with just its old marks left parted. If no page is approved or claimed, that's also only if a new book of that text would be.
 - Only tested: that no cell is empty or too long to quote, that the limits are enforced, and that the other writes succeed.
 
 ### Where the proofs stop
 - The proofs are about the methods of `State` and the code that those call. Signing in, reading a request, passing its values on and writing the reply are only tested. So is the store's own work, since the proofs take its word for what its tables do.
 - They say nothing of a request that panics or runs out of time, which saves nothing.
 - The rules about a whole book's text, layout, pairing and quotes (src/soundness.stet) are proved to hold of an empty store, and to be kept by every change. Nothing checks them of data that was saved before they were written, except that each acceptance checks its own quote and its book's page numbers at run time. The other rules for every route are also checked at run time, on the rows that a change edits.
-- An old book is one that still has a mark that an earlier build parted. In such a book, the proofs let an acceptance part or mend any mark. So these are only tested: which marks are mended, that no new one is parted, that mending reopens no approved or held page that the correction doesn't disturb, and that an acceptance is refused for its page count only if it needs over 5,000 pages.
+- An old book is one that still has a mark that an earlier build parted. In such a book, the proofs let an acceptance mend any of those marks, or leave it parted. So these are only tested: which are mended, and that neither mending nor a long dash's old break reopens an approved or held page that the correction doesn't disturb. If some page is approved or claimed, it's also only tested that a correction is accepted when it fits only with such a dash's column filled.
 
-The tests also compare the server with a plain model at several page sizes, race its callers, crash it and fail its disk. They try every code point against Unicode's list of controls, and save old work with a stand-in for the earlier build (src/earlier_build.tests). A script takes the largest book, one in which 4,999 pages move, one that's a single run of …, and a book with 50,000 corrections, through the built program.
+The tests also compare the server with a plain model at several page sizes, race its callers, crash it and fail its disk. They try every code point against Unicode's list of controls, and save old work with a stand-in for the earlier build (src/earlier_build.tests). In drawn old books, they check that an acceptance keeps as many approvals as that build would, and fits whenever it would, unless it would part a new mark. A script takes the largest book, one in which 4,999 pages move, one that's a single run of …, and a book with 50,000 corrections, through the built program.

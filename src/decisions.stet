@@ -34,11 +34,7 @@ pub fn State.accept(edit self, tx: Tx, book: Str, id: Str) -> Reflow {
       or any wanted: Edit {
         (old self).asks_for(book, id, wanted)
           and old @books.row(book) is some(saved)
-          and cannot_be_set(
-            saved.format,
-            wanted.outcome((old self).text_of(book)),
-            (old self).keeps_marks(book),
-          )
+          and cannot_be_set(saved.format, (old self).pages_of(book), wanted)
       }
   }
 

@@ -151,14 +151,29 @@ fn parts_mark(text: [Character], at: Int) -> Bool {
 // Where these pages of `text` part a mark, though the column had another place to end.
 pub fn Format.partings_in(self, text: [Character], pages: [Page]) -> Partings {
   claim if @sets(text, pages, Set()) { result.is_empty() }
+  claim every left: Int { result.has(left) == @has_parting(text, pages, left) }
 
   var partings = Set<Int>(), done = 0
   for index, page in pages {
     invariant done == start_of_page(pages, index)
+    invariant every left: Int {
+      partings.has(left) == @has_parting(text, pages[..index], left)
+    }
 
     for at, column in page {
       invariant done == start_of_page(pages, index) + start_of_column(page, at)
       invariant if @sets(text, pages, Set()) { partings.is_empty() }
+      invariant every left: Int {
+        partings.has(left)
+          == (@has_parting(text, pages[..index], left) or any j in 0..at {
+            @is_parting(
+              text,
+              start_of_page(pages, index) + start_of_column(page, j),
+              page[j].size,
+              left,
+            )
+          })
+      }
 
       if @parts_needlessly(text[done..], column.size) {
         partings.add(text.size - done - column.size)
@@ -172,7 +187,8 @@ pub fn Format.partings_in(self, text: [Character], pages: [Page]) -> Partings {
 }
 
 fn Format.parts_needlessly(self, text: [Character], size: Int) -> Bool {
-  claim if @ends_column(text, size, Set()) { not result }
+  claim result
+    == (0 < size < text.size and is_inside_mark(text, size) and not @ends_column(text, size, Set()))
 
   size < text.size and parts_mark(text, size) and @column_size(text, Set()) != size
 }
@@ -185,6 +201,8 @@ pub fn Format.partings_if_filled(
   take partings: Partings,
   spared: Set<Span>,
 ) -> Partings {
+  claim (old partings).has_all(result)
+
   var start = 0
   while start < text.size {
     end = start + @column_size(text[start..], partings)

@@ -13,6 +13,7 @@ fn State.set_again(
   accepted: Edit,
 ) -> List<Page> {
   require accepted.span.end <= old_text.size
+  proved require old_text == reading_of(old_pages)
   spec corrected = accepted.outcome(old old_text)
   spec kept_marks = format.sets(old old_text, old_pages, Set())
   claim if succeeds {
@@ -22,7 +23,8 @@ fn State.set_again(
   }
 
   claim if succeeds and kept_marks { format.sets(corrected, result, Set()) }
-  claim if fails { cannot_be_set(format, corrected, kept_marks) }
+  claim if succeeds { parts_no_new_mark(format, old_pages, accepted, result) }
+  claim if fails { cannot_be_set(format, old_pages, accepted) }
 
   // With no review to keep, it takes any text that would be taken as a new book.
   claim if fails and @is_unread(book) { is_out_of_bounds(format, corrected, Set()) }
@@ -85,7 +87,8 @@ fn Draft.merit(self) -> (Bool, Int, Int) {
 // The pages with some of this draft's marks mended, if they fit and keep all of its reviews.
 fn Draft.mend(self, format: Format, old_pages: [Page], text: [Character]) -> List<Page>? {
   claim if result is some(pages) {
-    pages.size <= max_pages and any left: Partings { format.sets(text, pages, left) }
+    pages.size <= max_pages
+      and any left: Partings { format.sets(text, pages, left) and @partings.has_all(left) }
   }
 
   claim if result is none and @reviewed.is_empty() and not @partings.is_empty() {
@@ -107,12 +110,48 @@ fn Draft.mend(self, format: Format, old_pages: [Page], text: [Character]) -> Lis
   none
 }
 
-// The book would be empty or too large, with any marks that are left parted in it.
-spec fn cannot_be_set(format: Format, text: [Character], keeps_marks: Bool) -> Bool {
+// These pages are the corrected text, and part a mark needlessly only where the old ones did.
+spec fn parts_no_new_mark(
+  format: Format,
+  old_pages: [Page],
+  accepted: Edit,
+  pages: [Page],
+) -> Bool {
   opaque
 
-  is_out_of_bounds(format, text, Set())
-    or (not keeps_marks and any partings: Partings { is_out_of_bounds(format, text, partings) })
+  any partings: Partings {
+    format.sets(reading_of(pages), pages, partings) and every left: Int {
+      if partings.has(left) { is_old_parting(format, old_pages, accepted, left) }
+    }
+  }
+}
+
+// The corrected book would be empty or too large, with just its old marks left parted.
+spec fn cannot_be_set(format: Format, old_pages: [Page], accepted: Edit) -> Bool {
+  opaque
+
+  accepted.span.end <= reading_of(old_pages).size and any partings: Partings {
+    is_out_of_bounds(format, accepted.outcome(reading_of(old_pages)), partings)
+      and every left: Int {
+        partings.has(left) == is_old_parting(format, old_pages, accepted, left)
+      }
+  }
+}
+
+// Whether the old pages parted a mark at the place that `left` characters of the new text follow.
+spec fn is_old_parting(format: Format, old_pages: [Page], accepted: Edit, left: Int) -> Bool {
+  old_text = reading_of(old_pages)
+  old_place(old_text.size, accepted, left) is some(was)
+    and format.has_parting(old_text, old_pages, was)
+}
+
+// How many characters followed that place in the old text, which had `size`. It's none unless the
+// edit kept the characters on both sides of it.
+spec fn old_place(size: Int, accepted: Edit, left: Int) -> Int? {
+  tail = size - accepted.span.end
+  if left < tail { return left }
+  ahead = left - tail - accepted.replacement.size
+  if 0 < ahead < accepted.span.start { size - accepted.span.start + ahead } else { none }
 }
 
 spec fn State.is_unread(self, book: Str) -> Bool {
@@ -133,6 +172,7 @@ fn survivors(old_pages: [Page], pages: [Page]) -> Map<Int, Int> {
 
 // Those of `partings` that are within the pages with these numbers, or at either end of one.
 fn partings_on(pages: [Page], numbers: Set<Int>, partings: Partings) -> Partings {
+  claim partings.has_all(result)
   claim if numbers.is_empty() { result.is_empty() }
 
   var found = Set<Int>(), left = 0
@@ -153,11 +193,22 @@ fn partings_on(pages: [Page], numbers: Set<Int>, partings: Partings) -> Partings
 // Where the partings of a text of `size` characters are once `accepted` has been made. One is left
 // out if the edit replaces the character on either side of it.
 fn partings_after(partings: Partings, size: Int, accepted: Edit) -> Partings {
+  require accepted.span.end <= size
   claim if partings.is_empty() { result.is_empty() }
+  claim every left: Int {
+    result.has(left) == (old_place(size, accepted, left) is some(was) and partings.has(was))
+  }
 
   new_size = size + accepted.replacement.size - (accepted.span.end - accepted.span.start)
   var moved = Set<Int>()
   for left in partings {
+    invariant every place: Int {
+      moved.has(place)
+        == (old_place(size, accepted, place) is some(was)
+          and partings.has(was)
+          and not _rest.has(was))
+    }
+
     halves = Span { start: size - left - 1, end: size - left + 1 }
     if halves.after(accepted) is some(span) { moved.add(new_size - span.start - 1) }
   }

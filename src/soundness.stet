@@ -112,11 +112,13 @@ spec fn State.asks_for(self, book: Str, id: Str, wanted: Edit) -> Bool {
 
 // The correction `id` was accepted. The text is the old one with just that edit made, reviews have
 // followed their pages, and the book's other corrections have followed their characters. A book
-// that kept its marks together still does.
+// that kept its marks together still does, and one that didn't parts no others.
 spec fn was_accepted(before: State, after: State, book: Str, id: Str, accepted: Edit) -> Bool {
   before.asks_for(book, id, accepted)
     and after.text_of(book) == accepted.outcome(before.text_of(book))
     and (after.keeps_marks(book) or not before.keeps_marks(book))
+    and before.books.row(book) is some(saved)
+    and parts_no_new_mark(saved.format, before.pages_of(book), accepted, after.pages_of(book))
     and was_reflowed(before, after, book)
     and was_settled(before, after, (book, id), :accepted)
     and every other: Text {

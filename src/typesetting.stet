@@ -37,6 +37,29 @@ pub spec fn Format.sets_but_for_marks(self, text: [Character], pages: [Page]) ->
   any partings: Partings { @sets(text, pages, partings) }
 }
 
+// Whether one of these columns ends inside a mark, with `left` characters of the text still to
+// come, though a new book's would end somewhere else.
+pub spec fn Format.has_parting(self, text: [Character], pages: [Page], left: Int) -> Bool {
+  any i in 0..pages.size {
+    any j in 0..pages[i].size {
+      @is_parting(
+        text,
+        start_of_page(pages, i) + start_of_column(pages[i], j),
+        pages[i][j].size,
+        left,
+      )
+    }
+  }
+}
+
+spec fn Format.is_parting(self, text: [Character], start: Int, size: Int, left: Int) -> Bool {
+  0 <= start
+    and 0 < size < text.size - start
+    and left == text.size - start - size
+    and is_inside_mark(text[start..], size)
+    and not @ends_column(text[start..], size, Set())
+}
+
 // A page has all its columns, unless the text runs out or a page break ends it. No column follows a
 // page break, and each ends where it should.
 spec fn Format.begins_with_page(
