@@ -1,7 +1,7 @@
 # Notes
 
 ## Open questions
-- A book that was saved before …… and ―― were kept together may have them parted. Setting all of it afresh at its next acceptance would reopen pages that the correction doesn't disturb, and could take it past 5,000 pages, against rules 3 and 9. Those rules win, so such a mark stays parted where mending it would cost an approval or a holder's reading, or pass that limit. Should an editor be able to have them all mended, at that cost?
+None.
 
 ## Rules that must always hold
 1. Reading all the pages in order gives exactly the current text, page breaks included.
@@ -14,13 +14,13 @@
 8. No invisible character, apart from a line break or a page break, gets into a new book or a new replacement.
 9. Saved work opens as it was, and can be carried on.
 10. A page that only moves is never reopened, or taken from its holder. A page has moved only if the pairing, below, says so.
-11. A column never ends in the middle of …… or ―― if the two lists allow it a place to end that parts no such pair. The one exception is a mark that an earlier build parted, and that rule 3 or 9 keeps so.
+11. A column never ends in the middle of …… or ―― if the two lists allow it a place to end that parts no such pair. The one exception is a mark that an earlier build parted, which is mended only as "Other rules" says. So one that's free to mend may stay parted, and a long dash may keep an old break.
 12. An approval ends only when a correction disturbs its page, when its approver or the editor takes it back, or with its book.
 
 ## Other rules
 - A cell holds one character as a reader sees it, with any variation selector or combining mark. Latin letters and digits take a cell each. There's no ruby, and no digits set across a column.
 - The two lists match a character by its first code point. To obey them, characters are pushed to the next column, and never hung below the grid or squeezed.
-- A book that was saved with such a mark parted opens as it was. An acceptance mends its marks, apart from those on approved or held pages that the correction doesn't disturb. If that would still reopen such a page, or pass 5,000 pages, it mends only those on the pages that the correction disturbs, and failing that, none. A correction that quotes either half of a mark always has it set afresh.
+- A book that was saved with such a mark parted opens as it was. An acceptance mends its marks, apart from those on approved or held pages that the correction doesn't disturb. If that would still reopen such a page, or pass 5,000 pages, it mends only those on the pages that the correction disturbs, and failing that, none. A correction that quotes either half of a mark always has it set afresh. There's no way to find or mend them all.
 - What a correction disturbs in such a book is judged with its old marks left parted. If it moves a dash that's longer than a column to the top of one, that column may be filled, or end short at the dash's old break. It's filled if only that way fits in 5,000 pages, or else if that keeps more approved or held pages, or as many and more unread ones. All such columns of one acceptance go the same way.
 - A column that has nowhere that it may end, as in a long run of 」, is filled to the bottom and marked `breaks_rule`, and the book isn't refused. A column whose paragraph itself begins or ends with a forbidden character is marked too.
 - A line break or a page break takes no cell, but is part of its page. A page that gains or loses one is reread.

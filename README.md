@@ -71,6 +71,11 @@ A claim that has lapsed moves too, but that list leaves it out, so look for the 
 - If a correction deletes the first of two neighboring pages that are alike, it's the second whose approval or claim is gone.
 - A page that a long quote repeats, between two pages that it changes, isn't seen to move, and is reread.
 
+## Limits
+- No route changes or resets a password, and a book keeps its editor. If an editor forgets theirs, nobody can decide that book's corrections once their token ends.
+- An `Idempotency-Key` lasts a day, and a repeat after that is a new request. It doesn't cover `POST /join`, whose repeat gets 409 `taken`, so log in instead.
+- Giving a page back goes by its present number, and takes no version. Look first whether the page has moved, or you may give back another.
+
 ## Routes
 `POST /join` and `POST /login` take a `name` and a `password`, and return a bearer `token`, which `POST /logout` ends. `GET /healthz` needs none. Below, … stands for `/books/:book`.
 
@@ -105,7 +110,7 @@ A claim that has lapsed moves too, but that list leaves it out, so look for the 
 - A quote may run on to later pages. Its `later_versions` then has to list the version that was read of each page that it reaches, in order. One that's missing or wrong gets 409 `page_changed`, and any extra ones are ignored.
 - Taking an approval back without a `version` gets 400. Its other refusals come in this order: 404, 409 `not_approved`, 403 `not_approver` and 409 `page_changed`.
 - The lists of books and corrections take a `limit`. If there's more, pass their `next` as `from`.
-- A refusal has a code, as in `{"error":"page_changed","message":"…"}`. A write that's repeated with the same `Idempotency-Key` header is done once.
+- A refusal has a code, as in `{"error":"page_changed","message":"…"}`. A write that's repeated with the same `Idempotency-Key` header is done once, within the limits above.
 - A byte order mark that begins a book's `text` is dropped. Apart from line breaks and page breaks, any other invisible character there, or in a `replacement`, gets 400 `unprintable`. Every `unprintable` message names the first character at fault by its first code point, as in `U+200B at line 2, character 5`. Lines and characters count from 1 within that `field`, and characters are counted as cells are. A page break counts as a character, and doesn't end a line.
 
 ## What's proved, and what's only tested
