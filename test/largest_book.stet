@@ -90,6 +90,13 @@ fn move_every_page(api: web.Client) {
     panic("a claim was lost")
   }
 
+  approval = web.Request { method: "POST", body: :json(`{"version":2}`) }
+  _ = api.request("/books/{book}/pages/5000/approval", approval)
+  _ = api.request("/books/{book}/pages/5000/approval?version=2", web.Request { method: "DELETE" })
+  if api.get_json<Page>("/books/{book}/pages/5000").status != "queued" {
+    panic("an approval wasn't taken back")
+  }
+
   one_more = correct(api, book, 2, [Fix { original: "吾", replacement: "\u{c}" }], version: 2)
   check_refused(api, "/books/{book}/corrections/{one_more}/accept", "\{}", 422)
   _ = api.request("/books/{book}", web.Request { method: "DELETE" })
