@@ -2,18 +2,9 @@
 import json { Json }
 import server/scenarios
 import ./earlier_build
-import ./main
-import ./scenes { Fix, Office, fix, open_office, refusal }
+import ./scenes { Office, fix, open_office, refusal, with_book }
 
 with scenarios
-
-fn with_book(text: Str, scene: fn(Office)) {
-  scenarios.run(main.main, () => {
-    office = open_office(text, rows: 4, columns: 2, may_not_begin: "、。」")
-    expect office.text() == text
-    scene(office)
-  })
-}
 
 data ShownColumn is Json { cells: List<Text>, line_break: Text = "", breaks_rule: Bool }
 
@@ -28,19 +19,6 @@ fn Office.pages(self) -> List<Text> {
 
 fn expect_set(text: Str, pages: [Text]) {
   with_book(text, office => expect office.pages() == pages)
-}
-
-fn Office.approve_pages(self, pages: [Int]) {
-  for page in pages {
-    _ = @claim_page(@ann, page)
-    expect @approve(@ann, page).status() == 204
-  }
-}
-
-// The editor sends a correction, whose path is the result.
-fn Office.propose(self, wanted: Fix, page: Int = 1) -> Text {
-  version = @ed.get("{@book}/pages/{page}").int_at("version")
-  "{@book}/corrections/{@send(@ed, page, [wanted], version).text_at("ids.0")}"
 }
 
 test "a mark that would be parted goes to the next column" {
@@ -81,22 +59,23 @@ test "if every place parts a mark, the two lists alone decide" {
 test "a mark comes back to a page that now has room for it" {
   with_book("一二三四五六七――八", office => {
     expect office.pages() == ["一二三四/五六七", "――八"]
-    expect office.accept(office.propose(fix(2, 3, "七", ""))).json_at("changed_pages") == "[1,2]"
+    expect office.revise(1, fix(2, 3, "七", "")).json_at("changed_pages") == "[1,2]"
     expect office.pages() == ["一二三四/五六――", "八"]
   })
 }
 
 test "a mark that a correction completes is kept together" {
   with_book("それは…夢", office => {
-    expect office.accept(office.propose(fix(2, 1, "夢", "…夢"))).status() == 200
+    expect office.revise(1, fix(2, 1, "夢", "…夢")).status() == 200
     expect office.pages() == ["それは/……夢"]
   })
 }
 
 test "half of a mark can be corrected alone, and its correction moves with it" {
   with_book("それ……夢\n春\n夏", office => {
-    office.approve_pages([1, 2])
-    (first, second) = (office.propose(fix(1, 2, "れ", "れは")), office.propose(fix(1, 4, "…", "")))
+    office.approve_pages(office.ann, [1, 2])
+    (first, second) =
+      (office.propose(1, fix(1, 2, "れ", "れは")), office.propose(1, fix(1, 4, "…", "")))
     expect office.accept(first).json_at("changed_pages") == "[1]"
     expect office.pages() == ["それは/……夢\n", "春\n/夏"]
     expect office.ed.get(second).json_at("at") == `{"page":1,"column":2,"row":2}`
@@ -111,22 +90,17 @@ test "half of a mark can be corrected alone, and its correction moves with it" {
 fn with_saved_book(text: Str, approved: [Int], scene: fn(Office)) {
   earlier_build.run(() => {
     office = open_office(text, rows: 4, columns: 2, may_not_begin: "、。」")
-    office.approve_pages(approved)
+    office.approve_pages(office.ann, approved)
     earlier_build.upgrade()
     scene(office)
   })
 }
 
-// Has a correction accepted, and returns its `changed_pages`.
-fn Office.change(self, wanted: Fix, page: Int = 1) -> Text {
-  @accept(@propose(wanted, page)).json_at("changed_pages")
-}
-
 test "a saved page that parts a mark isn't reopened by corrections before it or after it" {
   with_saved_book("春\n夏\nそれは……夢\n秋", approved: [1, 2, 3], office => {
     expect office.pages() == ["春\n/夏\n", "それは…/…夢\n", "秋"]
-    expect office.change(fix(1, 1, "春", "初春")) == "[1]"
-    expect office.change(fix(1, 1, "秋", "秋の日――"), page: 3) == "[3]"
+    expect office.revise(1, fix(1, 1, "春", "初春")).json_at("changed_pages") == "[1]"
+    expect office.revise(3, fix(1, 1, "秋", "秋の日――")).json_at("changed_pages") == "[3]"
     expect office.pages() == ["初春\n/夏\n", "それは…/…夢\n", "秋の日/――"]
     expect office.statuses() == ["queued", "approved", "queued"]
   })
@@ -134,7 +108,7 @@ test "a saved page that parts a mark isn't reopened by corrections before it or 
 
 test "a saved page that parts a mark moves with its approval" {
   with_saved_book("春\u{c}それは……夢", approved: [2], office => {
-    expect office.change(fix(1, 1, "春", "春\n夏\n秋")) == "[1,2]"
+    expect office.revise(1, fix(1, 1, "春", "春\n夏\n秋")).json_at("changed_pages") == "[1,2]"
     expect office.statuses() == ["queued", "queued", "approved"]
   })
 }
@@ -142,7 +116,7 @@ test "a saved page that parts a mark moves with its approval" {
 test "a correction that quotes either half of a parted mark mends it" {
   with_saved_book("一二三四五六七――八", approved: [1, 2], office => {
     (wanted, page) = each((fix(2, 3, "七―", "質―"), 1), (fix(1, 1, "―八", "―九"), 2))
-    expect office.change(wanted, page) == "[1,2]"
+    expect office.revise(page, wanted).json_at("changed_pages") == "[1,2]"
     expect office.pages()[1].starts_with("――")
   })
 }
@@ -150,7 +124,7 @@ test "a correction that quotes either half of a parted mark mends it" {
 test "an acceptance mends saved marks, except on pages that stay approved or held" {
   with_saved_book("それは……夢\n".repeat(4), approved: [1, 3], office => {
     _ = office.claim_page(office.bo, 4)
-    expect office.change(fix(1, 1, "そ", "こ")) == "[1,2]"
+    expect office.revise(1, fix(1, 1, "そ", "こ")).json_at("changed_pages") == "[1,2]"
     expect office.pages() == ["これは/……夢\n", "それは/……夢\n", "それは…/…夢\n", "それは…/…夢\n"]
     expect office.statuses() == ["queued", "queued", "approved", "claimed"]
     expect office.approve(office.bo, 4).status() == 204
@@ -159,15 +133,15 @@ test "an acceptance mends saved marks, except on pages that stay approved or hel
 
 test "a mark between two pages stays parted while either keeps its approval" {
   with_saved_book("一二三四五六七――八\u{c}それは……夢\n春", approved: [each(1, 2)], office => {
-    expect office.change(fix(1, 1, "春", "夏"), page: 4) == "[3,4]"
+    expect office.revise(4, fix(1, 1, "春", "夏")).json_at("changed_pages") == "[3,4]"
     expect office.pages() == ["一二三四/五六七―", "―八", "それは/……夢\n", "夏"]
   })
 }
 
 test "a mark stays parted if mending it would push characters onto an approved page" {
   with_saved_book("それは……一二三四五\u{c}それは……夢", approved: [2], office => {
-    expect office.change(fix(1, 1, "そ", "こ"), page: 3) == "[3]"
-    expect office.change(fix(1, 1, "そ", "あ")) == "[1]"
+    expect office.revise(3, fix(1, 1, "そ", "こ")).json_at("changed_pages") == "[3]"
+    expect office.revise(1, fix(1, 1, "そ", "あ")).json_at("changed_pages") == "[1]"
     expect office.pages() == ["あれは…/…一二三", "四五", "これは/……夢"]
     expect office.statuses() == ["queued", "approved", "queued"]
   })
@@ -175,29 +149,29 @@ test "a mark stays parted if mending it would push characters onto an approved p
 
 test "a mark stays parted if mending it would hide that an approved page has only moved" {
   with_saved_book("春\u{c}冬\u{c}それは……夢", approved: [2], office => {
-    expect office.change(fix(1, 1, "春", "春\n夏\n秋")) == "[1,2]"
+    expect office.revise(1, fix(1, 1, "春", "春\n夏\n秋")).json_at("changed_pages") == "[1,2]"
     expect office.statuses() == ["queued", "queued", "approved", "queued"]
   })
 }
 
 test "a pending correction moves with a saved mark that's mended" {
   with_saved_book("春\u{c}一二三四五六七――八", approved: [], office => {
-    pending = office.propose(fix(2, 4, "―", ""), page: 2)
-    expect office.change(fix(1, 1, "春", "夏")) == "[1,2,3]"
+    pending = office.propose(2, fix(2, 4, "―", ""))
+    expect office.revise(1, fix(1, 1, "春", "夏")).json_at("changed_pages") == "[1,2,3]"
     expect office.ed.get(pending).json_at("at") == `{"page":3,"column":1,"row":1}`
   })
 }
 
 test "a saved book can be corrected, though mending it would give it too many pages" {
   with_saved_book("春\u{c}".repeat(4_999) + "それは……一二三", approved: [], office => {
-    expect office.change(fix(1, 1, "春", "夏")) == "[1]"
+    expect office.revise(1, fix(1, 1, "春", "夏")).json_at("changed_pages") == "[1]"
   })
 }
 
 test "a line break before a saved long dash reopens only the pages that it disturbs" {
   with_saved_book("あい―――――うえ\n春\nそれは……夢\n", approved: [1, 2, 3], office => {
     expect office.pages() == ["あい――/―――う", "え\n/春\n", "それは…/…夢\n"]
-    expect office.change(fix(1, 2, "い", "い\n")) == "[1,2]"
+    expect office.revise(1, fix(1, 2, "い", "い\n")).json_at("changed_pages") == "[1,2]"
     expect office.pages() == ["あい\n/――――", "―うえ\n/春\n", "それは…/…夢\n"]
     expect office.statuses() == ["queued", "queued", "approved"]
     expect office.ed.get("{office.book}/pages/3").int_at("version") == 1
@@ -209,9 +183,9 @@ test "a line break before a saved long dash reopens just one of twelve full-size
   text = "あ".repeat(20) + "―".repeat(41) + "い".repeat(24) + "\n" + line.repeat(100)
   earlier_build.run(() => {
     office = open_office(text, rows: 40, columns: 17, may_not_begin: "、。」")
-    office.approve_pages(List.filled_by(12, index => index + 1))
+    office.approve_pages(office.ann, List.filled_by(12, index => index + 1))
     earlier_build.upgrade()
-    reflow = office.accept(office.propose(fix(1, 20, "あ", "あ\n")))
+    reflow = office.revise(1, fix(1, 20, "あ", "あ\n"))
     expect reflow.int_at("pages") == 12 and reflow.json_at("changed_pages") == "[1]"
     expect office.ed.get(office.book).int_at("approved_pages") == 11
   })
@@ -219,9 +193,9 @@ test "a line break before a saved long dash reopens just one of twelve full-size
 
 test "a line break before a saved long dash is accepted if the book then fits" {
   with_saved_book("あい―――――うえ\n春\n" + "夏\n".repeat(9_996), approved: [], office => {
-    reflow = office.accept(office.propose(fix(1, 2, "い", "い\n")))
+    reflow = office.revise(1, fix(1, 2, "い", "い\n"))
     expect reflow.int_at("pages") == 5_000 and reflow.json_at("changed_pages") == "[1,2]"
-    too_much = office.propose(fix(2, 1, "夏", "夏\n秋"), page: 5_000)
+    too_much = office.propose(5_000, fix(2, 1, "夏", "夏\n秋"))
     expect refusal(office.accept(too_much)) == "422 book_too_large"
     expect office.ed.get(too_much).text_at("status") == "pending"
   })
@@ -229,10 +203,10 @@ test "a line break before a saved long dash is accepted if the book then fits" {
 
 test "a long dash keeps an old break for as long as that keeps approvals" {
   with_saved_book("あい―――――うえ\n春\nそれは……夢\n", approved: [1, 2, 3], office => {
-    expect office.change(fix(1, 1, "あい", "")) == "[1]"
+    expect office.revise(1, fix(1, 1, "あい", "")).json_at("changed_pages") == "[1]"
     expect office.pages() == ["――/―――う", "え\n/春\n", "それは…/…夢\n"]
-    expect office.change(fix(2, 1, "春", "夏"), page: 2) == "[2]"
-    expect office.change(fix(1, 1, "―", "あい\n―")) == "[1,2]"
+    expect office.revise(2, fix(2, 1, "春", "夏")).json_at("changed_pages") == "[2]"
+    expect office.revise(1, fix(1, 1, "―", "あい\n―")).json_at("changed_pages") == "[1,2]"
     expect office.pages() == ["あい\n/――――", "―うえ\n/夏\n", "それは…/…夢\n"]
   })
 }
@@ -240,8 +214,8 @@ test "a long dash keeps an old break for as long as that keeps approvals" {
 test "an old break that a long dash has kept stays, when another long dash is set again" {
   chapter = "あい―――――うえ\n春\nそれは……夢\u{c}"
   with_saved_book(chapter.repeat(2), approved: [2, 3, 4, 5, 6], office => {
-    expect office.change(fix(1, 1, "あい", "")) == "[1]"
-    expect office.change(fix(1, 2, "い", "い\n"), page: 4) == "[4,5]"
+    expect office.revise(1, fix(1, 1, "あい", "")).json_at("changed_pages") == "[1]"
+    expect office.revise(4, fix(1, 2, "い", "い\n")).json_at("changed_pages") == "[4,5]"
     expect office.pages()[0] == "――/―――う"
     expect office.statuses() == ["queued", "approved", "approved", "queued", "queued", "approved"]
   })
@@ -272,8 +246,8 @@ test "a change of one letter in a saved book costs no other page its approval" (
     others = List
       .filled_by(pages.size, at => at + 1)
       .filter(page => page != index + 1 and ((unread >> page) & 1) == 0)
-    office.approve_pages(others)
-    _ = office.change(wanted, index + 1)
+    office.approve_pages(office.ann, others)
+    expect office.revise(index + 1, wanted).status() == 200
     statuses = office.statuses()
     expect statuses.count(status => status == "approved") == others.size
     expect office.text() == text.replace("犬", "猫")
@@ -283,7 +257,7 @@ test "a change of one letter in a saved book costs no other page its approval" (
 test "an acceptance sets a saved book that nobody has read as a new one is set" (parts: Parts) {
   text = parts.map(part => part.text).join("")
   with_saved_book("犬{text}", approved: [], office => {
-    _ = office.change(fix(1, 1, "犬", "猫"))
+    expect office.revise(1, fix(1, 1, "犬", "猫")).status() == 200
     fresh = Office { ..office, book: scenes.add_book(office.ed, "猫{text}", rows: 4, columns: 2) }
     expect office.pages() == fresh.pages()
   })

@@ -3,29 +3,9 @@ import json { Json }
 import tasks
 import server/scenarios { Reply, wait }
 import ./earlier_build
-import ./main
-import ./scenes { Fix, Office, fix, open_office, refusal }
+import ./scenes { Office, fix, open_office, refusal, with_book }
 
 with scenarios
-
-fn with_book(text: Str, scene: fn(Office)) {
-  scenarios.run(main.main, () => scene(open_office(text, rows: 4, columns: 2)))
-}
-
-fn Office.ann_approves(self, pages: [Int]) {
-  for page in pages {
-    version = @claim_page(@ann, page).int_at("version")
-    expect @approve(@ann, page, version).status() == 204
-  }
-}
-
-// The editor sends a correction, whose path is the result.
-fn Office.propose(self, page: Int, wanted: Fix) -> Text {
-  version = @ed.get("{@book}/pages/{page}").int_at("version")
-  "{@book}/corrections/{@send(@ed, page, [wanted], version).text_at("ids.0")}"
-}
-
-fn Office.mend(self, page: Int, wanted: Fix) -> Text { outcome(@accept(@propose(page, wanted))) }
 
 data Move is Json { from: Int, to: Int }
 
@@ -58,7 +38,7 @@ const seasons = "一二三四五六七八\u{c}春\u{c}夏\u{c}秋\u{c}冬"
 test "a chapter gains a page and loses it again, and the later ones only move" {
   with_book(seasons, office => {
     Office { ann, bo, .. } = office
-    office.ann_approves([1, 2])
+    office.approve_pages(office.ann, [1, 2])
     for page in 3..=4 {
       _ = office.claim_page(bo, page)
       wait(1h)
@@ -66,7 +46,7 @@ test "a chapter gains a page and loses it again, and the later ones only move" {
 
     lapses = office.listed()[2..4].map(page => page.claimed_until)
     pending = office.propose(5, fix(1, 1, "冬", "雪"))
-    expect office.mend(1, fix(2, 4, "八", "八九"))
+    expect outcome(office.revise(1, fix(2, 4, "八", "八九")))
       == "6 pages, changed [1,2], moved [2>3 3>4 4>5 5>6]"
     expect office.standings() == "queued queued approved:ann claimed:bo claimed:bo corrected"
     expect office.listed()[3..5].map(page => page.claimed_until) == lapses
@@ -82,21 +62,22 @@ test "a chapter gains a page and loses it again, and the later ones only move" {
     expect office.approve(bo, 4, version: 2).status() == 204
 
     expect office.claim_page(ann, 2).status() == 200
-    expect office.mend(2, fix(1, 1, "九", "")) == "5 pages, changed [1], moved [3>2 4>3 5>4 6>5]"
+    expect outcome(office.revise(2, fix(1, 1, "九", "")))
+      == "5 pages, changed [1], moved [3>2 4>3 5>4 6>5]"
     expect office.standings() == "queued approved:ann approved:bo claimed:bo corrected"
   })
 }
 
 test "a page break is inserted, quoted and deleted like a line break" {
   with_book("一\n二\u{c}三", office => {
-    office.ann_approves([1, 2])
-    inserted = office.accept(office.propose(1, fix(1, 2, "\n", "\n\u{c}")))
+    office.approve_pages(office.ann, [1, 2])
+    inserted = office.revise(1, fix(1, 2, "\n", "\n\u{c}"))
     expect inserted.json_at("changed_pages") == "[1,2]"
     expect inserted.json_at("moved_pages") == `[{"from":2,"to":3}]`
     expect office.standings() == "queued queued approved:ann"
 
     doubling = office.propose(1, fix(1, 3, "\u{c}", "\u{c}\u{c}"))
-    expect office.mend(1, fix(1, 3, "\u{c}", "")) == "2 pages, changed [1], moved [3>2]"
+    expect outcome(office.revise(1, fix(1, 3, "\u{c}", ""))) == "2 pages, changed [1], moved [3>2]"
     expect office.ed.get(doubling).text_at("status") == "conflict"
     expect office.standings() == "queued approved:ann"
   })
@@ -105,8 +86,8 @@ test "a page break is inserted, quoted and deleted like a line break" {
 test "a page that gains or loses only a page break has changed" {
   with_book("一", office => {
     for wanted in [fix(1, 1, "一", "一\u{c}"), fix(1, 2, "\u{c}", "")] {
-      office.ann_approves([1])
-      expect office.mend(1, wanted) == "1 pages, changed [1], moved []"
+      office.approve_pages(office.ann, [1])
+      expect outcome(office.revise(1, wanted)) == "1 pages, changed [1], moved []"
       expect office.standings() == "queued"
     }
   })
@@ -114,8 +95,9 @@ test "a page that gains or loses only a page break has changed" {
 
 test "an approval isn't copied to a new page that looks the same" {
   with_book("春\u{c}夏\u{c}秋", office => {
-    office.ann_approves([1, 2, 3])
-    expect office.mend(2, fix(1, 1, "夏", "夏\u{c}夏")) == "4 pages, changed [3], moved [3>4]"
+    office.approve_pages(office.ann, [1, 2, 3])
+    expect outcome(office.revise(2, fix(1, 1, "夏", "夏\u{c}夏")))
+      == "4 pages, changed [3], moved [3>4]"
     expect office.standings() == "approved:ann approved:ann queued approved:ann"
     expect office.versions() == [1, 1, 2, 2]
   })
@@ -123,8 +105,8 @@ test "an approval isn't copied to a new page that looks the same" {
 
 test "an approval doesn't stay behind when a page that looks the same takes its number" {
   with_book("春\u{c}夏\u{c}夏\u{c}秋", office => {
-    office.ann_approves([3])
-    expect office.mend(1, fix(1, 1, "春", "春\u{c}雨"))
+    office.approve_pages(office.ann, [3])
+    expect outcome(office.revise(1, fix(1, 1, "春", "春\u{c}雨")))
       == "5 pages, changed [2], moved [2>3 3>4 4>5]"
     expect office.standings() == "queued queued queued approved:ann queued"
   })
@@ -132,9 +114,9 @@ test "an approval doesn't stay behind when a page that looks the same takes its 
 
 test "a new page is unread and unheld, though it looks like the one that had its number" {
   with_book("春\u{c}夏\u{c}秋\u{c}", office => {
-    office.ann_approves([2])
+    office.approve_pages(office.ann, [2])
     _ = office.claim_page(office.bo, 3)
-    expect office.mend(1, fix(1, 1, "春", "雨\u{c}夏\u{c}秋\u{c}雪"))
+    expect outcome(office.revise(1, fix(1, 1, "春", "雨\u{c}夏\u{c}秋\u{c}雪")))
       == "6 pages, changed [1,2,3,4], moved [2>5 3>6]"
     expect office.standings() == "queued queued queued queued approved:ann claimed:bo"
     expect office.versions() == [2, 2, 2, 2, 2, 2]
@@ -145,7 +127,7 @@ test "a claim that has lapsed moves too, and still serves until someone else tak
   with_book("春\u{c}夏", office => {
     _ = office.claim_page(office.bo, 2)
     wait(24h)
-    expect office.mend(1, fix(1, 1, "春\u{c}", "")) == "1 pages, changed [], moved [2>1]"
+    expect outcome(office.revise(1, fix(1, 1, "春\u{c}", ""))) == "1 pages, changed [], moved [2>1]"
     expect office.standings() == "queued"
     expect office.approve(office.bo, 1, version: 2).status() == 204
   })
@@ -154,7 +136,7 @@ test "a claim that has lapsed moves too, and still serves until someone else tak
 test "a quote that runs on to a page that has since moved is refused" {
   with_book("春\u{c}夏\u{c}夏の雨", office => {
     _ = office.claim_page(office.ann, 1)
-    expect office.mend(2, fix(1, 1, "夏\u{c}", "")) == "2 pages, changed [], moved [3>2]"
+    expect outcome(office.revise(2, fix(1, 1, "夏\u{c}", ""))) == "2 pages, changed [], moved [3>2]"
     expect refusal(office.send(office.ann, 1, [fix(1, 2, "\u{c}夏", "")])) == "409 page_changed"
   })
 }
@@ -179,14 +161,14 @@ test "an approval that races with a move is only ever on the page that was read"
 test "pages move in a saved book that has no page breaks" {
   earlier_build.run(() => {
     office = open_office("一\n二\n三\n四\n五", rows: 4, columns: 2)
-    office.ann_approves([1, 2, 3])
+    office.approve_pages(office.ann, [1, 2, 3])
     earlier_build.upgrade()
     expect office.text() == "一\n二\n三\n四\n五" and office.versions() == [1, 1, 1]
     expect office.standings() == "approved:ann approved:ann approved:ann"
-    expect office.mend(1, fix(1, 1, "一", "一\n上\n下"))
+    expect outcome(office.revise(1, fix(1, 1, "一", "一\n上\n下")))
       == "4 pages, changed [1,2], moved [2>3 3>4]"
     expect office.standings() == "queued queued approved:ann approved:ann"
     expect office.versions() == [2, 2, 2, 2]
-    expect office.mend(4, fix(1, 1, "五", "六")) == "4 pages, changed [4], moved []"
+    expect outcome(office.revise(4, fix(1, 1, "五", "六"))) == "4 pages, changed [4], moved []"
   })
 }

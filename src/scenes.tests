@@ -1,6 +1,7 @@
 // Helpers for the tests that run the real server on a simulated network, disk and clock.
 import json { Json }
 import server/scenarios { Reply, TestClient, anonymous, as_user }
+import ./main
 
 pub fn sign_up(name: Str) -> TestClient {
   as_user(name).with_login(anonymous().post("/join", "name={name}&password={name}+password", :form))
@@ -59,6 +60,15 @@ pub fn open_office(
   Office { book, ed, ann, bo, ann_id: hire(ed, book, "ann") }
 }
 
+// Runs a scene on a new book of 4 rows and 2 columns.
+pub fn with_book(text: Str, scene: fn(Office)) {
+  scenarios.run(main.main, () => {
+    office = open_office(text, rows: 4, columns: 2, may_not_begin: "、。」")
+    expect office.text() == text
+    scene(office)
+  })
+}
+
 pub fn Office.claim_page(self, reader: TestClient, page: Int) -> Reply {
   reader.post("{@book}/pages/{page}/claim", "")
 }
@@ -67,8 +77,20 @@ pub fn Office.approve(self, reader: TestClient, page: Int, version: Int = 1) -> 
   reader.post("{@book}/pages/{page}/approval", json.object().put("version", version).finish())
 }
 
+// The reader claims each of these pages, and approves the version that they're shown.
+pub fn Office.approve_pages(self, reader: TestClient, pages: [Int]) {
+  for page in pages {
+    version = @claim_page(reader, page).int_at("version")
+    expect @approve(reader, page, version).status() == 204
+  }
+}
+
 pub fn Office.take_back(self, caller: TestClient, page: Int, version: Int = 1) -> Reply {
   caller.delete("{@book}/pages/{page}/approval?version={version}")
+}
+
+pub fn Office.version_of(self, page: Int) -> Int {
+  @ed.get("{@book}/pages/{page}").int_at("version")
 }
 
 // Each page's status, in order.
@@ -100,13 +122,26 @@ pub fn Office.send(
   reader.post("{@book}/pages/{page}/corrections", body)
 }
 
+// The path of one of the corrections that `send` saved.
+pub fn Office.path_of(self, receipt: Reply, index: Int = 0) -> Text {
+  "{@book}/corrections/{receipt.text_at("ids.{index}")}"
+}
+
 // Ann claims a page and returns it with one correction, whose path is the result.
 pub fn Office.correct(self, page: Int, wanted: Fix) -> Text {
   version = @claim_page(@ann, page).int_at("version")
-  "{@book}/corrections/{@send(@ann, page, [wanted], version).text_at("ids.0")}"
+  @path_of(@send(@ann, page, [wanted], version))
+}
+
+// The same by the editor, who needs no claim.
+pub fn Office.propose(self, page: Int, wanted: Fix) -> Text {
+  @path_of(@send(@ed, page, [wanted], @version_of(page)))
 }
 
 pub fn Office.accept(self, correction: Str) -> Reply { @ed.post("{correction}/accept", "") }
+
+// The editor sends a correction and accepts it.
+pub fn Office.revise(self, page: Int, wanted: Fix) -> Reply { @accept(@propose(page, wanted)) }
 
 pub fn Office.text(self) -> Text { @ed.get("{@book}/text").body }
 

@@ -8,9 +8,7 @@ with scenarios
 test "saved invisible characters keep their cells, and can be accepted and deleted" {
   earlier_build.run(() => {
     office = open_office("\u{feff}吾輩は猫", rows: 4, columns: 1)
-    Office { book, ed, bo, .. } = office
-    _ = office.claim_page(bo, 2)
-    _ = office.approve(bo, 2)
+    office.approve_pages(office.bo, [2])
     pending = office.correct(1, fix(1, 3, "輩", "\u{200b}"))
 
     upgrade()
@@ -19,8 +17,8 @@ test "saved invisible characters keep their cells, and can be accepted and delet
     expect office.accept(pending).json_at("changed_pages") == "[1]"
     expect office.statuses() == ["queued", "approved"]
 
-    id = office.send(ed, 1, [fix(1, 1, "\u{feff}", "")], version: 2).text_at("ids.0")
-    expect office.accept("{book}/corrections/{id}").int_at("pages") == 1
+    expect office.version_of(1) == 2
+    expect office.revise(1, fix(1, 1, "\u{feff}", "")).int_at("pages") == 1
     expect office.text() == "吾\u{200b}は猫"
   })
 }

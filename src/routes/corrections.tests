@@ -3,7 +3,7 @@ import server/scenarios
 import ../characters
 import ../earlier_build
 import ../main
-import ../scenes { Fix, Office, add_book, book_json, fix, open_office, refusal, sign_up }
+import ../scenes { Fix, Office, add_book, book_json, fix, open_office, refusal, sign_up, with_book }
 
 with scenarios
 
@@ -57,13 +57,12 @@ data Quoted is json.Json {
 }
 
 test "a quote isn't taken on a later page that its sender hasn't reread" {
-  scenarios.run(main.main, () => {
-    office = open_office("一二三四五六吾輩は猫ある", rows: 4)
+  with_book("一二三四五六吾輩は猫ある", office => {
     Office { book, ed, ann, .. } = office
     _ = office.claim_page(ann, 1)
-    for (page, wanted) in [(2, fix(1, 3, "あ", "であ")), (1, fix(1, 1, "一", ""))] {
-      _ = office.accept("{book}/corrections/{office.send(ed, page, [wanted]).text_at("ids.0")}")
-    }
+    expect office.revise(2, fix(1, 3, "あ", "であ")).json_at("changed_pages") == "[2]"
+    expect office.version_of(1) == 1
+    _ = office.revise(1, fix(1, 1, "一", ""))
 
     for page in 1..=2 { expect ann.get("{book}/pages/{page}").int_at("version") == 3 }
     unread: List<Int>? = each(none, some([]), some([1]))
@@ -76,8 +75,7 @@ test "a quote isn't taken on a later page that its sender hasn't reread" {
 }
 
 test "a quote needs a version for each later page that it reaches, and for no other" {
-  scenarios.run(main.main, () => {
-    office = open_office("一二三四五六七八九十百千万億兆京春夏", rows: 4)
+  with_book("一二三四五六七八九十百千万億兆京春夏", office => {
     (ed, long) = (office.ed, "八九十百千万億兆京春")
     expect refusal(office.quote(ed, 4, "八九", none)) == "409 page_changed"
     expect office.quote(ed, 4, "八九", [1]).status() == 201

@@ -19,15 +19,8 @@ fn approve_all(office: Office) {
   }
 }
 
-// The editor corrects a page that's in its first version, and accepts that.
-fn mend(office: Office, page: Int, wanted: scenes.Fix) -> scenarios.Reply {
-  office.accept(
-    "{office.book}/corrections/{office.send(office.ed, page, [wanted]).text_at("ids.0")}"
-  )
-}
-
 // A page, a correction to it, and the pages that change.
-fn disturbances() -> List<(Int, scenes.Fix, List<Int>)> {
+fn disturbances() -> List<(Int, Fix, List<Int>)> {
   [
     (1, fix(1, 1, "あ", "亜"), [1]),
     (1, fix(1, 1, "あ", "ああ"), [1, 2]),  // The paragraph's last column takes up the slack.
@@ -42,7 +35,7 @@ test "only the pages that a correction disturbs are reopened" {
   with_three_pages(office => {
     approve_all(office)
     (page, wanted, changed) = disturbances()[each(0..disturbances().size)]
-    expect mend(office, page, wanted).json_at("changed_pages") == json.encode(copy changed)
+    expect office.revise(page, wanted).json_at("changed_pages") == json.encode(copy changed)
     for index, status in office.statuses() {
       expect status == if changed.has(index + 1) { "queued" } else { "approved" }
     }
@@ -53,8 +46,7 @@ test "a book is finished once every page is approved and no correction is pendin
   with_three_pages(office => {
     path = office.correct(2, fix(1, 1, "き", "木"))
     approve_all(office)
-    _ = office.claim_page(office.bo, 2)
-    _ = office.approve(office.bo, 2)
+    office.approve_pages(office.bo, [2])
     expect office.ed.get(office.book).json_at("finished") == "false"
     _ = office.accept(path)
     expect office.ed.get(office.book).int_at("approved_pages") == 2
@@ -68,7 +60,7 @@ test "a pending correction moves with its characters, or is returned as a confli
   with_three_pages(office => {
     later = office.correct(3, fix(1, 1, "さ", "差"))
     clashing = office.correct(2, fix(1, 1, "きく", "菊"))
-    reflow = mend(office, 1, Fix { ..fix(2, 1, "えおかき", ""), later_versions: [1] })
+    reflow = office.revise(1, Fix { ..fix(2, 1, "えおかき", ""), later_versions: [1] })
     expect clashing.ends_with(reflow.text_at("conflicts.0"))
       and reflow.int_at("conflicts.size") == 1
     expect office.ann.get(clashing).text_at("status") == "conflict"
@@ -82,13 +74,12 @@ test "a pending correction moves with its characters, or is returned as a confli
 test "a page that changes while it's held has to be read again" {
   with_three_pages(office => {
     for page in 2..=3 { _ = office.claim_page(office.bo, page) }
-    _ = mend(office, 1, fix(1, 1, "あ", "ああ"))
+    _ = office.revise(1, fix(1, 1, "あ", "ああ"))
     expect refusal(office.approve(office.bo, 2)) == "409 page_changed"
     expect office.approve(office.bo, 2, version: 2).status() == 204
 
     // Page 3 looks as it did, though it's now further into the text.
-    id = office.send(office.bo, 3, [fix(1, 2, "し", "死")]).text_at("ids.0")
-    _ = office.accept("{office.book}/corrections/{id}")
+    _ = office.accept(office.path_of(office.send(office.bo, 3, [fix(1, 2, "し", "死")])))
     expect office.text() == "ああいうえおかきくけこ\nさ死すせそ"
   })
 }
@@ -97,7 +88,7 @@ test "a quote that runs on to a page that has since changed is refused" {
   scenarios.run(main.main, () => {
     office = open_office("ありがと。", rows: 3, columns: 1)
     _ = office.claim_page(office.ann, 1)
-    expect mend(office, 2, fix(1, 1, "と", "とう")).json_at("changed_pages") == "[2]"
+    expect office.revise(2, fix(1, 1, "と", "とう")).json_at("changed_pages") == "[2]"
 
     // Ann saw the same mistake. Her page is unchanged, and her quote still matches.
     var late = fix(1, 3, "がと", "がとう")
@@ -114,8 +105,9 @@ test "a quote that runs on to a page that has since changed is refused" {
 test "a page that goes and comes back is a new one" {
   with_three_pages(office => {
     _ = office.claim_page(office.bo, 3)
-    expect mend(office, 3, fix(1, 1, "さしすせそ", "")).int_at("pages") == 2
-    _ = mend(office, 2, fix(2, 2, "\n", "\nさしすせそ"))
+    expect office.revise(3, fix(1, 1, "さしすせそ", "")).int_at("pages") == 2
+    expect office.version_of(2) == 1
+    _ = office.revise(2, fix(2, 2, "\n", "\nさしすせそ"))
     expect refusal(office.approve(office.bo, 3)) == "409 not_held"
     _ = office.claim_page(office.bo, 3)
     expect refusal(office.approve(office.bo, 3)) == "409 page_changed"
@@ -127,7 +119,7 @@ test "two halves of a flag that a correction brings together stay in two cells" 
     (left, right) = ("\u{1f1ef}", "\u{1f1f5}")
     office = open_office("{left}あ{right}い")
     later = office.correct(1, fix(1, 3, right, "う"))
-    _ = mend(office, 1, fix(1, 2, "あ", ""))
+    _ = office.revise(1, fix(1, 2, "あ", ""))
     expect office.ed.get("{office.book}/pages/1").int_at("columns.0.cells.size") == 3
     both = office.send(office.ed, 1, [fix(1, 1, "{left}{right}", "")], version: 2)
     expect both.status() == 201
@@ -140,11 +132,11 @@ test "a mark that's left in a cell of its own can be corrected" {
   earlier_build.run(() => {
     office = open_office("か\u{200b}\u{3099}い")
     earlier_build.upgrade()
-    _ = mend(office, 1, fix(1, 2, "\u{200b}", ""))
+    _ = office.revise(1, fix(1, 2, "\u{200b}", ""))
     fixes = [fix(1, 2, "\u{3099}", ""), fix(1, 1, "か\u{3099}", "が")]
     reply = office.send(office.ed, 1, fixes, version: 2)
     expect reply.status() == 201
-    _ = office.accept("{office.book}/corrections/{reply.text_at("ids.1")}")
+    _ = office.accept(office.path_of(reply, 1))
     expect office.text() == "がい"
   })
 }
@@ -184,8 +176,7 @@ test "an approval that races with a correction never covers the new page" {
 test "whatever fails, a correction is made wholly and once, or not at all" {
   with_three_pages(office => {
     paths = [office.correct(1, fix(1, 1, "あ", "ああ")), office.correct(3, fix(1, 1, "さ", "差"))]
-    _ = office.claim_page(office.bo, 2)
-    _ = office.approve(office.bo, 2)
+    office.approve_pages(office.bo, [2])
     replies = simulate(() => tasks.map_index(2, index => office.accept(paths[index])))
 
     // A write goes on after its connection is lost, so let any that's still being saved finish.

@@ -1,7 +1,7 @@
 import tasks
 import server/scenarios { kill, start, wait }
 import ../main
-import ../scenes { Office, fix, open_office, refusal, sign_up }
+import ../scenes { Office, fix, open_office, refusal, sign_up, with_book }
 
 with scenarios
 
@@ -36,14 +36,11 @@ test "only its holder approves a page, and only the version that it has" {
 }
 
 test "a mistaken approval is taken back, and a conflict can then be sent again" {
-  scenarios.run(main.main, () => {
-    office = open_office("我輩は犬である", rows: 4)
+  with_book("我輩は犬である", office => {
     Office { book, ed, ann, bo, .. } = office
     hers = office.correct(1, fix(1, 3, "は犬", "は猫"))
-    id = office.send(ed, 1, [fix(1, 1, "我輩は", "吾輩は")]).text_at("ids.0")
-    _ = office.accept("{book}/corrections/{id}")
-    _ = office.claim_page(bo, 1)
-    _ = office.approve(bo, 1, version: 2)
+    _ = office.revise(1, fix(1, 1, "我輩は", "吾輩は"))
+    office.approve_pages(bo, [1])
     expect ann.get(hers).text_at("status") == "conflict"
     expect ed.get(book).json_at("finished") == "true"
 
@@ -64,14 +61,12 @@ test "a mistaken approval is taken back, and a conflict can then be sent again" 
 }
 
 test "an approval that has moved is taken back by its new number and version" {
-  scenarios.run(main.main, () => {
-    office = open_office("一\u{c}二", rows: 4)
+  with_book("一\u{c}二", office => {
     Office { book, ed, bo, .. } = office
-    _ = office.claim_page(bo, 2)
-    _ = office.approve(bo, 2)
+    office.approve_pages(bo, [2])
     _ = office.accept(office.correct(1, fix(1, 1, "一", "序\u{c}一")))
-    id = office.send(ed, 3, [fix(1, 1, "二", "三")], version: 2).text_at("ids.0")
-    pending = ed.get("{book}/corrections/{id}").body
+    path = office.propose(3, fix(1, 1, "二", "三"))
+    pending = ed.get(path).body
 
     expect refusal(office.take_back(bo, 2)) == "409 not_approved"
     expect refusal(office.take_back(bo, 3)) == "409 page_changed"
@@ -79,14 +74,13 @@ test "an approval that has moved is taken back by its new number and version" {
     expect office.take_back(bo, 4, version: 2).status() == 404
     expect office.take_back(ed, 3, version: 2).status() == 204
     expect office.statuses() == ["queued", "queued", "corrected"]
-    expect ed.get("{book}/corrections/{id}").body == pending
+    expect ed.get(path).body == pending
   })
 }
 
 test "of two who take an approval back at once, one does, and no claim is lost to the other" {
   with_three_pages(office => {
-    _ = office.claim_page(office.bo, 1)
-    _ = office.approve(office.bo, 1)
+    office.approve_pages(office.bo, [1])
     replies = simulate(only: [], () => {
       tasks.map_index(3, index => match index {
         0 => office.take_back(office.bo, 1)
@@ -129,8 +123,7 @@ test "a proofreader who is removed loses their claims, and their approvals stand
   with_three_pages(office => {
     ann = office.ann.with_header("idempotency-key", "k")
     _ = office.claim_page(ann, 1)
-    _ = office.claim_page(office.ann, 2)
-    _ = office.approve(office.ann, 2)
+    office.approve_pages(office.ann, [2])
     _ = office.claim_page(office.bo, 3)
     _ = office.ed.delete("{office.book}/team/{office.ann_id}")
     expect office.statuses() == ["queued", "approved", "claimed"]
