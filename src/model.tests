@@ -5,7 +5,7 @@ import json { Json }
 import random
 import server/scenarios { Reply, TestClient, kill, start, wait }
 import ./main
-import ./scenes { Office, fix, open_office, refusal }
+import ./scenes { Fix, Office, fix, open_office, refusal }
 
 data Letter { id: Int, text: Text }
 data Mark { path: Text, about: List<Int>, replacement: List<Text>, status: Text = "pending" }
@@ -232,18 +232,18 @@ fn Model.propose(edit self, office: Office, at: Int, length: Int, pieces: [Piece
   if replacement.join("") == joined(quoted) { return }
 
   (page, column, row) = @place_of(quoted[0].id)
-  versions = List.filled_by(@place_of(quoted[quoted.size - 1].id).0 - page + 1, ahead => {
-    office.ed.get("{office.book}/pages/{page + ahead}").int_at("version")
-  })
+  last_page = @place_of(quoted[quoted.size - 1].id).0
+  version = office.version_of(page)
+  later_versions = List.filled_by(last_page - page, index => office.version_of(page + 1 + index))
 
-  var wanted = fix(column, row, joined(quoted), replacement.join(""))
-  for version in versions[1..] {
-    expect refusal(office.send(office.ed, page, [wanted], versions[0])) == "409 page_changed"
-    wanted.later_versions.push(version)
+  // It's refused until it names the version of every page that it reaches.
+  wanted = fix(column, row, joined(quoted), replacement.join(""))
+  for count in 0..later_versions.size {
+    too_few = Fix { ..wanted, later_versions: copy later_versions[..count] }
+    expect refusal(office.send(office.ed, page, [too_few], version)) == "409 page_changed"
   }
 
-  reply = office.send(office.ed, page, [wanted], versions[0])
-  path = "{office.book}/corrections/{reply.text_at("ids.0")}"
+  path = office.path_of(office.send(office.ed, page, [Fix { ..wanted, later_versions }], version))
   @marks.push(Mark { path, about: quoted.map(letter => letter.id), replacement })
 }
 
@@ -309,7 +309,7 @@ fn Model.approve(edit self, office: Office, index: Int) {
 // It's tried with an old version first, which never works.
 fn Model.take_back(edit self, office: Office, reader: Reader?, index: Int) {
   caller = reader.map(who => who.client(office)) else office.ed
-  version = office.ed.get("{office.book}/pages/{index + 1}").int_at("version")
+  version = office.version_of(index + 1)
   for named in [version - 1, version] {
     expected = if not @approved.has(index) {
       "409 not_approved"
@@ -336,7 +336,7 @@ fn Model.correct_held(edit self, office: Office, reader: Reader, index: Int) {
   fixes = [fix(column, row, letter.text, "ああ")]
   reply = office.send(reader.client(office), page, fixes, @held[index].version)
   if @hand_back(reader, index, reply) {
-    path = "{office.book}/corrections/{reply.text_at("ids.0")}"
+    path = office.path_of(reply)
     @marks.push(Mark { path, about: [letter.id], replacement: ["あ", "あ"] })
   }
 }

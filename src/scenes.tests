@@ -40,9 +40,13 @@ pub fn add_book(
 // Such as "409 page_changed".
 pub fn refusal(reply: Reply) -> Text { "{reply.status()} {reply.text_at("error")}" }
 
+pub fn invite(editor: TestClient, book: Str, name: Str) -> Reply {
+  editor.post("{book}/team", json.object().put("name", name).finish())
+}
+
 // Adds a proofreader to a book, and returns their id.
 pub fn hire(editor: TestClient, book: Str, name: Str) -> Text {
-  editor.post("{book}/team", json.object().put("name", name).finish()).text_at("id")
+  invite(editor, book, name).text_at("id")
 }
 
 // A book, with its editor and its two proofreaders.
@@ -99,12 +103,14 @@ pub fn Office.statuses(self) -> List<Text> {
   List.filled_by(listed.int_at("pages.size"), index => listed.text_at("pages.{index}.status"))
 }
 
+// A correction as it's sent. A field that's none is left out of the request.
 pub data Fix is Json {
   column: Int,
   row: Int,
   original: Text,
   replacement: Text,
-  later_versions: List<Int> = [],
+  note: Text? = none,
+  later_versions: List<Int>? = none,
 }
 
 pub fn fix(column: Int, row: Int, original: Str, replacement: Str) -> Fix {

@@ -1,4 +1,3 @@
-import json
 import server/scenarios
 import ../characters
 import ../earlier_build
@@ -34,26 +33,9 @@ test "a quote may take in a line break, and run over several pages" {
   })
 }
 
-// Sends one correction for column 2 of page 1. With none, the request has no `later_versions`.
-fn Office.quote(
-  self,
-  sender: scenarios.TestClient,
-  row: Int,
-  original: Str,
-  later_versions: List<Int>?,
-  version: Int = 1,
-) -> scenarios.Reply {
-  quoted = Quoted { row, original, replacement: "{original}で", later_versions }
-  body = json.object().put("version", version).put("corrections", [quoted]).finish()
-  sender.post("{@book}/pages/1/corrections", body)
-}
-
-data Quoted is json.Json {
-  column: Int = 2,
-  row: Int,
-  original: Text,
-  replacement: Text,
-  later_versions: List<Int>?,
+// One correction, whose quote begins in column 2.
+fn quoting(row: Int, original: Str, later_versions: List<Int>?) -> List<Fix> {
+  [Fix { ..fix(2, row, original, "{original}で"), later_versions }]
 }
 
 test "a quote isn't taken on a later page that its sender hasn't reread" {
@@ -66,24 +48,24 @@ test "a quote isn't taken on a later page that its sender hasn't reread" {
 
     for page in 1..=2 { expect ann.get("{book}/pages/{page}").int_at("version") == 3 }
     unread: List<Int>? = each(none, some([]), some([1]))
-    reply = office.quote(ann, 2, "吾輩は猫", unread, version: 3)
+    reply = office.send(ann, 1, quoting(2, "吾輩は猫", unread), version: 3)
     expect refusal(reply) == "409 page_changed"
     expect reply.text_at("field") == "corrections[0].later_versions"
     expect ed.get(book).int_at("pending_corrections") == 0 and office.statuses()[0] == "claimed"
-    expect office.quote(ann, 2, "吾輩は猫", [3], version: 3).status() == 201
+    expect office.send(ann, 1, quoting(2, "吾輩は猫", [3]), version: 3).status() == 201
   })
 }
 
 test "a quote needs a version for each later page that it reaches, and for no other" {
   with_book("一二三四五六七八九十百千万億兆京春夏", office => {
     (ed, long) = (office.ed, "八九十百千万億兆京春")
-    expect refusal(office.quote(ed, 4, "八九", none)) == "409 page_changed"
-    expect office.quote(ed, 4, "八九", [1]).status() == 201
-    expect refusal(office.quote(ed, 4, long, [1])) == "409 page_changed"
-    expect office.quote(ed, 4, long, [1, 1]).status() == 201
-    expect office.quote(ed, 3, "七八", none).status() == 201
-    expect office.quote(ed, 3, "七八", [9]).status() == 201
-    expect refusal(office.quote(ed, 4, "八十", none)) == "422 misquoted"
+    expect refusal(office.send(ed, 1, quoting(4, "八九", none))) == "409 page_changed"
+    expect office.send(ed, 1, quoting(4, "八九", [1])).status() == 201
+    expect refusal(office.send(ed, 1, quoting(4, long, [1]))) == "409 page_changed"
+    expect office.send(ed, 1, quoting(4, long, [1, 1])).status() == 201
+    expect office.send(ed, 1, quoting(3, "七八", none)).status() == 201
+    expect office.send(ed, 1, quoting(3, "七八", [9])).status() == 201
+    expect refusal(office.send(ed, 1, quoting(4, "八十", none))) == "422 misquoted"
   })
 }
 
@@ -138,24 +120,12 @@ test "only a page's holder or the editor corrects it" {
 
 // Ed sends `count` corrections of the first character.
 fn send_noted(office: Office, count: Int, replacement: Str, note: Str) -> scenarios.Reply {
-  body = json.encode(Noted { corrections: List.filled(count, NotedFix { replacement, note }) })
-  office.ed.post("{office.book}/pages/1/corrections", body)
+  office.send(office.ed, 1, List.filled(count, Fix { ..fix(1, 1, "あ", replacement), note }))
 }
-
-data NotedFix {
-  column: Int = 1,
-  row: Int = 1,
-  original: Text = "あ",
-  replacement: Text,
-  note: Text,
-}
-
-data Noted is json.Json { version: Int = 1, corrections: List<NotedFix> }
 
 test "a correction is shown with its note, and where it was written" {
   with_three_pages(office => {
-    id = send_noted(office, 1, "亜", "旧字に\n合わせる").text_at("ids.0")
-    shown = office.ann.get("{office.book}/corrections/{id}")
+    shown = office.ann.get(office.path_of(send_noted(office, 1, "亜", "旧字に\n合わせる")))
     expect shown.text_at("note") == "旧字に\n合わせる"
     expect shown.json_at("written_at") == `{"page":1,"column":1,"row":1}`
   })

@@ -1,8 +1,7 @@
-import json
 import server/scenarios
 import ../earlier_build
 import ../main
-import ../scenes { add_book, hire, open_office, refusal, sign_up }
+import ../scenes { add_book, hire, invite, open_office, refusal, sign_up }
 
 with scenarios
 
@@ -25,17 +24,13 @@ test "only the editor chooses the team, and they stay in it" {
     book = add_book(ed, "あ")
     editor = ed.get("{book}/team").text_at("team.0.id")
     _ = hire(ed, book, "ann")
-    expect refusal(ann.post("{book}/team", `{"name":"bo"}`)) == "403 not_editor"
+    expect refusal(invite(ann, book, "bo")) == "403 not_editor"
     expect refusal(ann.delete("{book}/team/{editor}")) == "403 not_editor"
-    expect bo.post("{book}/team", `{"name":"bo"}`).status() == 404
-    expect refusal(ed.post("{book}/team", `{"name":"cy"}`)) == "422 unknown_member"
-    expect refusal(ed.post("{book}/team", `{"name":"ed"}`)) == "409 already_in_team"
+    expect invite(bo, book, "bo").status() == 404
+    expect refusal(invite(ed, book, "cy")) == "422 unknown_member"
+    expect refusal(invite(ed, book, "ed")) == "409 already_in_team"
     expect refusal(ed.delete("{book}/team/{editor}")) == "409 is_editor"
   })
-}
-
-fn invite(ed: scenarios.TestClient, book: Str, name: Str) -> scenarios.Reply {
-  ed.post("{book}/team", json.object().put("name", name).finish())
 }
 
 test "an email address is a name like any other, whenever its member signed up" {
@@ -76,6 +71,6 @@ test "a team has at most 200 people" {
     book = add_book(ed, "あ")
     for number in 1..=200 { _ = sign_up("reader{number}") }
     for number in 1..200 { _ = hire(ed, book, "reader{number}") }
-    expect refusal(ed.post("{book}/team", `{"name":"reader200"}`)) == "409 team_full"
+    expect refusal(invite(ed, book, "reader200")) == "409 team_full"
   })
 }
