@@ -6,14 +6,14 @@ import server/members
 import server/saved_state
 import server/scenarios { kill, start }
 import server/verbs { Verbs }
-import ./characters
-import ./layout { Extent, Format }
+import ./characters { Character }
+import ./layout { Extent, Format, Page }
 import ./main
 import ./routes/accounts
 import ./routes/pages
 import ./routes/team
-import ./scenes { Fix }
-import ./state { database, Proposal, typeset_by_lists }
+import ./scenes { Fix, Office, open_office }
+import ./state { database, Proposal, unchecked_galleys }
 
 // The scene begins on the earlier build, and calls `upgrade` to go on with the real server.
 pub fn run(scene: fn()) {
@@ -23,6 +23,23 @@ pub fn run(scene: fn()) {
 pub fn upgrade() {
   kill()
   start(["BUILD=current"])
+}
+
+// Like `scenes.with_book`, but the book is supplied to the earlier build, where Ann approves these
+// pages. The scene runs after the upgrade.
+pub fn with_old_book(text: Str, approved: [Int], scene: fn(Office)) {
+  run(() => {
+    office = open_office(text, rows: 4, columns: 2, may_not_begin: "、。」")
+    office.approve_pages(office.ann, approved)
+    upgrade()
+    scene(office)
+  })
+}
+
+// The earlier build's layout. It went by the two lists alone, so it would part any mark.
+pub fn set_by_lists(format: Format, text: [Character]) -> List<Page> {
+  every_place = Set.of(List.filled_by(text.size, remaining => remaining))
+  format.lay_out(text, every_place)
 }
 
 fn either_build() -> u8 {
@@ -72,7 +89,7 @@ fn create(caller: SignedIn<Text>, request: Request, new: NewBook) -> Response {
     may_not_end: Set.of(new.may_not_end.char_list()),
   }
 
-  galleys = typeset_by_lists(format, characters.split(new.text))
+  galleys = unchecked_galleys(format, set_by_lists(format, characters.split(new.text)))
   database.write(request, caller, (state, tx) => {
     Created(Added { id: state.add_book(edit tx, new.title, galleys) }).respond()
   })

@@ -2,7 +2,7 @@
 import json { Json }
 import tasks
 import server/scenarios { Reply, wait }
-import ./earlier_build
+import ./earlier_build { with_old_book }
 import ./scenes { Office, fix, open_office, refusal, with_book }
 
 with scenarios
@@ -159,10 +159,7 @@ test "an approval that races with a move is only ever on the page that was read"
 }
 
 test "pages move in a saved book that has no page breaks" {
-  earlier_build.run(() => {
-    office = open_office("一\n二\n三\n四\n五", rows: 4, columns: 2)
-    office.approve_pages(office.ann, [1, 2, 3])
-    earlier_build.upgrade()
+  with_old_book("一\n二\n三\n四\n五", approved: [1, 2, 3], office => {
     expect office.text() == "一\n二\n三\n四\n五" and office.versions() == [1, 1, 1]
     expect office.standings() == "approved:ann approved:ann approved:ann"
     expect outcome(office.revise(1, fix(1, 1, "一", "一\n上\n下")))

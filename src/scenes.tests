@@ -155,3 +155,14 @@ pub fn Office.text(self) -> Text { @ed.get("{@book}/text").body }
 pub fn Office.cells_on(self, page: Int) -> List<Text> {
   json.decode<List<Text>>(@ed.get("{@book}/pages/{page}").json_at("columns.0.cells"))
 }
+
+data ShownColumn is Json { cells: List<Text>, line_break: Text = "", breaks_rule: Bool }
+
+// Each page, with a slash between its columns. None of those is marked `breaks_rule`.
+pub fn Office.pages(self) -> List<Text> {
+  List.filled_by(@ed.get(@book).int_at("pages"), index => {
+    shown = json.decode<List<ShownColumn>>(@ed.get("{@book}/pages/{index + 1}").json_at("columns"))
+    expect not shown.any(column => column.breaks_rule)
+    shown.map(column => column.cells.join("") + column.line_break).join("/")
+  })
+}

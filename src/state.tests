@@ -241,11 +241,8 @@ test "a book has at most 50,000 corrections, and a batch that would pass that is
   expect state.corrections.count_under("b") == 50_000
 }
 
-// For the stand-in for earlier builds, which ended a column inside any mark. Only a test can make
-// such galleys.
-pub fn typeset_by_lists(wanted: Format, text: [Character]) -> Galleys {
-  Galleys {
-    format: wanted,
-    pages: wanted.lay_out(text, Set.of(List.filled_by(text.size, left => left))),
-  }
+// Galleys that needn't follow today's rules, for the stand-in in earlier_build.tests. Their fields
+// are private, so it can't make them itself.
+pub fn unchecked_galleys(wanted: Format, pages: List<Page>) -> Galleys {
+  Galleys { format: wanted, pages }
 }
