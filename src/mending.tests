@@ -65,6 +65,16 @@ test "a mark stays parted if mending it would hide that an approved page has onl
   })
 }
 
+test "a mark that's free to mend stays parted, if another can't be mended" {
+  with_old_book("犬\u{c}それは……夢\u{c}一二三――四五六七八", approved: [4], office => {
+    expect office.pages() == ["犬", "それは…/…夢", "一二三―/―四五六", "七八"]
+    expect office.revise(1, fix(1, 1, "犬", "猫")).json_at("changed_pages") == "[1]"
+    expect office.pages() == ["猫", "それは…/…夢", "一二三―/―四五六", "七八"]
+    expect office.versions() == [2, 1, 1, 1]
+    expect office.statuses() == ["queued", "queued", "queued", "approved"]
+  })
+}
+
 test "a pending correction moves with a saved mark that's mended" {
   with_old_book("春\u{c}一二三四五六七――八", approved: [], office => {
     pending = office.propose(2, fix(2, 4, "―", ""))

@@ -3,7 +3,7 @@ import json { Json }
 import tasks
 import server/scenarios { Reply, wait }
 import ./earlier_build { with_old_book }
-import ./scenes { Office, fix, open_office, refusal, with_book }
+import ./scenes { Fix, Office, fix, refusal, with_book }
 
 with scenarios
 
@@ -14,24 +14,6 @@ fn outcome(reflow: Reply) -> Text {
   "{reflow.int_at("pages")} pages, changed {reflow.json_at("changed_pages")}, "
     + "moved [{moves.map(move => "{move.from}>{move.to}").join(" ")}]"
 }
-
-data Listed is Json { version: Int, status: Text, reader: Text?, claimed_until: Text? }
-
-fn Office.listed(self) -> List<Listed> {
-  json.decode<List<Listed>>(@ed.get("{@book}/pages").json_at("pages"))
-}
-
-// Each page's status, with its reader if it has one.
-fn Office.standings(self) -> Text {
-  @listed()
-    .map(page => match page.reader {
-      none => page.status
-      some(reader) => "{page.status}:{if reader == @ann_id { "ann" } else { "bo" }}"
-    })
-    .join(" ")
-}
-
-fn Office.versions(self) -> List<Int> { @listed().map(page => page.version) }
 
 const seasons = "一二三四五六七八\u{c}春\u{c}夏\u{c}秋\u{c}冬"
 
@@ -120,6 +102,26 @@ test "a new page is unread and unheld, though it looks like the one that had its
       == "6 pages, changed [1,2,3,4], moved [2>5 3>6]"
     expect office.standings() == "queued queued queued queued approved:ann claimed:bo"
     expect office.versions() == [2, 2, 2, 2, 2, 2]
+  })
+}
+
+test "a page that a long quote repeats between two changed ones isn't seen to move" {
+  with_book("春\u{c}夏\u{c}秋\u{c}冬", office => {
+    office.approve_pages(office.ann, [1, 2, 3, 4])
+    wanted = fix(1, 1, "春\u{c}夏\u{c}秋", "序\u{c}雨\u{c}夏\u{c}月")
+    expect outcome(office.revise(1, Fix { ..wanted, later_versions: [1, 1] }))
+      == "5 pages, changed [1,2,3,4], moved [4>5]"
+    expect office.pages()[2] == "夏"
+    expect office.standings() == "queued queued queued queued approved:ann"
+  })
+}
+
+test "deleting the first of two pages that are alike ends the second's approval" {
+  with_book("春\u{c}夏\u{c}夏\u{c}秋", office => {
+    office.approve_pages(office.ann, [2])
+    office.approve_pages(office.bo, [3])
+    expect outcome(office.revise(2, fix(1, 1, "夏\u{c}", ""))) == "3 pages, changed [], moved [4>3]"
+    expect office.standings() == "queued approved:ann queued" and office.version_of(2) == 1
   })
 }
 

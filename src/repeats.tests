@@ -1,7 +1,7 @@
-// What a proofreader gets by repeating a write with the same Idempotency-Key.
+// What a teammate gets by repeating a write with the same Idempotency-Key.
 import server/scenarios { Reply, TestClient }
 import ./main
-import ./scenes { Office, add_book, fix, hire, open_office, sign_up }
+import ./scenes { Office, add_book, fix, hire, open_office, sign_up, with_book }
 
 with scenarios
 
@@ -57,5 +57,15 @@ test "no repeat shows a book's text to someone who has lost it" {
     })
 
     expect not again.contains("あ")
+  })
+}
+
+test "a repeat of taking an approval back doesn't end a later one" {
+  with_book("春", office => {
+    ed = office.ed.with_header("idempotency-key", "k")
+    office.approve_pages(office.ann, [1])
+    expect office.take_back(ed, 1).status() == 204
+    office.approve_pages(office.bo, [1])
+    expect office.take_back(ed, 1).status() == 204 and office.standings() == "approved:bo"
   })
 }

@@ -97,12 +97,6 @@ pub fn Office.version_of(self, page: Int) -> Int {
   @ed.get("{@book}/pages/{page}").int_at("version")
 }
 
-// Each page's status, in order.
-pub fn Office.statuses(self) -> List<Text> {
-  listed = @ed.get("{@book}/pages")
-  List.filled_by(listed.int_at("pages.size"), index => listed.text_at("pages.{index}.status"))
-}
-
 // A correction as it's sent. A field that's none is left out of the request.
 pub data Fix is Json {
   column: Int,
@@ -166,3 +160,24 @@ pub fn Office.pages(self) -> List<Text> {
     shown.map(column => column.cells.join("") + column.line_break).join("/")
   })
 }
+
+pub data Listed is Json { version: Int, status: Text, reader: Text?, claimed_until: Text? }
+
+pub fn Office.listed(self) -> List<Listed> {
+  json.decode<List<Listed>>(@ed.get("{@book}/pages").json_at("pages"))
+}
+
+// Each page's status, in order.
+pub fn Office.statuses(self) -> List<Text> { @listed().map(page => page.status) }
+
+// Each page's status, with its reader if it has one.
+pub fn Office.standings(self) -> Text {
+  @listed()
+    .map(page => match page.reader {
+      none => page.status
+      some(reader) => "{page.status}:{if reader == @ann_id { "ann" } else { "bo" }}"
+    })
+    .join(" ")
+}
+
+pub fn Office.versions(self) -> List<Int> { @listed().map(page => page.version) }

@@ -165,6 +165,27 @@ test "corrections are listed by status, author and page" {
   })
 }
 
+// The paths of the corrections that are listed for a page.
+fn Office.corrections_on(self, page: Int) -> List<Text> {
+  listed = @ed.get("{@book}/corrections?page={page}")
+  List.filled_by(listed.int_at("corrections.size"), index => {
+    "{@book}/corrections/{listed.text_at("corrections.{index}.id")}"
+  })
+}
+
+test "a correction belongs to the page on which its quote begins" {
+  with_book("一二三四五六七八九十", office => {
+    office.approve_pages(office.bo, [2])
+    path = office.correct(1, Fix { ..fix(2, 4, "八九", "蜂九"), later_versions: [1] })
+    expect office.statuses() == ["corrected", "approved"]
+    expect office.corrections_on(1) == [path] and office.corrections_on(2) == []
+
+    expect office.accept(path).json_at("changed_pages") == "[1]"
+    expect office.statuses()[1] == "approved" and office.version_of(2) == 1
+    expect office.corrections_on(1) == []
+  })
+}
+
 // One of each kind of code point that Unicode joins to its neighbors, or keeps apart from them.
 table Piece    | text: Str   | count: Int {
   letter       | "か"        | 1

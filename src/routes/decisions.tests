@@ -3,7 +3,7 @@ import tasks
 import server/scenarios { wait }
 import ../earlier_build
 import ../main
-import ../scenes { Fix, Office, fix, open_office, refusal }
+import ../scenes { Fix, Office, fix, open_office, refusal, with_book }
 
 with scenarios
 
@@ -68,6 +68,17 @@ test "a pending correction moves with its characters, or is returned as a confli
     expect office.ann.get(later).json_at("at") == `{"page":2,"column":1,"row":1}`
     expect office.statuses() == ["queued", "corrected"]
     expect office.accept(later).status() == 200 and office.text() == "あいうくけこ\n差しすせそ"
+  })
+}
+
+test "two corrections that fill one gap from its two sides don't conflict" {
+  with_book("猫ある", office => {
+    first = office.propose(1, fix(1, 1, "猫", "猫で"))
+    second = office.propose(1, fix(1, 2, "あ", "であ"))
+    expect office.accept(first).json_at("conflicts") == "[]"
+    expect office.ed.get(second).text_at("status") == "pending"
+    expect office.ed.get(second).json_at("at") == `{"page":1,"column":1,"row":3}`
+    expect office.accept(second).status() == 200 and office.text() == "猫でである"
   })
 }
 

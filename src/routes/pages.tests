@@ -1,7 +1,7 @@
 import tasks
 import server/scenarios { kill, start, wait }
 import ../main
-import ../scenes { Office, fix, open_office, refusal, sign_up, with_book }
+import ../scenes { Office, fix, hire, open_office, refusal, sign_up, with_book }
 
 with scenarios
 
@@ -75,6 +75,19 @@ test "an approval that has moved is taken back by its new number and version" {
     expect office.take_back(ed, 3, version: 2).status() == 204
     expect office.statuses() == ["queued", "queued", "corrected"]
     expect ed.get(path).body == pending
+  })
+}
+
+test "its approver takes an approval back only while they're in the team" {
+  with_book("春", office => {
+    Office { book, ed, ann, .. } = office
+    office.approve_pages(ann, [1])
+    _ = ed.delete("{book}/team/{office.ann_id}")
+    expect office.take_back(ann, 1).status() == 404 and office.statuses() == ["approved"]
+
+    _ = hire(ed, book, "ann")
+    expect office.take_back(ann, 1).status() == 204
+    expect office.statuses() == ["queued"] and office.version_of(1) == 1
   })
 }
 
