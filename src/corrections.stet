@@ -90,6 +90,11 @@ pub fn State.propose(
       before.corrections.row(key) is none or @corrections.row(key) is not none
     }
 
+    // No correction that was already pending has moved.
+    invariant every key: (Text, Text) {
+      before.pending.row(key) is none or @pending.row(key) == before.pending.row(key)
+    }
+
     proof if before.is_sound(book) { same_pages(before, self, book) }
     span = @span_of(viewer, starts, number, proposal) catch e { fail e.refusal(index) }
     Proposal { column, row, original, replacement, note, later_versions: _ } = proposal
