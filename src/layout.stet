@@ -1,8 +1,8 @@
 // Flows characters into columns, and columns into pages.
-part typesetting
+part partings, typesetting
 
 import ./characters { Character, is_break, is_line_break, is_page_break }
-import ./edits { Span }
+import ./edits { Edit, Span }
 
 pub type Extent = Int where 1 <= it <= 100
 
@@ -19,10 +19,6 @@ pub type Column = List<Character>
 
 // A page's columns, from right to left.
 pub type Page = List<Column>
-
-// Places inside marks at which a column may end all the same, because an earlier build ended one
-// there. Each is given by how many characters follow it, which is the same in any tail of the text.
-pub type Partings = Set<Int>
 
 pub fn text_of(pages: [Page]) -> List<Character> {
   claim result == reading_of(pages)
@@ -52,6 +48,7 @@ pub fn write_page(edit text: Text, page: [Column]) {
   }
 }
 
+// Only an old book has `partings`.
 pub fn Format.lay_out(self, text: [Character], partings: Partings = Set()) -> List<Page> {
   claim reading_of(result) == text
   claim every page in result {
@@ -146,76 +143,6 @@ fn parts_mark(text: [Character], at: Int) -> Bool {
   half is '\u{2026}' | '\u{2025}' | '\u{2015}' | '\u{2014}'
     and text[at - 1].bytes.decode_char(0) is some((other, _))
     and other == half
-}
-
-// Where these pages of `text` part a mark, though the column had another place to end.
-pub fn Format.partings_in(self, text: [Character], pages: [Page]) -> Partings {
-  claim if @sets(text, pages, Set()) { result.is_empty() }
-  claim every left: Int { result.has(left) == @has_parting(text, pages, left) }
-
-  var partings = Set<Int>(), done = 0
-  for index, page in pages {
-    invariant done == start_of_page(pages, index)
-    invariant every left: Int {
-      partings.has(left) == @has_parting(text, pages[..index], left)
-    }
-
-    for at, column in page {
-      invariant done == start_of_page(pages, index) + start_of_column(page, at)
-      invariant if @sets(text, pages, Set()) { partings.is_empty() }
-      invariant every left: Int {
-        partings.has(left)
-          == (@has_parting(text, pages[..index], left) or any j in 0..at {
-            @is_parting(
-              text,
-              start_of_page(pages, index) + start_of_column(page, j),
-              page[j].size,
-              left,
-            )
-          })
-      }
-
-      if @parts_needlessly(text[done..], column.size) {
-        partings.add(text.size - done - column.size)
-      }
-
-      done += column.size
-    }
-  }
-
-  partings
-}
-
-fn Format.parts_needlessly(self, text: [Character], size: Int) -> Bool {
-  claim result
-    == (0 < size < text.size and is_inside_mark(text, size) and not @ends_column(text, size, Set()))
-
-  size < text.size and parts_mark(text, size) and @column_size(text, Set()) != size
-}
-
-// Leaves out each of `partings` that would make a column shorter than a new book's, as one does in
-// a run of one mark that's longer than a column. A column that's one of `spared` may stay short.
-pub fn Format.partings_if_filled(
-  self,
-  text: [Character],
-  take partings: Partings,
-  spared: Set<Span>,
-) -> Partings {
-  claim (old partings).has_all(result)
-
-  var start = 0
-  while start < text.size {
-    end = start + @column_size(text[start..], partings)
-    if partings.has(text.size - end)
-        and end - start < @column_size(text[start..], Set())
-        and not spared.has(Span { start, end }) {
-      _ = partings.swap_remove(text.size - end)
-    } else {
-      start = end
-    }
-  }
-
-  partings
 }
 
 // Whether the column begins or ends with a forbidden character, for want of any other way to set

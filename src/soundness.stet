@@ -110,6 +110,25 @@ spec fn State.asks_for(self, book: Str, id: Str, wanted: Edit) -> Bool {
     and wanted.span.end <= @text_of(book).size
 }
 
+// The corrected book would be empty or too large, with just its old marks left parted.
+spec fn cannot_be_set(format: Format, old_pages: [Page], accepted: Edit) -> Bool {
+  opaque
+
+  accepted.span.end <= reading_of(old_pages).size and any partings: Partings {
+    is_out_of_bounds(format, accepted.outcome(reading_of(old_pages)), partings)
+      and every left: Int {
+        partings.has(left) == is_old_parting(format, old_pages, accepted, left)
+      }
+  }
+}
+
+// None of its pages is approved or claimed.
+spec fn State.is_unread(self, book: Str) -> Bool {
+  every number: Int {
+    @pages.row((book, number)) is none or @pages.row((book, number))?.review == :unread
+  }
+}
+
 // The correction `id` was accepted. The text is the old one with just that edit made, reviews have
 // followed their pages, and the book's other corrections have followed their characters. A book
 // that kept its marks together still does, and one that didn't parts no others.

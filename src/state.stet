@@ -9,7 +9,10 @@ import server/saved_state { Tx }
 import server/store
 import ./characters { Character }
 import ./edits { Edit, Span }
-import ./layout { Format, Page, Partings, reading_of, reading_of_page, start_of_page }
+import ./layout {
+  Format, Page, Partings, is_old_parting, parts_no_new_mark, reading_of, reading_of_page,
+  start_of_page,
+}
 import ./pairing
 import ./places { Place }
 

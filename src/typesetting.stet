@@ -60,6 +60,38 @@ spec fn Format.is_parting(self, text: [Character], start: Int, size: Int, left: 
     and not @ends_column(text[start..], size, Set())
 }
 
+// These pages are the corrected text, and part a mark needlessly only where the old ones did.
+pub spec fn parts_no_new_mark(
+  format: Format,
+  old_pages: [Page],
+  accepted: Edit,
+  pages: [Page],
+) -> Bool {
+  opaque
+
+  any partings: Partings {
+    format.sets(reading_of(pages), pages, partings) and every left: Int {
+      if partings.has(left) { is_old_parting(format, old_pages, accepted, left) }
+    }
+  }
+}
+
+// Whether the old pages parted a mark at the place that `left` characters of the new text follow.
+pub spec fn is_old_parting(format: Format, old_pages: [Page], accepted: Edit, left: Int) -> Bool {
+  old_text = reading_of(old_pages)
+  old_place(old_text.size, accepted, left) is some(was)
+    and format.has_parting(old_text, old_pages, was)
+}
+
+// How many characters followed that place in the old text, which had `size`. It's none unless the
+// edit kept the characters on both sides of it.
+spec fn old_place(size: Int, accepted: Edit, left: Int) -> Int? {
+  tail = size - accepted.span.end
+  if left < tail { return left }
+  ahead = left - tail - accepted.replacement.size
+  if 0 < ahead < accepted.span.start { size - accepted.span.start + ahead } else { none }
+}
+
 // A page has all its columns, unless the text runs out or a page break ends it. No column follows a
 // page break, and each ends where it should.
 spec fn Format.begins_with_page(
