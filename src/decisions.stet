@@ -1,9 +1,6 @@
 // Accepting and rejecting corrections.
 part of state
 
-// A page that's as it was, apart from its number.
-pub data Move { from: Int, to: Int }
-
 // What accepting a correction did. `changed_pages` includes any new ones.
 pub data Reflow is Json {
   revision: Int,
@@ -53,8 +50,8 @@ pub fn State.accept(edit self, tx: Tx, book: Str, id: Str) -> Reflow {
   claim if succeeds and (old self).is_sound(book) {
     pages = @pages_of(book)
     result.pages == pages.size
-      and are_changes((old self).pages_of(book), pages, pages.size, result.changed_pages)
-      and are_moves((old self).pages_of(book), pages, pages.size, result.moved_pages)
+      and are_changes((old self).pages_of(book), pages, result.changed_pages)
+      and are_moves((old self).pages_of(book), pages, result.moved_pages)
   }
 
   claim if succeeds {
@@ -84,7 +81,8 @@ pub fn State.accept(edit self, tx: Tx, book: Str, id: Str) -> Reflow {
   revised.revision += 1
   pages = @set_again(book, revised.format, old_pages, text, accepted)
   @books.put(book, revised)
-  (changed_pages, moved_pages) = @replace_pages(book, old_pages, pages, revised.revision)
+  fates = pairing.fates(old_pages, pages)
+  @replace_pages(book, old_pages, pages, fates, revised.revision)
   @settle(book, id, :accepted)
   conflicts = @move_pending(book, accepted)
   proof if before.is_sound(book) {
@@ -97,31 +95,13 @@ pub fn State.accept(edit self, tx: Tx, book: Str, id: Str) -> Reflow {
     }
   }
 
-  Reflow { revision: revised.revision, pages: pages.size, changed_pages, moved_pages, conflicts }
-}
-
-// Of the first `count` new pages, these are the ones that have no partner, or aren't like it.
-spec fn are_changes(old_pages: [Page], pages: [Page], count: Int, changed: [Int]) -> Bool {
-  every number: Int {
-    changed.has(number) == (1 <= number <= count and not is_like_partner(old_pages, pages, number))
+  Reflow {
+    revision: revised.revision,
+    pages: pages.size,
+    changed_pages: changes_in(fates),
+    moved_pages: moves_in(fates),
+    conflicts,
   }
-}
-
-// Of the first `count` new pages, these are the ones that are like a partner with another number,
-// in order.
-spec fn are_moves(old_pages: [Page], pages: [Page], count: Int, moved: [Move]) -> Bool {
-  (every i in 1..moved.size { moved[i - 1].to < moved[i].to }) and every move: Move {
-    moved.has(move)
-      == (1 <= move.to <= count
-        and move.from != move.to
-        and pairing.partner(old_pages, pages, move.to) == move.from
-        and is_like_partner(old_pages, pages, move.to))
-  }
-}
-
-spec fn is_like_partner(old_pages: [Page], pages: [Page], number: Int) -> Bool {
-  pairing.partner(old_pages, pages, number) is some(from)
-    and old_pages.get(from - 1) == pages.get(number - 1)
 }
 
 fn State.pending_span(self, viewer: Viewer, id: Str) -> Span {
@@ -139,87 +119,19 @@ fn State.settle(edit self, book: Str, id: Str, status: CorrectionStatus) {
   @corrections.put((book, id), correction)
 }
 
-// Saves `pages` in place of `old_pages`. Returns the numbers of those that changed or are new, and
-// the moves of those that moved.
-fn State.replace_pages(
-  edit self,
-  book: Str,
-  old_pages: [Page],
-  pages: [Page],
-  version: Int,
-) -> (List<Int>, List<Move>) {
-  proved require @has_pages(book, old_pages)
-  claim @has_pages(book, pages)
-  spec counted = (old @pages).count_in(:under(book))
-  claim @pages.count_in(:under(book)) == counted + pages.size - old_pages.size
-  claim every key: (Text, Int) { key.0 == book or @pages.row(key) == old @pages.row(key) }
-  claim every number in 1..=pages.size {
-    carries_on(old self, self, book, pairing.partner(old_pages, pages, number), number, version)
-  }
-
-  claim are_changes(old_pages, pages, pages.size, result.0)
-  claim are_moves(old_pages, pages, pages.size, result.1)
-
-  // A page's old number may be written over before its new one is reached.
-  old_rows = copy @pages
-  var changed = List<Int>(), moved = List<Move>()
-  for index, partner in pairing.partners(old_pages, pages) {
-    invariant every done in 0..index { @pages.row((book, done + 1))?.columns == pages[done] }
-    invariant every done in 1..=index {
-      carries_on(old self, self, book, pairing.partner(old_pages, pages, done), done, version)
-    }
-
-    invariant every key: (Text, Int) {
-      (key.0 == book and 1 <= key.1 <= index) or @pages.row(key) == old @pages.row(key)
-    }
-
-    invariant @pages.count_in(:under(book)) == counted + max(index - old_pages.size, 0)
-    invariant are_changes(old_pages, pages, index, changed)
-    invariant are_moves(old_pages, pages, index, moved)
-
-    number = index + 1
-    var review = Review.unread
-    if partner is some(from) and old_pages[from - 1] == pages[index] {
-      if from == number { continue }
-      review = old_rows.read((book, from), page => page.review) else panic("an old page is saved")
-      moved.push(Move { from, to: number })
-    } else {
-      // Whoever is reading the page keeps it, but has to read its new version.
-      if partner is some(from)
-          and old_rows.read((book, from), page => page.review) is some(:claimed(held)) {
-        review = :claimed(held)
-      }
-
-      changed.push(number)
-    }
-
-    @pages.put((book, number), PageRow { columns: pages[index], version, review })
-  }
-
-  spec written = self
-  for index in pages.size..max(pages.size, old_pages.size) {
-    invariant @pages.count_in(:under(book))
-      == written.pages.count_in(:under(book)) + pages.size - index
-    invariant every key: (Text, Int) {
-      if key.0 == book and pages.size < key.1 <= index {
-        @pages.row(key) is none
-      } else {
-        @pages.row(key) == written.pages.row(key)
-      }
-    }
-
-    @pages.remove((book, index + 1))
-  }
-
-  (changed, moved)
-}
-
 // Returns the ids of the corrections that conflict with `accepted`.
 fn State.move_pending(edit self, book: Str, accepted: Edit) -> List<Text> {
   claim every id: Text { has_followed(old self, self, (book, id), accepted) }
   claim every key: (Text, Text) { key.0 == book or is_untouched(old self, self, key) }
   claim every id: Text {
     result.has(id) == (old @pending.has((book, id)) and not @pending.has((book, id)))
+  }
+
+  // A span that moves keeps its length.
+  claim every key: (Text, Text) {
+    if old @pending.row(key) is some(was) and @pending.row(key) is some(now) {
+      now.end - now.start == was.end - was.start
+    }
   }
 
   var conflicts = List<Text>()

@@ -71,11 +71,8 @@ fn State.draft(
   claim if @is_unread(book) { result.reviewed.is_empty() }
 
   pages = format.lay_out(text, partings)
-  undisturbed = survivors(old_pages, pages)
-  reviewed = undisturbed.filter((from, _) => {
-    @pages.read((book, from), page => page.review != :unread) else panic("an old page is saved")
-  })
-
+  undisturbed = pairing.undisturbed(old_pages, pages)
+  reviewed = undisturbed.filter((from, _) => @review_of(book, from) != :unread)
   Draft { partings, pages, undisturbed, reviewed }
 }
 
@@ -103,19 +100,11 @@ fn Draft.mend(self, format: Format, old_pages: [Page], text: [Character]) -> Lis
     left = layout.partings_on(@pages, spared, @partings)
     if left.size == @partings.size { break }
     mended = format.lay_out(text, left)
-    kept = survivors(old_pages, mended)
-    if mended.size <= max_pages and @reviewed.all((from, _) => kept.has(from)) { return mended }
+    undisturbed = pairing.undisturbed(old_pages, mended)
+    if mended.size <= max_pages and @reviewed.all((from, _) => undisturbed.has(from)) {
+      return mended
+    }
   }
 
   none
-}
-
-// The new number of each old page that's like its partner, by its old number.
-fn survivors(old_pages: [Page], pages: [Page]) -> Map<Int, Int> {
-  var found = Map<Int, Int>()
-  for index, partner in pairing.partners(old_pages, pages) {
-    if partner is some(from) and old_pages[from - 1] == pages[index] { found[from] = index + 1 }
-  }
-
-  found
 }

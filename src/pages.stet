@@ -14,6 +14,10 @@ pub fn State.page(self, viewer: Viewer, number: Int) -> PageRow {
   error.found(@pages.get((viewer.book, number)))
 }
 
+fn State.review_of(self, book: Str, number: Int) -> Review {
+  @pages.read((book, number), page => page.review) else panic("the page is saved")
+}
+
 fn State.all_pages(self, book: Str) -> List<Page> {
   spec pages = @pages_of(book)
   claim if @is_in_order(book) { result == pages }

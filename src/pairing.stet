@@ -1,6 +1,44 @@
 // Pairs a book's old pages with its new ones, so that a page is known when its number changes.
 import ./layout { Page }
 
+// How a new page compares with the old one that it's paired with.
+pub type Fate =
+  | untouched   // They're alike, and have the same number.
+  | moved(Int)  // They're alike, but the old one had this other number.
+  | changed     // They differ, and have the same number.
+  | added       // It has no partner.
+
+// The fate of each new page, in order.
+pub fn fates(old_pages: [Page], new_pages: [Page]) -> List<Fate> {
+  claim are_fates(old_pages, new_pages, result)
+
+  var found = List<Fate>()
+  for index, paired in partners(old_pages, new_pages) {
+    found.push(match paired {
+      none => :added
+      some(from) if old_pages[from - 1] != new_pages[index] => :changed
+      some(from) if from != index + 1 => :moved(from)
+      some(_) => :untouched
+    })
+  }
+
+  found
+}
+
+// The new number of each old page that's untouched or has only moved, by its old number.
+pub fn undisturbed(old_pages: [Page], new_pages: [Page]) -> Map<Int, Int> {
+  var found = Map<Int, Int>()
+  for index, fate in fates(old_pages, new_pages) {
+    match fate {
+      :untouched => found[index + 1] = index + 1
+      :moved(from) => found[from] = index + 1
+      :changed | :added => {}
+    }
+  }
+
+  found
+}
+
 // For each new page, the number of the old one that it's paired with, if there is one.
 pub fn partners(old_pages: [Page], new_pages: [Page]) -> List<Int?> {
   claim result.size == new_pages.size
@@ -21,6 +59,25 @@ pub fn partners(old_pages: [Page], new_pages: [Page]) -> List<Int?> {
   found.grow_to(new_count - back, none)
   for number in old_count - back + 1..old_count + 1 { found.push(number) }
   found
+}
+
+pub spec fn are_fates(old_pages: [Page], new_pages: [Page], found: [Fate]) -> Bool {
+  found.size == new_pages.size and every index in 0..found.size {
+    number = index + 1
+    paired = partner(old_pages, new_pages, number)
+    is_alike = is_like_partner(old_pages, new_pages, number)
+    match found[index] {
+      :untouched => paired == number and is_alike
+      :moved(from) => paired == from and from != number and is_alike
+      :changed => paired == number and not is_alike
+      :added => paired is none
+    }
+  }
+}
+
+pub spec fn is_like_partner(old_pages: [Page], pages: [Page], number: Int) -> Bool {
+  partner(old_pages, pages, number) is some(from)
+    and old_pages.get(from - 1) == pages.get(number - 1)
 }
 
 // Pages are paired from the front for as long as they're alike, then the rest from the back for as

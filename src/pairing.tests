@@ -27,3 +27,9 @@ test "of pages that are alike, those at the front are paired first, and none twi
   expect paired("aa", "aaaa") == "12--"
   expect paired("abbc", "axbbc") == "1-234"
 }
+
+test "a page is undisturbed if it's untouched or has only moved" {
+  (old_pages, new_pages) = (pages_of("abc"), pages_of("axyc"))
+  expect fates(old_pages, new_pages) == [:untouched, :changed, :added, :moved(3)]
+  expect undisturbed(old_pages, new_pages) == Map.of_pairs([(1, 1), (3, 4)])
+}

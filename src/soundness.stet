@@ -177,6 +177,25 @@ spec fn carries_on(
   }
 }
 
+// These are the new pages that have no partner, or aren't like it.
+spec fn are_changes(old_pages: [Page], pages: [Page], changed: [Int]) -> Bool {
+  every number: Int {
+    changed.has(number)
+      == (1 <= number <= pages.size and not is_like_partner(old_pages, pages, number))
+  }
+}
+
+// These are the new pages that are like a partner with another number, in order.
+spec fn are_moves(old_pages: [Page], pages: [Page], moved: [Move]) -> Bool {
+  (every i in 1..moved.size { moved[i - 1].to < moved[i].to }) and every move: Move {
+    moved.has(move)
+      == (1 <= move.to <= pages.size
+        and move.from != move.to
+        and pairing.partner(old_pages, pages, move.to) == move.from
+        and is_like_partner(old_pages, pages, move.to))
+  }
+}
+
 // If this correction was pending, it has moved with its characters, or else is now a conflict.
 spec fn has_followed(before: State, after: State, key: (Text, Text), accepted: Edit) -> Bool {
   span = before.pending.row(key) else return is_untouched(before, after, key)

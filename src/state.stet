@@ -1,6 +1,6 @@
 // The stored data, and the rules that every change to it has to follow. The tables are private, so
 // routes reach them only through the methods in this module's parts.
-part rules, access, books, team, pages, claims, corrections, decisions, mending, soundness
+part rules, access, books, team, pages, claims, corrections, decisions, reflow, mending, soundness
 
 import error
 import json { Json }
@@ -13,7 +13,7 @@ import ./layout {
   Format, Page, Partings, is_old_parting, parts_no_new_mark, reading_of, reading_of_page,
   start_of_page,
 }
-import ./pairing
+import ./pairing { Fate, is_like_partner }
 import ./places { Place }
 
 pub type Title = Text where not it.is_blank() and it.char_count() <= 200
