@@ -10,14 +10,6 @@ pub data Reflow is Json {
   conflicts: List<Text>,
 }
 
-pub fn State.reject(edit self, tx: Tx, book: Str, id: Str) {
-  claim if succeeds { was_settled(old self, self, (book, id), :rejected) }
-  claim every key: (Text, Text) { key == (book, id) or is_untouched(old self, self, key) }
-
-  _ = @pending_span(@editor(tx, book), id)
-  @settle(book, id, :rejected)
-}
-
 // Makes the correction, flows the text again, and moves the other pending corrections along.
 pub fn State.accept(edit self, tx: Tx, book: Str, id: Str) -> Reflow {
   claim if succeeds and (old self).is_sound(book) {
@@ -29,20 +21,7 @@ pub fn State.accept(edit self, tx: Tx, book: Str, id: Str) -> Reflow {
     old @team.row((book, tx.user_id))?.role != :editor
       or old @pending.row((book, id)) is none
       or any wanted: Edit {
-        (old self).asks_for(book, id, wanted)
-          and old @books.row(book) is some(saved)
-          and cannot_be_set(saved.format, (old self).pages_of(book), wanted)
-      }
-  }
-
-  // If nobody has approved or claimed a page, that's only if a new book of that text would be.
-  claim if fails and (old self).is_sound(book) and (old self).is_unread(book) {
-    old @team.row((book, tx.user_id))?.role != :editor
-      or old @pending.row((book, id)) is none
-      or any wanted: Edit {
-        (old self).asks_for(book, id, wanted)
-          and old @books.row(book) is some(saved)
-          and is_out_of_bounds(saved.format, wanted.outcome((old self).text_of(book)), Set())
+        (old self).asks_for(book, id, wanted) and (old self).cannot_take(book, wanted)
       }
   }
 
@@ -102,6 +81,14 @@ pub fn State.accept(edit self, tx: Tx, book: Str, id: Str) -> Reflow {
     moved_pages: moves_in(fates),
     conflicts,
   }
+}
+
+pub fn State.reject(edit self, tx: Tx, book: Str, id: Str) {
+  claim if succeeds { was_settled(old self, self, (book, id), :rejected) }
+  claim every key: (Text, Text) { key == (book, id) or is_untouched(old self, self, key) }
+
+  _ = @pending_span(@editor(tx, book), id)
+  @settle(book, id, :rejected)
 }
 
 fn State.pending_span(self, viewer: Viewer, id: Str) -> Span {

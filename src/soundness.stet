@@ -110,6 +110,18 @@ spec fn State.asks_for(self, book: Str, id: Str, wanted: Edit) -> Bool {
     and wanted.span.end <= @text_of(book).size
 }
 
+// The edit would leave this book empty or too large. If nobody has approved or claimed a page, a
+// new book of the corrected text would be so too.
+spec fn State.cannot_take(self, book: Str, wanted: Edit) -> Bool {
+  require wanted.span.end <= @text_of(book).size
+
+  @books.row(book) is some(saved)
+    and cannot_be_set(saved.format, @pages_of(book), wanted)
+    and if @is_unread(book) {
+      is_out_of_bounds(saved.format, wanted.outcome(@text_of(book)), Set())
+    }
+}
+
 // The corrected book would be empty or too large, with just its old marks left parted.
 spec fn cannot_be_set(format: Format, old_pages: [Page], accepted: Edit) -> Bool {
   opaque
