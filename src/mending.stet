@@ -1,54 +1,57 @@
-// Carrying on with a book in which an earlier build parted marks, such as …… or ――. Mending them
-// all at once would reopen pages that no correction has disturbed.
+// Setting an old book again. That's one in which an earlier build parted marks, such as …… or ――.
+// To mend a mark is to bring its halves together, and mending them all at once would reopen pages
+// that no correction has disturbed.
 part of state
 
-// Sets a book's corrected text. It mends parted marks where that reopens no page that's approved or
-// held, and doesn't make the book too large.
-fn State.set_again(
+// Sets the corrected `text`. It mends marks where that reopens no page that's approved or held, and
+// doesn't make the book too large.
+fn State.set_old_book(
   self,
   book: Str,
   format: Format,
   old_pages: [Page],
-  take old_text: List<Character>,
-  accepted: Edit,
+  text: [Character],
+  old_marks: OldMarks,
 ) -> List<Page> {
-  require accepted.span.end <= old_text.size
-  proved require old_text == reading_of(old_pages)
-  spec corrected = accepted.outcome(old old_text)
-  spec kept_marks = format.sets(old old_text, old_pages, Set())
   claim if succeeds {
-    reading_of(result) == corrected
-      and format.sets_but_for_marks(corrected, result)
-      and 1 <= result.size <= max_pages
+    1 <= result.size <= max_pages and any still_parted: Partings {
+      format.sets(text, result, still_parted) and old_marks.partings.has_all(still_parted)
+    }
   }
 
-  claim if succeeds and kept_marks { format.sets(corrected, result, Set()) }
-  claim if succeeds { parts_no_new_mark(format, old_pages, accepted, result) }
-  claim if fails { cannot_be_set(format, old_pages, accepted) }
+  claim if fails { is_out_of_bounds(format, text, old_marks.partings) }
+  claim if fails and @is_unread(book) { is_out_of_bounds(format, text, Set()) }
 
-  // With no review to keep, it takes any text that would be taken as a new book.
-  claim if fails and @is_unread(book) { is_out_of_bounds(format, corrected, Set()) }
-
-  old_partings = format.partings_in(old_text, old_pages)
-  partings = layout.partings_after(old_partings, old_text.size, accepted)
-  left_alone = layout.columns_left_alone(old_pages, old_partings, old_text.size, accepted)
-  text = accepted.apply(old_text)
-  if partings.is_empty() { return set_pages(format, text) }
   check_length(text)
-
-  // This shows what the correction disturbs by itself. If it moves a long dash to the top of a
-  // column, that column may end at the dash's old break or be filled, and either may disturb less.
-  var unmended = @draft(book, format, old_pages, text, partings)
-  if_filled = format.partings_if_filled(text, partings, left_alone)
-  if if_filled.size < partings.size {
-    filled = @draft(book, format, old_pages, text, if_filled)
-    if filled.merit() > unmended.merit() { unmended = filled }
-  }
-
+  unmended = @best_draft(book, format, old_pages, text, old_marks)
   if unmended.mend(format, old_pages, text) is some(mended) { return mended }
   prove if unmended.partings.is_empty() { format.sets(text, unmended.pages, Set()) }
   if unmended.pages.size > max_pages { fail too_large() }
   unmended.pages
+}
+
+// Sets the text with its old marks left parted, which shows what the correction disturbs by itself.
+// If that moves a long dash to the top of a column, the column may end at the dash's old break or
+// be filled, and either may disturb less.
+fn State.best_draft(
+  self,
+  book: Str,
+  format: Format,
+  old_pages: [Page],
+  text: [Character],
+  old_marks: OldMarks,
+) -> Draft {
+  claim format.sets(text, result.pages, result.partings)
+  claim old_marks.partings.has_all(result.partings)
+  claim if result.pages.size > max_pages { is_out_of_bounds(format, text, old_marks.partings) }
+  claim if @is_unread(book) { result.reviewed.is_empty() }
+
+  OldMarks { partings, untouched_columns } = old_marks
+  at_old_breaks = @draft(book, format, old_pages, text, partings)
+  if_filled = format.partings_if_filled(text, partings, untouched_columns)
+  if if_filled.size == partings.size { return at_old_breaks }
+  filled = @draft(book, format, old_pages, text, if_filled)
+  if filled.merit() > at_old_breaks.merit() { filled } else { at_old_breaks }
 }
 
 // One way to set a corrected text. Each map gives new page numbers by old ones.
@@ -84,8 +87,9 @@ fn Draft.merit(self) -> (Bool, Int, Int) {
 // The pages with some of this draft's marks mended, if they fit and keep all of its reviews.
 fn Draft.mend(self, format: Format, old_pages: [Page], text: [Character]) -> List<Page>? {
   claim if result is some(pages) {
-    pages.size <= max_pages
-      and any left: Partings { format.sets(text, pages, left) and @partings.has_all(left) }
+    pages.size <= max_pages and any still_parted: Partings {
+      format.sets(text, pages, still_parted) and @partings.has_all(still_parted)
+    }
   }
 
   claim if result is none and @reviewed.is_empty() and not @partings.is_empty() {
@@ -94,12 +98,12 @@ fn Draft.mend(self, format: Format, old_pages: [Page], text: [Character]) -> Lis
 
   // Mending one page can push characters onto the next, or change how pages are paired. So if the
   // first try costs a review, the second keeps to the pages that change anyway.
-  for tries, spared in [Set.of(@reviewed.values()), Set.of(@undisturbed.values())] {
+  for tries, spared_pages in [Set.of(@reviewed.values()), Set.of(@undisturbed.values())] {
     invariant if tries > 0 and @reviewed.is_empty() { is_out_of_bounds(format, text, Set()) }
 
-    left = layout.partings_on(@pages, spared, @partings)
-    if left.size == @partings.size { break }
-    mended = format.lay_out(text, left)
+    still_parted = layout.partings_on(@pages, spared_pages, @partings)
+    if still_parted.size == @partings.size { break }
+    mended = format.lay_out(text, still_parted)
     undisturbed = pairing.undisturbed(old_pages, mended)
     if mended.size <= max_pages and @reviewed.all((from, _) => undisturbed.has(from)) {
       return mended

@@ -1,5 +1,39 @@
-// What an acceptance does to a book's pages.
+// What an acceptance does to a book's pages: setting them again, saving them, and listing those
+// that changed or moved.
 part of state
+
+// Sets a book's corrected text, or fails if the book would be empty or too large.
+fn State.set_again(
+  self,
+  book: Str,
+  format: Format,
+  old_pages: [Page],
+  take old_text: List<Character>,
+  accepted: Edit,
+) -> List<Page> {
+  require accepted.span.end <= old_text.size
+  proved require old_text == reading_of(old_pages)
+  spec corrected = accepted.outcome(old old_text)
+  spec were_marks_whole = format.sets(old old_text, old_pages, Set())
+  claim if succeeds {
+    reading_of(result) == corrected and 1 <= result.size <= max_pages
+  }
+
+  claim if succeeds and were_marks_whole { format.sets(corrected, result, Set()) }
+  claim if succeeds { parts_no_new_mark(format, old_pages, accepted, result) }
+  claim if fails { cannot_be_set(format, old_pages, accepted) }
+
+  // With no review to keep, it takes any text that would be taken as a new book.
+  claim if fails and @is_unread(book) { is_out_of_bounds(format, corrected, Set()) }
+
+  old_marks = format.old_marks_after(old_text, old_pages, accepted)
+  text = accepted.apply(old_text)
+  if old_marks.partings.is_empty() {
+    set_pages(format, text)
+  } else {
+    @set_old_book(book, format, old_pages, text, old_marks)
+  }
+}
 
 // Saves `pages` in place of `old_pages`. Each gets the new `version`, unless it's untouched.
 fn State.replace_pages(

@@ -129,7 +129,7 @@ spec fn cannot_be_set(format: Format, old_pages: [Page], accepted: Edit) -> Bool
   accepted.span.end <= reading_of(old_pages).size and any partings: Partings {
     is_out_of_bounds(format, accepted.outcome(reading_of(old_pages)), partings)
       and every left: Int {
-        partings.has(left) == is_old_parting(format, old_pages, accepted, left)
+        partings.has(left) == layout.is_old_parting(format, old_pages, accepted, left)
       }
   }
 }

@@ -10,8 +10,7 @@ import server/store
 import ./characters { Character }
 import ./edits { Edit, Span }
 import ./layout {
-  Format, Page, Partings, is_old_parting, parts_no_new_mark, reading_of, reading_of_page,
-  start_of_page,
+  Format, OldMarks, Page, Partings, parts_no_new_mark, reading_of, reading_of_page, start_of_page,
 }
 import ./pairing { Fate, is_like_partner }
 import ./places { Place }
