@@ -9,7 +9,7 @@ pub type Character = Text
 // The most that a correction may quote, and so the most that one character may have.
 pub const max_code_points = 1_000
 
-pub type Fault = control_character | stray_mark | too_long
+pub type Fault = control_character | stray_combining_mark | too_long
 
 // A character that can't be set, known by its first code point. `position` is its place in its
 // line, and both count from 1.
@@ -63,8 +63,8 @@ fn fault_of(character: Str, starts_paragraph: Bool) -> Fault? {
   if is_control(character) { return :control_character }
   if character.char_count() > max_code_points { return :too_long }
 
-  // Anywhere else, a mark joins the character before it.
-  if starts_paragraph and is_mark(character) { return :stray_mark }
+  // Anywhere else, a combining mark joins the character before it.
+  if starts_paragraph and is_combining(character) { return :stray_combining_mark }
   none
 }
 
@@ -90,10 +90,10 @@ pub fn count_spelling(characters: [Character], text: Str) -> Int? {
 }
 
 // Whether Unicode's rules for cutting text class it as Control, as they do a tab or a zero-width
-// space, and it isn't a break. Those and breaks are the only characters that a mark won't join.
+// space, and it isn't a break. Those and breaks are the only characters that an accent won't join.
 fn is_control(character: Str) -> Bool {
   not is_break(character) and unicode.grapheme_count("{character}\u{301}") > 1
 }
 
 // Whether it would become part of any letter that it was put after.
-fn is_mark(character: Str) -> Bool { unicode.grapheme_count("あ{character}") == 1 }
+fn is_combining(character: Str) -> Bool { unicode.grapheme_count("あ{character}") == 1 }

@@ -10,9 +10,9 @@ test "a control character is refused" {
   expect check_printable(split(text)) fails Unprintable { fault: :control_character, .. }
 }
 
-test "a mark with no letter before it is refused" {
+test "a combining mark with no letter before it is refused" {
   text = each("\u{3099}あ", "あ\n\u{e0100}", "あ\u{c}\u{3099}", "ﾞ")
-  expect check_printable(split(text)) fails Unprintable { fault: :stray_mark, .. }
+  expect check_printable(split(text)) fails Unprintable { fault: :stray_combining_mark, .. }
 }
 
 test "splitting loses nothing" (text: Text) { expect split(text).join("") == text }

@@ -17,7 +17,7 @@ pub data Proposal {
 }
 
 // Hands a page back with corrections, and returns their ids. The editor needs no claim, so that a
-// mistake can still be mended on a page that was approved.
+// mistake can still be corrected on a page that was approved.
 pub fn State.propose(
   edit self,
   edit tx: Tx,

@@ -8,7 +8,7 @@ import ./main
 import ./scenes { Fix, Office, fix, open_office, refusal }
 
 data Letter { id: Int, text: Text }
-data Mark { path: Text, about: List<Int>, replacement: List<Text>, status: Text = "pending" }
+data Correction { path: Text, about: List<Int>, replacement: List<Text>, status: Text = "pending" }
 
 type Reader = ann | bo
 
@@ -26,7 +26,7 @@ data Model {
   columns: Int,
   text: List<Letter> = [],
   next_id: Int = 0,
-  marks: List<Mark> = [],
+  corrections: List<Correction> = [],
   approved: Map<Int, Approval> = Map(),  // by the page's index
   held: Map<Int, Hold> = Map(),
   reflows_while_held: Int = 0,  // how often a page changed under its holder
@@ -99,11 +99,13 @@ fn Model.place_of(self, id: Int) -> (Int, Int, Int) {
   panic("a pending correction's characters are in the text")
 }
 
-fn Model.pending(self) -> List<Mark> { @marks.filter(mark => mark.status == "pending") }
+fn Model.pending(self) -> List<Correction> {
+  @corrections.filter(correction => correction.status == "pending")
+}
 
 fn Model.decide(edit self, path: Str, status: Str) {
-  for edit mark in @marks {
-    if mark.path == path { mark.status = status }
+  for edit correction in @corrections {
+    if correction.path == path { correction.status = status }
   }
 }
 
@@ -135,7 +137,7 @@ fn pair(old_pages: [List<Text>], pages: [List<Text>]) -> Map<Int, Int> {
 
 data Move is Json { from: Int, to: Int }
 
-fn Model.accept(edit self, accepted: Mark, reply: Reply) {
+fn Model.accept(edit self, accepted: Correction, reply: Reply) {
   var text = List<Letter>()
   old_pages = @looks()
   added = @letters(accepted.replacement)
@@ -146,8 +148,8 @@ fn Model.accept(edit self, accepted: Mark, reply: Reply) {
 
   @text = text
   @decide(accepted.path, "accepted")
-  for mark in @pending() {
-    if mark.about.any(id => accepted.about.has(id)) { @decide(mark.path, "conflict") }
+  for correction in @pending() {
+    if correction.about.any(id => accepted.about.has(id)) { @decide(correction.path, "conflict") }
   }
 
   @turn_pages(old_pages, reply)
@@ -181,7 +183,7 @@ fn Model.turn_pages(edit self, old_pages: [List<Text>], reply: Reply) {
 }
 
 fn Model.statuses(self) -> List<Text> {
-  corrected = @pending().map(mark => @place_of(mark.about[0]).0)
+  corrected = @pending().map(correction => @place_of(correction.about[0]).0)
   List.filled_by(@pages().size, index => if @approved.has(index) {
     "approved"
   } else if @held.get(index)?.has_lapsed == false {
@@ -244,7 +246,7 @@ fn Model.propose(edit self, office: Office, at: Int, length: Int, pieces: [Piece
   }
 
   path = office.path_of(office.send(office.ed, page, [Fix { ..wanted, later_versions }], version))
-  @marks.push(Mark { path, about: quoted.map(letter => letter.id), replacement })
+  @corrections.push(Correction { path, about: quoted.map(letter => letter.id), replacement })
 }
 
 fn outcome(reply: Reply) -> Text {
@@ -337,7 +339,7 @@ fn Model.correct_held(edit self, office: Office, reader: Reader, index: Int) {
   reply = office.send(reader.client(office), page, fixes, @held[index].version)
   if @hand_back(reader, index, reply) {
     path = office.path_of(reply)
-    @marks.push(Mark { path, about: [letter.id], replacement: ["あ", "あ"] })
+    @corrections.push(Correction { path, about: [letter.id], replacement: ["あ", "あ"] })
   }
 }
 
@@ -346,16 +348,16 @@ fn Model.run(edit self, office: Office, step: Step) {
   match step {
     :propose(choice, length, pieces) => @propose(office, Int(choice) % @text.size, length, pieces)
     :accept(choice) => if not pending.is_empty() {
-      mark = pending[Int(choice) % pending.size]
-      would_be_empty = mark.about.size == @text.size and mark.replacement.is_empty()
-      reply = office.accept(mark.path)
+      correction = pending[Int(choice) % pending.size]
+      would_be_empty = correction.about.size == @text.size and correction.replacement.is_empty()
+      reply = office.accept(correction.path)
       expect reply.status() == if would_be_empty { 422 } else { 200 }
-      if not would_be_empty { @accept(mark, reply) }
+      if not would_be_empty { @accept(correction, reply) }
     }
     :reject(choice) => if not pending.is_empty() {
-      mark = pending[Int(choice) % pending.size]
-      expect office.ed.post("{mark.path}/reject", "").status() == 204
-      @decide(mark.path, "rejected")
+      correction = pending[Int(choice) % pending.size]
+      expect office.ed.post("{correction.path}/reject", "").status() == 204
+      @decide(correction.path, "rejected")
     }
     :approve(choice) => @approve(office, Int(choice) % @pages().size)
     :take_back(reader, choice) => @take_back(office, reader, Int(choice) % @pages().size)
@@ -400,12 +402,12 @@ fn Model.compare(self, office: Office) {
     }
   }
 
-  for mark in @marks {
-    shown = office.ann.get(mark.path)
-    expect shown.text_at("status") == mark.status
-    if mark.status == "pending" {
+  for correction in @corrections {
+    shown = office.ann.get(correction.path)
+    expect shown.text_at("status") == correction.status
+    if correction.status == "pending" {
       expect (shown.int_at("at.page"), shown.int_at("at.column"), shown.int_at("at.row"))
-        == @place_of(mark.about[0])
+        == @place_of(correction.about[0])
     }
   }
 }
@@ -441,6 +443,14 @@ test "the server agrees with a plain model" (rows: Rows, columns: Columns, steps
   _ = run_both(rows, columns, steps)
 }
 
+// The plain letter gets four more chances than each of the rest. If all had the same, the text
+// would be mostly breaks and punctuation, and few columns would run on.
+fn draw_piece(edit rng: random.Rng) -> Piece {
+  extra_chances = 4
+  drawn = rng.below(extra_chances + Piece.all.size)
+  if drawn < extra_chances { :a } else { Piece.all[drawn - extra_chances] }
+}
+
 // Short generated runs seldom have many corrections pending at once.
 test "the server agrees with the model through a long, busy run" {
   set_time_limit(120s)
@@ -448,7 +458,7 @@ test "the server agrees with the model through a long, busy run" {
   var rng = random.new(seed), steps = List<Step>()
   for index in 0..170 {
     (choice, reader) = (u8(rng.below(256)), Reader.all[rng.below(2)])
-    pieces = List.filled_by(rng.below(7), _ => Piece.all[max(0, rng.below(15) - 4)])
+    pieces = List.filled_by(rng.below(7), _ => draw_piece(edit rng))
     steps.push(match rng.below(30) {
       0..=8 => :propose(choice, 1 + rng.below(4), pieces)
       9..=13 => :accept(choice)
@@ -469,7 +479,7 @@ test "the server agrees with the model through a long, busy run" {
   }
 
   model = run_both(rows, columns, steps)
-  statuses = model.marks.map(mark => mark.status)
+  statuses = model.corrections.map(correction => correction.status)
   expect statuses.has("accepted") and statuses.has("conflict") and model.reflows_while_held > 0
   expect model.reviews_moved > 0 and model.taken_back > 0
 }

@@ -2,7 +2,8 @@
 import ./characters { Character }
 import ./layout { Column, Page, reading_of, reading_of_page, start_of_column, start_of_page }
 
-// All three count from 1. A line break is in the row after its column's last cell.
+// All three count from 1. A line break is in the row after its column's last cell. So is a page
+// break, or in the row after the line break if the column has both.
 pub data Place { page: Int, column: Int, row: Int }
 
 // How many characters a reader passes before this cell of a page, or none if it's empty.

@@ -19,9 +19,10 @@ fn Write.send(self, office: Office, ann: TestClient) -> Reply {
   }
 }
 
-type Parting = removed | deleted
+// How a proofreader loses a book: they're removed from its team, or it's deleted.
+type Loss = removed | deleted
 
-fn Parting.happen(self, editor: TestClient, book: Str, member: Str) {
+fn Loss.happen(self, editor: TestClient, book: Str, member: Str) {
   path = if self == :removed { "{book}/team/{member}" } else { copy book }
   expect editor.delete(path).status() == 204
 }
@@ -43,7 +44,7 @@ test "nothing that happens to another book changes the reply to a repeat" {
     (first, again) = repeat(each(Write.all), _ => {
       sam = sign_up("sam")
       other = add_book(sam, "ん")
-      each(Parting.all).happen(sam, other, hire(sam, other, "ann"))
+      each(Loss.all).happen(sam, other, hire(sam, other, "ann"))
     })
 
     expect again.status() == first.status() and again.body == first.body
@@ -53,7 +54,7 @@ test "nothing that happens to another book changes the reply to a repeat" {
 test "no repeat shows a book's text to someone who has lost it" {
   scenarios.run(main.main, () => {
     (_, again) = repeat(each(Write.all), office => {
-      each(Parting.all).happen(office.ed, office.book, office.ann_id)
+      each(Loss.all).happen(office.ed, office.book, office.ann_id)
     })
 
     expect not again.contains("あ")

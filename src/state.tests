@@ -29,7 +29,7 @@ fn claimed_by(holder: Str, left: Duration = 1h) -> Review {
   :claimed(Claim { holder, until: Moment.epoch() + left })
 }
 
-fn State.mark(edit self, number: Int, review: Review) {
+fn State.set_review(edit self, number: Int, review: Review) {
   _ = @pages.update(("b", number), page => { page.review = review })
 }
 
@@ -74,33 +74,33 @@ test "a book keeps its format, and the editor who supplied it" {
 test "only a book's team works on its pages" {
   lapsed = claimed_by("ann", 0s)
   var before = sample(), tx = saved_state.fake_tx(each("bo", "sam"), Moment.epoch())
-  before.mark(2, lapsed)
+  before.set_review(2, lapsed)
   var after = copy before
-  after.mark(2, :unread)
+  after.set_review(2, :unread)
   saved_state.run_rules(before, after, edit tx)
   expect (tx.broken_rule is none) == (tx.user_id == "bo")
 }
 
 test "an approval is its holder's, and is of these very cells" {
-  expect is_allowed("ann", state => state.mark(2, :approved("ann")))
-  expect not is_allowed("ann", state => state.mark(1, :approved("ann")))
-  expect not is_allowed("ed", state => state.mark(2, :approved("ann")))
+  expect is_allowed("ann", state => state.set_review(2, :approved("ann")))
+  expect not is_allowed("ann", state => state.set_review(1, :approved("ann")))
+  expect not is_allowed("ed", state => state.set_review(2, :approved("ann")))
   expect not is_allowed("ed", state => state.rewrite(3))
 }
 
 test "only its holder or the editor ends a live claim" {
   user = each("ed", "ann", "bo")
-  expect is_allowed(user, state => state.mark(2, :unread)) == (user != "bo")
-  expect not is_allowed(user, state => state.mark(2, claimed_by("bo", each(1h, 24h))))
-  expect not is_allowed(user, state => state.mark(2, claimed_by("ann", 0s)))
-  expect is_allowed(user, state => state.mark(2, claimed_by("ann", 24h))) == (user == "ann")
+  expect is_allowed(user, state => state.set_review(2, :unread)) == (user != "bo")
+  expect not is_allowed(user, state => state.set_review(2, claimed_by("bo", each(1h, 24h))))
+  expect not is_allowed(user, state => state.set_review(2, claimed_by("ann", 0s)))
+  expect is_allowed(user, state => state.set_review(2, claimed_by("ann", 24h))) == (user == "ann")
 }
 
 test "a teammate claims a page for themselves, and for a day" {
-  expect is_allowed("bo", state => state.mark(1, claimed_by("bo", 24h)))
-  expect not is_allowed("bo", state => state.mark(1, claimed_by("bo", each(23h, 25h))))
-  expect not is_allowed("ed", state => state.mark(1, claimed_by("bo", 24h)))
-  expect not is_allowed("sam", state => state.mark(1, claimed_by("sam", 24h)))
+  expect is_allowed("bo", state => state.set_review(1, claimed_by("bo", 24h)))
+  expect not is_allowed("bo", state => state.set_review(1, claimed_by("bo", each(23h, 25h))))
+  expect not is_allowed("ed", state => state.set_review(1, claimed_by("bo", 24h)))
+  expect not is_allowed("sam", state => state.set_review(1, claimed_by("sam", 24h)))
 }
 
 test "a correction has a place in the text exactly while it's pending" {
@@ -113,13 +113,13 @@ test "a correction has a place in the text exactly while it's pending" {
 
 test "only its approver or the editor takes an approval back, and nothing else changes with it" {
   user = each("ed", "ann", "bo", "sam")
-  expect is_allowed(user, state => state.mark(3, :unread)) == (user == "ed" or user == "bo")
-  expect not is_allowed(user, state => state.mark(3, claimed_by(user, 24h)))
+  expect is_allowed(user, state => state.set_review(3, :unread)) == (user == "ed" or user == "bo")
+  expect not is_allowed(user, state => state.set_review(3, claimed_by(user, 24h)))
   expect not is_allowed(user, state => {
-    state.mark(3, :unread)
+    state.set_review(3, :unread)
     match each(1..=4) {
       1 => state.rewrite(1)
-      2 => state.mark(2, :unread)
+      2 => state.set_review(2, :unread)
       3 => state.team.remove(("b", "bo"))
       else => state.settle("b", "c", :rejected)
     }
@@ -165,9 +165,9 @@ test "a page moves with its review, its cells and a new version, and only by the
   expect not is_allowed(user, state => {
     state.make_room()
     match each(1..=6) {
-      1 => state.mark(4, :approved("ann"))
-      2 => state.mark(3, claimed_by("ann", 2h))
-      3 => state.mark(3, claimed_by("bo"))
+      1 => state.set_review(4, :approved("ann"))
+      2 => state.set_review(3, claimed_by("ann", 2h))
+      3 => state.set_review(3, claimed_by("bo"))
       4 => state.rewrite(4)
       5 => _ = state.pages.update(("b", 4), page => { page.version = 1 })
       else => _ = state.pages.update(("b", 4), page => { page.version = 3 })

@@ -76,11 +76,19 @@ fn use_up_corrections(api: web.Client) {
   _ = api.request("/books/{book}", web.Request { method: "DELETE" })
 }
 
-// Puts a blank page in front of 4,999 full ones that each end with a page break, and then tries to
-// add one too many. They all look the same, which gives the store's rules the most to check.
-fn move_every_page(api: web.Client) {
+// Each of its 4,999 pages is full, and ends with a page break. They all look the same, which gives
+// the store's rules the most to check.
+fn work_on_most_chapters(api: web.Client) {
   chapter = sentence.repeat(10).trim_suffix("前") + "\u{c}"
   book = api.post_json<Book>("/books", book_json(chapter.repeat(4_999))).id
+  move_every_page(api, book)
+  approve_and_take_back(api, book)
+  add_one_page_too_many(api, book)
+  _ = api.request("/books/{book}", web.Request { method: "DELETE" })
+}
+
+// Claims the last page, and puts a blank one in front of them all.
+fn move_every_page(api: web.Client, book: Str) {
   _ = api.post_json<Page>("/books/{book}/pages/4999/claim", "\{}")
   id = correct(api, book, 1, [Fix { original: "吾", replacement: "\u{c}吾" }])
   reflow = api.post_json<Reflow>("/books/{book}/corrections/{id}/accept", "\{}")
@@ -89,17 +97,21 @@ fn move_every_page(api: web.Client) {
   if api.get_json<Page>("/books/{book}/pages/5000").status != "claimed" {
     panic("a claim was lost")
   }
+}
 
+// The last page is still held, and has version 2 since it moved.
+fn approve_and_take_back(api: web.Client, book: Str) {
   approval = web.Request { method: "POST", body: :json(`{"version":2}`) }
   _ = api.request("/books/{book}/pages/5000/approval", approval)
   _ = api.request("/books/{book}/pages/5000/approval?version=2", web.Request { method: "DELETE" })
   if api.get_json<Page>("/books/{book}/pages/5000").status != "queued" {
     panic("an approval wasn't taken back")
   }
+}
 
+fn add_one_page_too_many(api: web.Client, book: Str) {
   one_more = correct(api, book, 2, [Fix { original: "吾", replacement: "\u{c}" }], version: 2)
   check_refused(api, "/books/{book}/corrections/{one_more}/accept", "\{}", 422)
-  _ = api.request("/books/{book}", web.Request { method: "DELETE" })
 }
 
 // Sets the longest run of … that a book can have, so that each column tries every place. A letter
@@ -148,7 +160,7 @@ fn main() {
   if api.get("/books/{book}/text").body != expected.bytes { panic("the text is wrong") }
 
   _ = api.request("/books/{book}", web.Request { method: "DELETE" })
-  move_every_page(api)
+  work_on_most_chapters(api)
   set_one_long_mark(api)
   use_up_corrections(api)
   if exec.stop(server, :term, 10s) is not :exited(0) { panic("the server didn't stop cleanly") }

@@ -66,7 +66,7 @@ test "a book with any other invisible character is refused, and its first fault 
   })
 }
 
-test "a space takes a cell, and a selector, a mark or a joiner shares its character's" {
+test "a space takes a cell, and a selector, an accent or a joiner shares its character's" {
   scenarios.run(main.main, () => {
     cells: List<Text> = ["\u{3000}", "葛\u{e0100}", "か\u{3099}", "👩\u{200d}👧"]
     office = open_office(cells.join(""), rows: 4, columns: 1)

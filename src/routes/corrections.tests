@@ -187,19 +187,19 @@ test "a correction belongs to the page on which its quote begins" {
 }
 
 // One of each kind of code point that Unicode joins to its neighbors, or keeps apart from them.
-table Piece    | text: Str   | count: Int {
-  letter       | "か"        | 1
-  mark         | "\u{3099}"  | 1
-  many_marks   | "\u{3099}"  | 600
-  spacing_mark | "\u{903}"   | 1
-  prefix       | "\u{600}"   | 1
-  no_width     | "\u{200b}"  | 1
-  joiner       | "\u{200d}"  | 1
-  emoji        | "😀"        | 1
-  half_flag    | "\u{1f1ef}" | 1
-  jamo_first   | "\u{1100}"  | 1
-  jamo_vowel   | "\u{1161}"  | 1
-  line_break   | "\n"        | 1
+table Piece      | text: Str   | count: Int {
+  letter         | "か"        | 1
+  accent         | "\u{3099}"  | 1
+  many_accents   | "\u{3099}"  | 600
+  spacing_accent | "\u{903}"   | 1
+  prefix         | "\u{600}"   | 1
+  no_width       | "\u{200b}"  | 1
+  joiner         | "\u{200d}"  | 1
+  emoji          | "😀"        | 1
+  half_flag      | "\u{1f1ef}" | 1
+  jamo_first     | "\u{1100}"  | 1
+  jamo_vowel     | "\u{1161}"  | 1
+  line_break     | "\n"        | 1
 }
 
 type Pieces = List<Piece> where it.size <= 6

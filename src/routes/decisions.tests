@@ -139,7 +139,7 @@ test "two halves of a flag that a correction brings together stay in two cells" 
   })
 }
 
-test "a mark that's left in a cell of its own can be corrected" {
+test "a combining mark that's left in a cell of its own can be corrected" {
   earlier_build.run(() => {
     office = open_office("か\u{200b}\u{3099}い")
     earlier_build.upgrade()

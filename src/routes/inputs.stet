@@ -29,7 +29,7 @@ fn refusal_of(found: Unprintable) -> error.Error {
   rule: Literal = match found.fault {
     :control_character =>
       "The only control or invisible characters allowed are line and page breaks."
-    :stray_mark => "A combining mark has to follow its letter."
+    :stray_combining_mark => "A combining mark has to follow its letter."
     :too_long => "A character may have 1,000 code points."
   }
 

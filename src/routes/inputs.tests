@@ -105,10 +105,10 @@ test "no control gets into a book or a replacement" (
 
 test "a printable book is taken as it is, with or without a byte order mark" (
   passage: Passage,
-  has_mark: Bool,
+  has_byte_order_mark: Bool,
 ) with scenarios {
   scenarios.run(main.main, () => {
     text = "{passage.text()}。"
-    expect open_office(if has_mark { "\u{feff}{text}" } else { text }).text() == text
+    expect open_office(if has_byte_order_mark { "\u{feff}{text}" } else { text }).text() == text
   })
 }
