@@ -1,6 +1,20 @@
 # Proofreading vertical pages
 
-An HTTP service that lays out vertical Japanese text for proofreaders to claim by page, and reopens only the pages that a correction disturbs.
+This is an HTTP service for a publisher of Japanese books, which are set in columns that are read from top to bottom and from right to left. It lays a book out in pages, and hands them to proofreaders. When a correction makes the text flow again, it reopens only the pages that the correction disturbs.
+
+## How a book is proofread
+Anyone who signs up can supply a book. They are then its **editor**, and add **proofreaders** to its team. The editor may proofread too. The work goes in rounds:
+
+1. A proofreader **claims** a `queued` page. It is then `claimed`, and they hold it for 24 hours.
+2. They read it and return it. Either they **approve** it, or they send **corrections**, and the page waits as `corrected`.
+3. The editor **accepts** or rejects each pending correction. Accepting one changes the text and lays the book out again. The other pending corrections move along with their characters, and any that quotes a character which was replaced becomes a `conflict`.
+4. Each page that changed loses its approval, and has to be **reread**. The other pages keep theirs.
+
+The book is `finished` when every page is `approved` and no correction is pending.
+
+Every page has a **`version`**. A book begins at `revision` 1, and each acceptance adds one to that. A page's version is the revision at which it last changed, or moved to another number. Whoever returns a page names the version that they read. If the page has a newer one by then, they get 409 `page_changed`, and have to read it again.
+
+## Running it
 
     stet build
     tmp/main
@@ -12,7 +26,7 @@ Sign-up is open, and an editor adds people to a team without asking them. Anyone
 **Editors, ask each proofreader which name they took before you add them.** An email address is a name like any other here, and nobody checks whose it is. Whoever signed up as `kiyo@example.com` may not be Kiyo, and adding them shows them your book.
 
 ## A first book
-An editor signs up, supplies a book and adds a proofreader:
+Run these examples in order, in one shell, against a new server. They need curl and Python. First, an editor signs up, supplies a book and adds a proofreader:
 
 ```sh
 api=http://127.0.0.1:8080
@@ -27,17 +41,43 @@ book=$api/books/$(curl -s -H "$editor" $api/books --json '{
 curl -s -H "$editor" $book/team --json '{"name":"kiyo"}'
 ```
 
-The proofreader claims both pages, corrects the first and approves the second. When the editor accepts the correction, page 1 is queued again, and page 2 keeps its approval:
+The proofreader claims the first page in the queue:
 
 ```sh
 curl -s -H "$reader" -X POST $book/claims
+```
+
+The reply is the page, with its columns from right to left and their cells from top to bottom. The first column is a cell short, because 。 may not begin the second.
+
+```json
+{"number": 1, "version": 1, "status": "claimed", "reader": "…", "claimed_until": "…",
+ "columns": [
+   {"cells": ["吾", "輩", "は", "犬", "で", "あ"], "breaks_rule": false},
+   {"cells": ["る", "。"], "line_break": "\n", "breaks_rule": false}]}
+```
+
+They correct the 犬 in column 1, row 4. Then they claim page 2, and approve it:
+
+```sh
 fix=$(curl -s -H "$reader" $book/pages/1/corrections --json '{"version": 1, "corrections": [
   {"column": 1, "row": 4, "original": "犬", "replacement": "猫"}]}' | field "['ids'][0]")
 curl -s -H "$reader" -X POST $book/claims
 curl -s -H "$reader" $book/pages/2/approval --json '{"version": 1}'
+```
 
+The editor accepts the correction, and the reply has `"changed_pages":[1]`. Page 1 is queued again with version 2, and page 2 keeps its approval:
+
+```sh
 curl -s -H "$editor" -X POST $book/corrections/$fix/accept
 curl -s -H "$editor" $book/pages
+```
+
+The proofreader rereads page 1 and approves its new version, which finishes the book:
+
+```sh
+curl -s -H "$reader" -X POST $book/claims
+curl -s -H "$reader" $book/pages/1/approval --json '{"version": 2}'
+curl -s -H "$editor" $book
 curl -s -H "$editor" $book/text
 ```
 
@@ -55,7 +95,7 @@ fix=$(curl -s -H "$editor" $book/pages/1/corrections --json '{"version": 1, "cor
 curl -s -H "$editor" -X POST $book/corrections/$fix/accept
 ```
 
-The reply has `"changed_pages":[1,2]` and `"moved_pages":[{"from":2,"to":3}]`. A page that moves takes its approval or its claim along, and gets the book's new version. NOTES.md says how old pages are paired with new ones.
+The reply has `"changed_pages":[1,2]` and `"moved_pages":[{"from":2,"to":3}]`. A page that moves takes its approval or its claim along, and gets a new version. NOTES.md says how old pages are paired with new ones.
 
 **If a page that you hold has moved,** what you wrote for its old number is refused, with 409 `not_held` or `page_changed`, or with 404 if the book is now shorter than that. List the claimed pages, and look for those whose `reader` is your id, as it was in the reply to your claim. Then fetch the page at its new number, check that it's the one that you read, and return it with its new `version`:
 
@@ -67,21 +107,12 @@ curl -s -H "$reader" $book/pages/3/approval --json '{"version": 2}'
 
 A claim that has lapsed moves too, but that list leaves it out, so look for the page by its text.
 
-**A limit:** pages are paired by how they look, and not by which characters they hold, and a page has moved only if the pairing says so. That has two corners:
-- If a correction deletes the first of two neighboring pages that are alike, it's the second whose approval or claim is gone.
-- A page that a long quote repeats, between two pages that it changes, isn't seen to move, and is reread.
-
-## Limits
-- No route changes or resets a password, and a book keeps its editor. If an editor forgets theirs, nobody can decide that book's corrections once their token ends.
-- An `Idempotency-Key` lasts a day, and a repeat after that is a new request. It doesn't cover `POST /join`, whose repeat gets 409 `taken`, so log in instead.
-- Giving a page back goes by its present number, and takes no version. Look first whether the page has moved, or you may give back another.
-
 ## Routes
-`POST /join` and `POST /login` take a `name` and a `password`, and return a bearer `token`, which `POST /logout` ends. `GET /healthz` needs none. Below, … stands for `/books/:book`.
+`POST /join` and `POST /login` take a `name` and a `password`, and return a bearer `token`. It lasts 30 days, or until `POST /logout` is called with it. Every other route needs a token, apart from `GET /healthz`. Below, … stands for `/books/:book`, and a page's holder is whoever has claimed it.
 
 | Route | Who | What it does |
 |-|-|-|
-| `POST /books` | Any member | Lays out `text` with a `title`, `rows` cells to a column and `columns` to a page. `may_not_begin` and `may_not_end` are strings of characters. Whatever they list, …… and ―― are kept in one column, as below |
+| `POST /books` | Any member | Lays out `text` with a `title`, `rows` cells to a column and `columns` to a page. `may_not_begin` and `may_not_end` are strings of the characters that may not begin or end a column |
 | `GET /books` | Any member | Lists their books |
 | `GET …` | Team | Shows its settings, its progress and whether it's `finished` |
 | `GET …/text` | Team | Returns the current text |
@@ -97,23 +128,51 @@ A claim that has lapsed moves too, but that list leaves it out, so look for the 
 | `POST …/pages/:page/approval` | Holder | Approves the `version` that they read |
 | `DELETE …/pages/:page/approval?version=` | Approver or editor | Takes back the approval of that `version`, which leaves the page unread and unheld |
 | `POST …/pages/:page/corrections` | Holder or editor | Returns that `version` with `corrections` |
-| `GET …/corrections?status=&author=&page=` | Team | Lists corrections, each of which is `pending`, `accepted`, `rejected` or `conflict` |
+| `GET …/corrections?status=&author=&page=` | Team | Lists corrections, each of which is `pending`, `accepted`, `rejected` or `conflict`. `page` finds the pending ones that now begin on that page |
 | `GET …/corrections/:id` | Team | Shows one. While it's pending, `at` is where its characters are now |
 | `POST …/corrections/:id/accept` | Editor | Makes it, and returns the `changed_pages`, which include new ones, the `moved_pages` and the ids of any `conflicts` |
 | `POST …/corrections/:id/reject` | Editor | Rejects it |
 
-- A column whose paragraph runs on ends at the last place that the two lists allow and that isn't between two of the same of … U+2026, ‥ U+2025, ― U+2015 or — U+2014. If there's none, it ends by the two lists alone. There's no setting for this, and `breaks_rule` tells only of the lists. Each half of a mark takes a cell, and can be corrected alone.
-- A book that an earlier build saved with such marks parted opens as it was. Accepting a correction mends them, but never at the cost of reopening an approved or held page that the correction doesn't disturb, so some may stay (NOTES.md). A correction that quotes either half of a mark always has it set by the rule above.
-- Pages, columns and rows count from 1. A column that ends with a line break has a `line_break`, which is in the row after its last cell. One that ends with a page break has `"page_break": true`, and that's in the row after its last cell, or after its line break if it has one.
-- A correction gives a `column` and a `row`, quotes the `original` that begins there, and has a `replacement` and an optional `note`. To insert, quote a character beside the gap and repeat it in the replacement.
-- Two corrections that supply the same missing character from opposite sides of the gap don't conflict. The editor should accept only one.
+### Books and pages
+- Pages, columns and rows count from 1.
+- A column that ends with a line break has a `line_break`, which is in the row after its last cell. One that ends with a page break has `"page_break": true`, and that's in the row after its last cell, or after its line break if it has one.
+- A **mark**, such as …… or ――, is two of the same of … U+2026, ‥ U+2025, ― U+2015 or — U+2014. Each half takes a cell, and can be corrected alone.
+- A column whose paragraph runs on ends at the last place that the two lists, `may_not_begin` and `may_not_end`, allow and that parts no mark. If there's none, it ends by the two lists alone. There's no setting for marks, and `breaks_rule` tells only of the lists.
+- An **old book** is one that still has a mark that an earlier build of this service parted between two columns. It opens as it was. Accepting a correction **mends** such marks, by bringing their halves together, but never at the cost of reopening an approved or held page that the correction doesn't disturb. So some may stay parted, and NOTES.md says which.
+
+### Corrections
+- A correction gives a `column` and a `row`, quotes the `original` that begins there, and has a `replacement` and an optional `note`.
+- It has to quote at least one character. To insert, quote a character beside the gap and repeat it in the replacement.
 - A quote may run on to later pages. Its `later_versions` then has to list the version that was read of each page that it reaches, in order. One that's missing or wrong gets 409 `page_changed`, and any extra ones are ignored.
+
+### Refusals
+- A refusal has a code, as in `{"error":"page_changed","message":"…"}`.
+- Apart from line breaks and page breaks, an invisible character in a book's `text` or in a `replacement` gets 400 `unprintable`. The exception is one byte order mark at the very start of a book's text, which is dropped.
+- Every `unprintable` message names the first character at fault by its first code point, as in `U+200B at line 2, character 5`. Lines and characters count from 1 within that `field`, and characters are counted as cells are. A page break counts as a character, and doesn't end a line.
 - Taking an approval back without a `version` gets 400. Its other refusals come in this order: 404, 409 `not_approved`, 403 `not_approver` and 409 `page_changed`.
+
+### Long lists and repeated requests
 - The lists of books and corrections take a `limit`. If there's more, pass their `next` as `from`.
-- A refusal has a code, as in `{"error":"page_changed","message":"…"}`. A write that's repeated with the same `Idempotency-Key` header is done once, within the limits above.
-- A byte order mark that begins a book's `text` is dropped. Apart from line breaks and page breaks, any other invisible character there, or in a `replacement`, gets 400 `unprintable`. Every `unprintable` message names the first character at fault by its first code point, as in `U+200B at line 2, character 5`. Lines and characters count from 1 within that `field`, and characters are counted as cells are. A page break counts as a character, and doesn't end a line.
+- A write that's repeated with the same `Idempotency-Key` header is done once, within the limits below.
+
+## Limits
+**Sizes**
+- A book has at most 500,000 characters, 2,000,000 bytes and 5,000 pages, of up to 100 columns of up to 100 cells. It has at most 200 people and 50,000 corrections, of which 2,000 may be pending.
+- An editor has at most 100 books, with no other limit on their total size. A book of 500,000 characters takes about 21 MB of memory.
+- A page is returned with at most 200 corrections, in at most 1 MB. One character, a quote, a replacement, a note and each of the two lists have at most 1,000 code points, and a title has at most 200.
+
+**Accounts and repeats**
+- No route changes a name, or changes or resets a password, and a book keeps its editor. If an editor forgets their password, nobody can decide that book's corrections once their token ends.
+- An `Idempotency-Key` lasts a day, and a repeat after that is a new request. It doesn't cover `POST /join`, whose repeat gets 409 `taken`, so log in instead.
+
+**Pages and corrections**
+- Giving a page back goes by its present number, and takes no version. Look first whether the page has moved, or you may give back another.
+- Two corrections that supply the same missing character from opposite sides of the gap don't conflict. The editor should accept only one.
+- Old pages are paired with new ones by how they look, and not by which characters they hold. So if a correction deletes the first of two neighboring pages that are alike, it's the second whose approval or claim is gone. And a page that a long quote repeats, between two pages that it changes, isn't seen to move, and is reread.
 
 ## What's proved, and what's only tested
+`stet prove --thorough` checks the proofs, and `stet test --thorough --scripts` runs the tests.
+
 "For every route" means that `stet prove` fails if any route, even one that's added later, could save a change that breaks the rule. "In today's routes" means that it's proved of the methods that they call, and that a new route would need its own proof.
 
 **The pages read as the text.**
@@ -162,6 +221,6 @@ A claim that has lapsed moves too, but that list leaves it out, so look for the 
 - The proofs are about the methods of `State` and the code that those call. Signing in, reading a request, passing its values on and writing the reply are only tested. So is the store's own work, since the proofs take its word for what its tables do.
 - They say nothing of a request that panics or runs out of time, which saves nothing.
 - The rules about a whole book's text, layout, pairing and quotes (src/soundness.stet) are proved to hold of an empty store, and to be kept by every change. Nothing checks them of data that was saved before they were written, except that each acceptance checks its own quote and its book's page numbers at run time. The other rules for every route are also checked at run time, on the rows that a change edits.
-- An old book is one that still has a mark that an earlier build parted. In such a book, the proofs let an acceptance mend any of those marks, or leave it parted. So these are only tested: which are mended, and that neither mending nor a long dash's old break reopens an approved or held page that the correction doesn't disturb. If some page is approved or claimed, it's also only tested that a correction is accepted when it fits only with such a dash's column filled.
+- In an old book, the proofs let an acceptance mend any of the parted marks, or leave it parted. So these are only tested: which are mended, and that neither mending nor a long dash's old break reopens an approved or held page that the correction doesn't disturb. If some page is approved or claimed, it's also only tested that a correction is accepted when it fits only with such a dash's column filled.
 
 The tests also compare the server with a plain model at several page sizes, race its callers, crash it and fail its disk. They try every code point against Unicode's list of controls, and save old work with a stand-in for the earlier build (src/earlier_build.tests). In drawn old books, they check that an acceptance keeps as many approvals as that build would, and fits whenever it would, unless it would part a new mark. A script takes the largest book, one in which 4,999 pages move, one that's a single run of …, and a book with 50,000 corrections, through the built program.
